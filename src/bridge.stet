@@ -1,0 +1,81 @@
+// A bridge leads from one period's profit to another's, by the effects that explain the change.
+// Only this module can make one, so no report can hold effects that don't add up.
+import json { Json }
+
+// This is below 2^53, so a client that reads JSON numbers as floats still gets every cent.
+const max_cents = 9_000_000_000_000_000
+
+pub type Cents = Int where -max_cents <= it <= max_cents
+
+// A figure is beyond what a report can hold exactly.
+pub data TooLarge {}
+
+pub fn cents(amount: i128) -> Cents {
+  claim if -max_cents <= amount <= max_cents { succeeds and result == amount } else { fails }
+
+  if amount < -max_cents or amount > max_cents { fail TooLarge {} }
+  Int(amount)
+}
+
+// The gross profit of one period.
+pub type Profit {
+  pub readonly sales: Cents,
+  pub readonly rebates: Cents,
+  pub readonly cost: Cents,
+  pub readonly profit: Cents,
+}
+  claim @profit == @sales - @rebates - @cost
+
+pub Profit is Json
+
+pub fn Profit.new(sales: Cents, rebates: Cents, cost: Cents) -> Profit {
+  claim if succeeds {
+    result.sales == sales and result.rebates == rebates and result.cost == cost
+  }
+
+  Profit { sales, rebates, cost, profit: cents(sales - rebates - cost) }
+}
+
+// Each is positive if it raised the profit.
+pub data Effects {
+  price: Cents,
+  cost: Cents,
+  volume: Cents,
+  mix: Cents,
+  launched: Cents,
+  dropped: Cents,
+}
+
+pub Effects is Json
+
+pub const no_effects = Effects { price: 0, cost: 0, volume: 0, mix: 0, launched: 0, dropped: 0 }
+
+pub fn Effects.total(self) -> Int {
+  claim result == @price + @cost + @volume + @mix + @launched + @dropped
+
+  @price + @cost + @volume + @mix + @launched + @dropped
+}
+
+pub type Bridge {
+  pub readonly base: Profit,
+  pub readonly current: Profit,
+  pub readonly change: Cents,
+  pub readonly effects: Effects,
+}
+  claim @change == @current.profit - @base.profit
+  claim @effects.total() == @change
+
+pub Bridge is Json {
+  base as "base_cents"
+  current as "current_cents"
+  change as "change_cents"
+  effects as "effects_cents"
+}
+
+pub fn Bridge.new(base: Profit, current: Profit, effects: Effects) -> Bridge {
+  proved require effects.total() == current.profit - base.profit
+  claim if succeeds { result.base == base and result.current == current }
+  claim if succeeds { result.effects == effects }
+
+  Bridge { base, current, change: cents(current.profit - base.profit), effects }
+}
