@@ -50,11 +50,7 @@ pub Effects is Json
 
 pub const no_effects = Effects { price: 0, cost: 0, volume: 0, mix: 0, launched: 0, dropped: 0 }
 
-pub fn Effects.total(self) -> Int {
-  claim result == @price + @cost + @volume + @mix + @launched + @dropped
-
-  @price + @cost + @volume + @mix + @launched + @dropped
-}
+pub fn Effects.total(self) -> Int { @price + @cost + @volume + @mix + @launched + @dropped }
 
 pub type Bridge {
   pub readonly base: Profit,
@@ -63,7 +59,13 @@ pub type Bridge {
   pub readonly effects: Effects,
 }
   claim @change == @current.profit - @base.profit
-  claim @effects.total() == @change
+  claim @change
+    == @effects.price
+      + @effects.cost
+      + @effects.volume
+      + @effects.mix
+      + @effects.launched
+      + @effects.dropped
 
 pub Bridge is Json {
   base as "base_cents"

@@ -23,12 +23,31 @@ data Growth { base: Int, current: Int }
 // Returns a bridge for each product, in the same order. Volume and mix are measured against all of
 // these products together.
 pub fn explain(products: [Product]) -> List<Bridge> {
+  claim if succeeds { result.size == products.size }
+  claim if succeeds {
+    every at, product in products { has_figures_of(result[at], product) }
+  }
+
+  claim if succeeds {
+    every at, product in products {
+      follows_the_rules(product, result[at].effects, base_units(products), current_units(products))
+    }
+  }
+
+  // A period compared with itself gives all zeros.
+  claim if succeeds and products.all(product => product.base == product.current) {
+    every each in result { each.change == 0 and each.effects == no_effects }
+  }
+
   overall = overall_growth(products)
   products.map(product => explain_product(product, overall))
 }
 
 // Launched and dropped products are left out, since they have effects of their own.
 fn overall_growth(products: [Product]) -> Growth {
+  claim if succeeds { result.base == base_units(products) }
+  claim if succeeds { result.current == current_units(products) }
+
   var overall = Growth { base: 0, current: 0 }
   for product in products {
     if not product.is_continuing() { continue }
@@ -40,6 +59,11 @@ fn overall_growth(products: [Product]) -> Growth {
 }
 
 fn explain_product(product: Product, overall: Growth) -> Bridge {
+  claim if succeeds { has_figures_of(result, product) }
+  claim if succeeds {
+    follows_the_rules(product, result.effects, overall.base, overall.current)
+  }
+
   (base, current) = (product.base.money, product.current.money)
   change = cents(current.profit - base.profit)
   effects = if product.is_continuing() {
@@ -55,11 +79,24 @@ fn explain_product(product: Product, overall: Growth) -> Bridge {
 }
 
 fn continuing_effects(base: Trade, current: Trade, overall: Growth) -> Effects {
+  require base.is_sold() and current.is_sold()
+  claim if succeeds { result.total() == current.money.profit - base.money.profit }
+  claim if succeeds { result.launched == 0 and result.dropped == 0 }
+  claim if succeeds {
+    matches_the_formulas(base, current, result, overall.base, overall.current)
+  }
+
+  claim if succeeds {
+    blames_nothing_unchanged(base, current, result, overall.base, overall.current)
+  }
+
   own = Growth { base: base.quantity, current: current.quantity }
   revenue = base.money.sales - base.money.rebates
-  profit_at_old_mix = overall.scale(revenue) - overall.scale(base.money.cost)
-  revenue_at_old_price = own.scale(revenue)
-  cost_at_old_rate = own.scale(base.money.cost)
+  (revenue_at_old_mix, cost_at_old_mix) = (overall.scale(revenue), overall.scale(base.money.cost))
+  (revenue_at_old_price, cost_at_old_rate) = (own.scale(revenue), own.scale(base.money.cost))
+  profit_at_old_mix = revenue_at_old_mix - cost_at_old_mix
+  proof equal_rates_round_alike(revenue, own, revenue_at_old_price, overall, revenue_at_old_mix)
+  proof equal_rates_round_alike(base.money.cost, own, cost_at_old_rate, overall, cost_at_old_mix)
 
   Effects {
     ..no_effects,
@@ -73,6 +110,106 @@ fn continuing_effects(base: Trade, current: Trade, overall: Growth) -> Effects {
 // Returns what `amount` would be if it had grown at this rate, to the nearest cent.
 fn Growth.scale(self, amount: Int) -> Cents {
   require @base > 0
+  claim if succeeds { is_rounded(result, amount * @current, @base) }
 
   cents(amount.mul_div(@current, @base, :half_up) else fail TooLarge {})
+}
+
+// ## What the claims mean
+// These are written apart from the code above, so that one slip can't change both.
+
+spec fn sold_in_both(product: Product) -> Bool {
+  product.base.quantity > 0 and product.current.quantity > 0
+}
+
+spec fn base_units(products: [Product]) -> Int {
+  products.sum(product => if sold_in_both(product) { product.base.quantity } else { 0 })
+}
+
+spec fn current_units(products: [Product]) -> Int {
+  products.sum(product => if sold_in_both(product) { product.current.quantity } else { 0 })
+}
+
+spec fn has_figures_of(explained: Bridge, product: Product) -> Bool {
+  explained.base == product.base.money and explained.current == product.current.money
+}
+
+// Whether `amount` is the fraction to the nearest cent, with a tie going away from zero.
+spec fn is_rounded(amount: Int, numerator: Int, denominator: Int) -> Bool {
+  excess = 2 * (amount * denominator - numerator)
+  if numerator >= 0 {
+    -denominator < excess <= denominator
+  } else {
+    -denominator <= excess < denominator
+  }
+}
+
+proof fn equal_rates_round_alike(amount: Int, a: Growth, by_a: Int, b: Growth, by_b: Int) {
+  require a.base > 0 and is_rounded(by_a, amount * a.current, a.base)
+  require b.base > 0 and is_rounded(by_b, amount * b.current, b.base)
+  claim if a.base * b.current == a.current * b.base { by_a == by_b }
+
+  if a.base * b.current == a.current * b.base {
+    prove amount * a.current * b.base == amount * b.current * a.base
+    prove is_rounded(by_a, amount * a.current * b.base, a.base * b.base)
+    prove is_rounded(by_b, amount * b.current * a.base, a.base * b.base)
+  }
+}
+
+// Whether `amount` is within `halves` half cents of the exact fraction.
+spec fn is_near(amount: Int, numerator: Int, denominator: Int, halves: Int) -> Bool {
+  -halves * denominator <= 2 * (amount * denominator - numerator) <= halves * denominator
+}
+
+spec fn follows_the_rules(
+  product: Product,
+  effects: Effects,
+  all_base: Int,
+  all_current: Int,
+) -> Bool {
+  change = product.current.money.profit - product.base.money.profit
+  if sold_in_both(product) {
+    effects.launched == 0
+      and effects.dropped == 0
+      and matches_the_formulas(product.base, product.current, effects, all_base, all_current)
+      and blames_nothing_unchanged(product.base, product.current, effects, all_base, all_current)
+  } else {
+    effects.price == 0
+      and effects.cost == 0
+      and effects.volume == 0
+      and effects.mix == 0
+      and effects.launched == (if product.current.quantity > 0 { change } else { 0 })
+      and effects.dropped == (if product.current.quantity > 0 { 0 } else { change })
+  }
+}
+
+// Mix is what these leave, since a bridge adds up.
+spec fn matches_the_formulas(
+  base: Trade,
+  current: Trade,
+  effects: Effects,
+  all_base: Int,
+  all_current: Int,
+) -> Bool {
+  (q0, q1) = (base.quantity, current.quantity)
+  (r0, r1) = (base.money.sales - base.money.rebates, current.money.sales - current.money.rebates)
+  is_near(effects.price, r1 * q0 - r0 * q1, q0, 1)
+    and is_near(effects.cost, base.money.cost * q1 - current.money.cost * q0, q0, 1)
+    and is_near(effects.volume, base.money.profit * (all_current - all_base), all_base, 2)
+}
+
+// Rounding never puts even a cent on something that stayed the same.
+spec fn blames_nothing_unchanged(
+  base: Trade,
+  current: Trade,
+  effects: Effects,
+  all_base: Int,
+  all_current: Int,
+) -> Bool {
+  (q0, q1) = (base.quantity, current.quantity)
+  (r0, r1) = (base.money.sales - base.money.rebates, current.money.sales - current.money.rebates)
+  (r0 * q1 != r1 * q0 or effects.price == 0)
+    and (base.money.cost * q1 != current.money.cost * q0 or effects.cost == 0)
+    and (all_base != all_current or effects.volume == 0)
+    and (q0 * all_current != q1 * all_base or effects.mix == 0)
 }
