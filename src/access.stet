@@ -7,6 +7,7 @@ import sql { Row }
 import server/auth
 import server/http { SignedIn, Staff }
 import server/tables
+import server/verbs
 
 // ## Callers
 
@@ -14,6 +15,10 @@ import server/tables
 pub type Role = manager | analyst | admin
 pub Role is Json
 pub Role is Row
+
+// An analyst or an admin.
+pub type Analyst = verbs.HasRole<Text, 1>
+expect Int(Role.analyst) == 1
 
 // The first migration adds this account, which is an admin.
 const admin_id: Str = "1"
@@ -53,3 +58,4 @@ pub type Regions {}
 Regions is tables.Shared { name = "region" }
 
 pub fn regions(_: SignedIn<Text>) -> sql.Rows<Regions> { Regions.rows().read_only() }
+pub fn regions_to_load(_: Analyst) -> sql.Writable<Regions, sql.Everyone> { Regions.rows() }

@@ -2,7 +2,7 @@
 import json
 import keys { FakeKeys }
 import server/db { Schema }
-import server/scenarios { TestClient, as_user }
+import server/scenarios { Reply, TestClient, as_user }
 import server/test_db
 import ./database
 import ./main
@@ -29,4 +29,8 @@ fn add_account(name: Str, body: Str) -> TestClient {
 
 pub fn add_analyst(name: Str) -> TestClient {
   add_account(name, json.object().text("name", name).text("role", "analyst").finish())
+}
+
+pub fn post_csv(client: TestClient, path: Str, lines: [Str]) -> Reply {
+  client.with_header("content-type", "text/csv").post(path, lines.join("\n"))
 }

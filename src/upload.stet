@@ -1,0 +1,51 @@
+// Reads the files that analysts load. Each row has a key, and replaces the stored row that has the
+// same one, so it's safe to send a file again.
+import csv { Csv }
+import error
+import json { Json }
+import server/http
+import ./refusal
+
+// A file is one transaction, so it's saved whole or not at all.
+pub const limits = http.Options { max_body: 8 << 20, cpu: 2s, time_limit: 2m }
+
+// Names a region, a category, a product, an invoice or a rebate. A stray space would make a second
+// key that looks like the first.
+pub type Code = Text
+  where 1 <= it.char_count() <= 100 and it == it.trim(),
+    "must have 1 to 100 characters, with no space at either end"
+
+pub type Name = Text where 1 <= it.char_count() <= 500
+
+pub data Loaded { loaded: Int }
+pub Loaded is Json
+
+// The body is a CSV file with a header row if its content type says so, and otherwise a JSON array.
+pub fn rows<T: Csv + Json + Owned>(request: http.Request, body: http.Body) -> List<T> {
+  if request.media_type() != "text/csv" {
+    return json.decode_strict<List<T>>(body.bytes) catch e {
+      fail json.Error { ..e, from_request: true }
+    }
+  }
+
+  text = body.bytes.utf8() else fail error.bad_request("the file isn't UTF-8")
+  csv.decode<T>(text, ',', csv.RecordOptions { trim_cells: true }) catch e {
+    match e {
+      csv.ParseError(malformed) => fail malformed.error()
+      csv.RecordError(misfit) => fail misfit.error()
+    }
+  }
+}
+
+// Of two rows with one key, the second would silently replace the first.
+pub fn refuse_repeats<T>(rows: [T], key_of: fn(T) -> Text) {
+  var seen = Set<Text>()
+  for row in rows {
+    key = key_of(row)
+    if seen.has(key) {
+      fail refusal.naming(error.bad_request(code: "repeated"), `{name} is in the file twice`, key)
+    }
+
+    seen.add(key)
+  }
+}
