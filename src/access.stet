@@ -5,7 +5,7 @@ import json { Json }
 import keys
 import sql { Row }
 import server/auth
-import server/http { SignedIn, Staff }
+import server/http { Staff }
 import server/tables
 import server/verbs
 
@@ -54,8 +54,25 @@ pub fn accounts_for_staff(staff: Staff<Text>) -> sql.Writable<Accounts, sql.Ever
   Accounts.whole().for_staff(staff)
 }
 
+// Anyone who is signed in may read the catalog, which has no figures.
+
 pub type Regions {}
 Regions is tables.Shared { name = "region" }
 
-pub fn regions(_: SignedIn<Text>) -> sql.Rows<Regions> { Regions.rows().read_only() }
+pub fn regions() -> sql.Rows<Regions> { Regions.rows().read_only() }
 pub fn regions_to_load(_: Analyst) -> sql.Writable<Regions, sql.Everyone> { Regions.rows() }
+
+pub type Categories {}
+Categories is tables.Shared { name = "category" }
+
+pub fn categories() -> sql.Rows<Categories> { Categories.rows().read_only() }
+
+pub fn categories_to_load(_: Analyst) -> sql.Writable<Categories, sql.Everyone> {
+  Categories.rows()
+}
+
+pub type Products {}
+Products is tables.Shared { name = "product" }
+
+pub fn products() -> sql.Rows<Products> { Products.rows().read_only() }
+pub fn products_to_load(_: Analyst) -> sql.Writable<Products, sql.Everyone> { Products.rows() }

@@ -1,23 +1,38 @@
-// The regions that sales belong to.
+// The regions, categories and products that sales belong to.
 import csv { Csv }
+import error
 import json { Json }
 import sql { Row }
 import server/db { Page, Tx }
-import server/http { SignedIn }
-import server/owned
+import server/http { SignedIn, WithSlashes }
 import server/verbs { Verbs }
 import ./access { Analyst }
-import ./upload { Code, Loaded, Name }
+import ./refusal
+import ./tree { Category }
+import ./upload { Code, Loaded, Name, Paging }
 
 pub fn add_routes(edit router: http.Router<Text>) {
   router.read("GET /regions", list_regions)
-  router.with(upload.limits, loads => { loads.change("POST /regions", load_regions) })
+  router.read("GET /categories", list_categories)
+  router.read("GET /products", list_products)
+  router.with(upload.limits, loads => {
+    loads.change("POST /regions", load_regions)
+    loads.change("POST /categories", load_categories)
+    loads.change("POST /products", load_products)
+  })
+
+  // A foreign key refuses these with 409 if the row is in use.
+  router.change("DELETE /regions/:code*", delete_region)
+  router.change("DELETE /categories/:code*", delete_category)
+  router.change("DELETE /products/:code*", delete_product)
 }
+
+// ## Regions
 
 data Region is Csv, Json, Row { code: Code, name: Name }
 
-fn list_regions(caller: SignedIn<Text>, paging: owned.Wanted<1000>) -> Page<Region> {
-  db.page<Region>(access.regions(caller), "code", paging.page())
+fn list_regions(_: SignedIn<Text>, paging: Paging) -> Page<Region> {
+  db.page<Region>(access.regions(), "code", paging.page())
 }
 
 fn load_regions(analyst: Analyst, edit tx: Tx, request: http.Request, body: http.Body) -> Loaded {
@@ -29,4 +44,93 @@ fn load_regions(analyst: Analyst, edit tx: Tx, request: http.Request, body: http
     "(code) do update set name = excluded.name",
   )
   Loaded { loaded }
+}
+
+fn delete_region(analyst: Analyst, edit tx: Tx, code: WithSlashes) {
+  tx.must_change("delete from {access.regions_to_load(analyst)} where code = {code.text}")
+}
+
+// ## Categories
+
+fn list_categories(_: SignedIn<Text>, paging: Paging) -> Page<Category> {
+  db.page<Category>(access.categories(), "code", paging.page())
+}
+
+pub fn all_categories(edit tx: Tx) -> List<Category> {
+  tx.all<Category>("select * from {access.categories()} order by code")
+}
+
+// The whole tree is checked after the write, and a failure rolls that back. Transactions are
+// serializable, so two files can't each add half of a loop.
+fn load_categories(
+  analyst: Analyst,
+  edit tx: Tx,
+  request: http.Request,
+  body: http.Body,
+) -> Loaded {
+  categories = upload.rows<Category>(request, body)
+  upload.refuse_repeats(categories, category => category.code)
+  loaded = tx.insert_all(
+    access.categories_to_load(analyst),
+    categories,
+    "(code) do update set name = excluded.name, parent = excluded.parent",
+  )
+
+  require_known(edit tx, :category, categories.filter_map(category => category.parent))
+  if tree.find_unrooted(all_categories(edit tx)) is some(code) {
+    fail refusal.naming(error.bad_request(code: "loop"), `the parents of {name} form a loop`, code)
+  }
+
+  Loaded { loaded }
+}
+
+fn delete_category(analyst: Analyst, edit tx: Tx, code: WithSlashes) {
+  tx.must_change("delete from {access.categories_to_load(analyst)} where code = {code.text}")
+}
+
+// ## Products
+
+data Product is Csv, Json, Row { code: Code, name: Name, category: Code }
+
+fn list_products(_: SignedIn<Text>, paging: Paging) -> Page<Product> {
+  db.page<Product>(access.products(), "code", paging.page())
+}
+
+fn load_products(analyst: Analyst, edit tx: Tx, request: http.Request, body: http.Body) -> Loaded {
+  products = upload.rows<Product>(request, body)
+  upload.refuse_repeats(products, product => product.code)
+  require_known(edit tx, :category, products.map(product => product.category))
+  loaded = tx.insert_all(
+    access.products_to_load(analyst),
+    products,
+    "(code) do update set name = excluded.name, category = excluded.category",
+  )
+
+  Loaded { loaded }
+}
+
+fn delete_product(analyst: Analyst, edit tx: Tx, code: WithSlashes) {
+  tx.must_change("delete from {access.products_to_load(analyst)} where code = {code.text}")
+}
+
+// ## References to the catalog
+
+pub table Kind | if_unknown: Literal {
+  region       | `there's no region {name}`
+  category     | `there's no category {name}`
+  product      | `there's no product {name}`
+}
+
+// A foreign key would refuse an unknown code too, but wouldn't tell the caller which it was.
+pub fn require_known(edit tx: Tx, kind: Kind, codes: [Text]) {
+  wanted = Set.of(codes).keys()
+  known = Set.of(match kind {
+    :region => tx.all<Text>("select code from {access.regions()} where code = any({wanted})")
+    :category => tx.all<Text>("select code from {access.categories()} where code = any({wanted})")
+    :product => tx.all<Text>("select code from {access.products()} where code = any({wanted})")
+  })
+
+  if wanted.first_where(code => not known.has(code)) is some(unknown) {
+    fail refusal.naming(error.bad_request(code: "unknown"), kind.if_unknown, unknown)
+  }
 }

@@ -23,5 +23,20 @@ pub Migrations is db.Schema {
         """,
     ),
     db.step("create_region", "create table region (code text primary key, name text not null)"),
+    db.step(
+      "create_category_and_product",
+      """
+        create table category (
+          code text primary key,
+          name text not null,
+          parent text references category deferrable initially deferred);
+        create index category_by_parent on category (parent);
+        create table product (
+          code text primary key,
+          name text not null,
+          category text not null references category);
+        create index product_by_category on product (category)
+        """,
+    ),
   ]
 }

@@ -4,6 +4,7 @@ import csv { Csv }
 import error
 import json { Json }
 import server/http
+import server/owned
 import ./refusal
 
 // A file is one transaction, so it's saved whole or not at all.
@@ -16,6 +17,9 @@ pub type Code = Text
     "must have 1 to 100 characters, with no space at either end"
 
 pub type Name = Text where 1 <= it.char_count() <= 500
+
+// Reads `after` and `limit` from the query string of a list of loaded rows.
+pub type Paging = owned.Wanted<1000>
 
 pub data Loaded { loaded: Int }
 pub Loaded is Json
