@@ -1,15 +1,20 @@
 // Admins add accounts, and hand out their tokens.
+import error
 import json { Json }
 import sql { Row }
 import server/auth
-import server/db { Tx }
+import server/db { Page, Tx }
 import server/http { Created, Staff }
 import server/row
 import server/verbs { Verbs }
 import ./access { Role }
+import ./catalog
+import ./upload { Code, Paging }
 
 pub fn add_routes(edit router: http.Router<Text>) {
+  router.read("GET /accounts", list_accounts)
   router.change("POST /accounts", add_account)
+  router.change("DELETE /accounts/:id", delete_account)
 
   // A token is never stored, so a retry can't be sent the same one. It gets a new one.
   router.change("POST /accounts/:id/token", replace_token, key: :ignored)
@@ -17,14 +22,31 @@ pub fn add_routes(edit router: http.Router<Text>) {
 
 type Name = Text where 1 <= it.char_count() <= 100
 
-data NewAccount is Json { name: Name, role: Role }
+data Account is Json, Row { id: Int, name: Text, role: Role, region: Text? }
+
+fn list_accounts(staff: Staff<Text>, paging: Paging) -> Page<Account> {
+  db.page<Account>(access.accounts_for_staff(staff), "id", paging.page())
+}
+
+data NewAccount is Json { name: Name, role: Role, region: Code? }
 data Added is Json, Row { id: Int }
 
 fn add_account(staff: Staff<Text>, edit tx: Tx, new: NewAccount) -> Created<Added> {
+  error.check(
+    (new.role == :manager) == (new.region is not none),
+    "a manager needs a region, and nobody else has one",
+  )
+  if new.region is some(region) { catalog.require_known(edit tx, :region, [region]) }
+
   Created(row.required(tx.execute_one<Added>("""
-    insert into {access.accounts_for_staff(staff)} (name, role) values ({new.name}, {new.role})
-    returning *
+    insert into {access.accounts_for_staff(staff)} (name, role, region)
+    values ({new.name}, {new.role}, {new.region}) returning *
     """)))
+}
+
+fn delete_account(staff: Staff<Text>, edit tx: Tx, id: Int) {
+  if id == access.admin_id { fail error.conflict("ADMIN_TOKEN signs in to this account") }
+  tx.must_change("delete from {access.accounts_for_staff(staff)} where id = {id}")
 }
 
 // The account's last token stops working. `must_change` fails with 404 if no row matches.

@@ -1,6 +1,6 @@
 import keys
 import server/scenarios { anonymous }
-import ./scenes { add_analyst, admin, with_server }
+import ./scenes { add_analyst, add_manager, admin, with_server }
 
 with scenarios
 with Keys, keys.KeyChecks = scenes.fake_keys()
@@ -13,5 +13,27 @@ test "only an admin hands out tokens, and a new token ends the last one" {
     expect ann.post("/accounts/2/token", "").status() == 403
     expect admin().post("/accounts/2/token", "").status() == 201
     expect ann.get("/regions").status() == 401
+  })
+}
+
+test "a manager needs a region that exists, and nobody else has one" {
+  with_server(() => {
+    _ = admin().post("/regions", `[{"code":"n","name":"North"}]`)
+    expect admin().post("/accounts", `{"name":"mo","role":"manager"}`).status() == 400
+    expect admin().post("/accounts", `{"name":"mo","role":"manager","region":"s"}`).status() == 400
+    expect admin().post("/accounts", `{"name":"al","role":"analyst","region":"n"}`).status() == 400
+    _ = add_manager("mo", "n")
+    expect admin().get("/accounts").json_at("items.1")
+      == `{"id":2,"name":"mo","role":"manager","region":"n"}`
+    expect admin().delete("/regions/n").status() == 409
+  })
+}
+
+test "a deleted account can't sign in, and the first admin stays" {
+  with_server(() => {
+    ann = add_analyst("ann")
+    expect admin().delete("/accounts/2").status() == 204
+    expect ann.get("/regions").status() == 401
+    expect admin().delete("/accounts/1").status() == 409
   })
 }

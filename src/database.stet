@@ -38,5 +38,13 @@ pub Migrations is db.Schema {
         create index product_by_category on product (category)
         """,
     ),
+    db.step(
+      "add_account_region",
+      """
+        alter table account
+          add column region text references region,
+          add constraint only_managers_have_a_region check ((role = 'manager') = (region is not null))
+        """,
+    ),
   ]
 }

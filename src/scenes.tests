@@ -34,3 +34,10 @@ pub fn add_analyst(name: Str) -> TestClient {
 pub fn post_csv(client: TestClient, path: Str, lines: [Str]) -> Reply {
   client.with_header("content-type", "text/csv").post(path, lines.join("\n"))
 }
+
+pub fn add_manager(name: Str, region: Str) -> TestClient {
+  add_account(
+    name,
+    json.object().text("name", name).text("role", "manager").text("region", region).finish(),
+  )
+}
