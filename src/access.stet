@@ -1,11 +1,13 @@
 // Who is calling, and which rows they may reach. A statement takes each table from one of these
 // functions, so a handler can't forget the rule.
 
+import error
 import json { Json }
 import keys
 import sql { Row }
 import server/auth
-import server/http { Staff }
+import server/db { Tx }
+import server/http { SignedIn, Staff }
 import server/tables
 import server/verbs
 
@@ -19,6 +21,36 @@ pub Role is Row
 // An analyst or an admin.
 pub type Analyst = verbs.HasRole<Text, 1>
 expect Int(Role.analyst) == 1
+
+// A caller who may read figures, and the region that they're kept to. None means the whole company.
+pub check Reader { pub readonly region: Text? }
+
+data Assignment is Row { region: Text? }
+data InRegion is http.Query { region: Text? = none }
+data Asked { query: InRegion }
+
+// Reads `?region=`, which a manager may leave out.
+pub Reader is verbs.Caller<Text> {
+  checks = ["region"]
+
+  fn admit(take by: SignedIn<Text>, given: Asked, edit tx: Tx) -> Reader {
+    account = tx.one<Assignment>("select region from {Accounts.readable(by.owner())}")
+      else fail error.forbidden()
+    Reader { region: region_to_show(account.region, given.query.region) }
+  }
+}
+
+fn region_to_show(own: Text?, asked: Text?) -> Text? {
+  // A manager gets their own region or nothing, and everyone else gets what they ask for.
+  claim fails == (own is not none and asked is not none and asked != own)
+  claim if succeeds {
+    result == if own is none { asked } else { own }
+  }
+
+  if own is none { return asked }
+  if asked is some(other) and own != other { fail error.forbidden("that isn't your region") }
+  own
+}
 
 // The first migration adds this account, which is an admin.
 pub const admin_id = 1
@@ -76,3 +108,17 @@ Products is tables.Shared { name = "product" }
 
 pub fn products() -> sql.Rows<Products> { Products.rows().read_only() }
 pub fn products_to_load(_: Analyst) -> sql.Writable<Products, sql.Everyone> { Products.rows() }
+
+// Figures are read through a Reader, so a manager's statements only reach their own region.
+
+pub type InvoiceLines {}
+InvoiceLines is tables.Shared { name = "invoice_line" }
+
+pub fn invoice_lines(reader: Reader) -> sql.Rows<InvoiceLines> {
+  all = InvoiceLines.rows().read_only()
+  if reader.region is some(region) { all.where("region = {region}") } else { all }
+}
+
+pub fn invoice_lines_to_load(_: Analyst) -> sql.Writable<InvoiceLines, sql.Everyone> {
+  InvoiceLines.rows()
+}

@@ -46,5 +46,21 @@ pub Migrations is db.Schema {
           add constraint only_managers_have_a_region check ((role = 'manager') = (region is not null))
         """,
     ),
+    db.step(
+      "create_invoice_line",
+      """
+        create table invoice_line (
+          invoice text not null,
+          line bigint not null,
+          date date not null,
+          region text not null references region,
+          product text not null references product,
+          quantity numeric(16, 3) not null,
+          amount numeric(15, 2) not null,
+          primary key (invoice, line));
+        create index invoice_line_by_date on invoice_line (date);
+        create index invoice_line_by_region on invoice_line (region, date)
+        """,
+    ),
   ]
 }

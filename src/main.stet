@@ -12,11 +12,13 @@ import ./access { Role }
 import ./accounts
 import ./catalog
 import ./database
+import ./ledger
 import ./refusal
 
 fn add_routes(edit router: http.Router<Text>) {
   accounts.add_routes(edit router)
   catalog.add_routes(edit router)
+  ledger.add_routes(edit router)
   router.health("/healthz", () => true)
 }
 

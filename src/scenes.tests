@@ -41,3 +41,20 @@ pub fn add_manager(name: Str, region: Str) -> TestClient {
     json.object().text("name", name).text("role", "manager").text("region", region).finish(),
   )
 }
+
+pub fn load(path: Str, header: Str, rows: [Str]) -> Reply {
+  post_csv(admin(), path, [header, rows.join("\n")])
+}
+
+pub fn load_lines(rows: [Str]) -> Reply {
+  load("/invoice-lines", "invoice,line,date,region,product,quantity,amount", rows)
+}
+
+// drink: cola, and hot: coffee and tea. food: jam.
+pub fn load_catalog() {
+  expect load("/regions", "code,name", ["north,North", "south,South"]).status() == 200
+  categories = ["drink,Drink,", "hot,Hot drinks,drink", "food,Food,"]
+  expect load("/categories", "code,name,parent", categories).status() == 200
+  products = ["coffee,Coffee,hot", "tea,Tea,hot", "cola,Cola,drink", "jam,Jam,food"]
+  expect load("/products", "code,name,category", products).status() == 200
+}
