@@ -122,3 +122,19 @@ pub fn invoice_lines(reader: Reader) -> sql.Rows<InvoiceLines> {
 pub fn invoice_lines_to_load(_: Analyst) -> sql.Writable<InvoiceLines, sql.Everyone> {
   InvoiceLines.rows()
 }
+
+pub type Rebates {}
+Rebates is tables.Shared { name = "rebate" }
+
+pub fn rebates(reader: Reader) -> sql.Rows<Rebates> {
+  all = Rebates.rows().read_only()
+  if reader.region is some(region) { all.where("region = {region}") } else { all }
+}
+
+pub fn rebates_to_load(_: Analyst) -> sql.Writable<Rebates, sql.Everyone> { Rebates.rows() }
+
+// A product costs the same in every region.
+pub type UnitCosts {}
+UnitCosts is tables.Shared { name = "unit_cost" }
+
+pub fn unit_costs_to_load(_: Analyst) -> sql.Writable<UnitCosts, sql.Everyone> { UnitCosts.rows() }

@@ -62,5 +62,28 @@ pub Migrations is db.Schema {
         create index invoice_line_by_region on invoice_line (region, date)
         """,
     ),
+    db.step(
+      "create_rebate",
+      """
+        create table rebate (
+          rebate text primary key,
+          date date not null,
+          region text not null references region,
+          product text not null references product,
+          amount numeric(15, 2) not null);
+        create index rebate_by_date on rebate (date);
+        create index rebate_by_region on rebate (region, date)
+        """,
+    ),
+    db.step(
+      "create_unit_cost",
+      """
+        create table unit_cost (
+          product text not null references product,
+          valid_from date not null,
+          cost numeric(19, 6) not null check (cost >= 0),
+          primary key (product, valid_from))
+        """,
+    ),
   ]
 }

@@ -1,4 +1,4 @@
-// What was sold.
+// What was sold, what was given back as rebates, and what it cost.
 import csv { Csv }
 import error
 import json { Json }
@@ -14,14 +14,25 @@ import ./upload { Code, Loaded, Paging }
 
 pub fn add_routes(edit router: http.Router<Text>) {
   router.query("GET /invoice-lines", list_invoice_lines)
-  router.with(upload.limits, loads => loads.change("POST /invoice-lines", load_invoice_lines))
+  router.query("GET /rebates", list_rebates)
+  router.read("GET /unit-costs", list_unit_costs)
+  router.with(upload.limits, loads => {
+    loads.change("POST /invoice-lines", load_invoice_lines)
+    loads.change("POST /rebates", load_rebates)
+    loads.change("POST /unit-costs", load_unit_costs)
+  })
+
   router.change("DELETE /invoices/:invoice*", delete_invoice)
+  router.change("DELETE /rebates/:rebate*", delete_rebate)
+  router.change("DELETE /unit-costs/:product*/:valid_from", delete_unit_cost)
 }
 
 type Money = Decimal(2)
 type Amount = Money where -1_000_000_000_000 <= it <= 1_000_000_000_000
 type Thousandths = Decimal(3)
 type Quantity = Thousandths where -1_000_000_000_000 <= it <= 1_000_000_000_000
+type Millionths = Decimal(6)
+type Cost = Millionths where 0 <= it <= 1_000_000_000_000
 
 data Filter is http.Query { product: Code? = none, period: Period? = none }
 
@@ -89,4 +100,80 @@ fn all_loaded(loaded: Int, sent: Int) -> Loaded {
   }
 
   Loaded { loaded }
+}
+
+// ## Rebates
+
+// A positive amount lowers the net price in the period that `date` is in.
+data Rebate is Csv, Json, Row {
+  rebate: Code,
+  date: Date,
+  region: Code,
+  product: Code,
+  amount: Amount,
+}
+
+fn list_rebates(reader: Reader, edit tx: Tx, filter: Filter, paging: Paging) -> Page<Rebate> {
+  var rows = access.rebates(reader)
+  if filter.product is some(product) { rows = rows.where("product = {product}") }
+  if filter.period is some(period) {
+    rows = rows.where("date between {period.first} and {period.last}")
+  }
+
+  tx.page<Rebate>(rows, "rebate", paging.page())
+}
+
+fn load_rebates(analyst: Analyst, edit tx: Tx, request: http.Request, body: http.Body) -> Loaded {
+  rebates = upload.rows<Rebate>(request, body)
+  upload.refuse_repeats(rebates, rebate => "rebate {rebate.rebate}")
+  catalog.require_known(edit tx, :region, rebates.map(rebate => rebate.region))
+  catalog.require_known(edit tx, :product, rebates.map(rebate => rebate.product))
+  loaded = tx.insert_all(access.rebates_to_load(analyst), rebates, """
+    (rebate) do update
+    set date = excluded.date, product = excluded.product, amount = excluded.amount
+    where rebate.region = excluded.region
+    """)
+
+  all_loaded(loaded, rebates.size)
+}
+
+fn delete_rebate(analyst: Analyst, edit tx: Tx, rebate: WithSlashes) {
+  tx.must_change("delete from {access.rebates_to_load(analyst)} where rebate = {rebate.text}")
+}
+
+// ## Unit costs
+
+// A cost applies until the product's next one does.
+data UnitCost is Csv, Json, Row { product: Code, valid_from: Date, cost: Cost }
+data OfProduct is http.Query { product: Code? = none }
+
+fn list_unit_costs(analyst: Analyst, filter: OfProduct, paging: Paging) -> Page<UnitCost> {
+  var rows = access.unit_costs_to_load(analyst).read_only()
+  if filter.product is some(product) { rows = rows.where("product = {product}") }
+  db.page<UnitCost>(rows, "product, valid_from", paging.page())
+}
+
+fn load_unit_costs(
+  analyst: Analyst,
+  edit tx: Tx,
+  request: http.Request,
+  body: http.Body,
+) -> Loaded {
+  costs = upload.rows<UnitCost>(request, body)
+  upload.refuse_repeats(costs, cost => "the cost of {cost.product} from {cost.valid_from}")
+  catalog.require_known(edit tx, :product, costs.map(cost => cost.product))
+  loaded = tx.insert_all(
+    access.unit_costs_to_load(analyst),
+    costs,
+    "(product, valid_from) do update set cost = excluded.cost",
+  )
+
+  Loaded { loaded }
+}
+
+fn delete_unit_cost(analyst: Analyst, edit tx: Tx, product: WithSlashes, valid_from: Date) {
+  tx.must_change("""
+    delete from {access.unit_costs_to_load(analyst)}
+    where product = {product.text} and valid_from = {valid_from}
+    """)
 }

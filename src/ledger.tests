@@ -1,6 +1,6 @@
 import keys
 import server/scenarios { TestClient }
-import ./scenes { add_manager, admin, load_catalog, load_lines, with_server }
+import ./scenes { add_manager, admin, load_catalog, load_costs, load_lines, with_server }
 
 with scenarios
 with keys.Keys, KeyChecks = scenes.fake_keys()
@@ -76,5 +76,33 @@ test "a load that's cut short and sent again counts each line once" {
     expect count_lines(admin()) is 0 | 2
     expect load_lines([north_line, south_line]).status() == 200
     expect count_lines(admin()) == 2
+  })
+}
+
+test "a rebate is replaced by its code, and stays in its region" {
+  with_server(() => {
+    load_catalog()
+    _ = scenes.load_rebates(["R1,2026-01-05,north,tea,5", "R2,2026-01-05,south,tea,7"])
+    expect scenes.load_rebates(["R1,2026-02-05,north,jam,6.50"]).status() == 200
+    expect scenes.load_rebates(["R2,2026-01-05,north,tea,7"]).status() == 409
+    expect scenes.load_rebates(["R3,2026-01-05,north,tea,1", "R3,2026-01-06,north,tea,2"]).status()
+      == 400
+    expect add_manager("mo", "north").get("/rebates").json_at("items")
+      == `[{"rebate":"R1","date":"2026-02-05","region":"north","product":"jam","amount":6.50}]`
+    expect admin().get("/rebates?period=2026-01&product=tea").text_at("items.0.rebate") == "R2"
+    expect admin().delete("/rebates/R1").status() == 204
+    expect admin().get("/rebates").int_at("items.size") == 1
+  })
+}
+
+test "a unit cost is replaced by its product and day, and can't be negative" {
+  with_server(() => {
+    load_catalog()
+    _ = load_costs(["tea,2026-01-01,1", "tea,2026-02-01,2", "jam,2026-01-01,0"])
+    expect load_costs(["tea,2026-02-01,0.012345"]).status() == 200
+    expect load_costs(["tea,2026-03-01,-1"]).status() == 400
+    expect admin().delete("/unit-costs/tea/2026-01-01").status() == 204
+    expect admin().get("/unit-costs?product=tea").json_at("items")
+      == `[{"product":"tea","valid_from":"2026-02-01","cost":0.012345}]`
   })
 }

@@ -50,6 +50,12 @@ pub fn load_lines(rows: [Str]) -> Reply {
   load("/invoice-lines", "invoice,line,date,region,product,quantity,amount", rows)
 }
 
+pub fn load_rebates(rows: [Str]) -> Reply {
+  load("/rebates", "rebate,date,region,product,amount", rows)
+}
+
+pub fn load_costs(rows: [Str]) -> Reply { load("/unit-costs", "product,valid_from,cost", rows) }
+
 // drink: cola, and hot: coffee and tea. food: jam.
 pub fn load_catalog() {
   expect load("/regions", "code,name", ["north,North", "south,South"]).status() == 200
