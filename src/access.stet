@@ -137,4 +137,5 @@ pub fn rebates_to_load(_: Analyst) -> sql.Writable<Rebates, sql.Everyone> { Reba
 pub type UnitCosts {}
 UnitCosts is tables.Shared { name = "unit_cost" }
 
+pub fn unit_costs(_: Reader) -> sql.Rows<UnitCosts> { UnitCosts.rows().read_only() }
 pub fn unit_costs_to_load(_: Analyst) -> sql.Writable<UnitCosts, sql.Everyone> { UnitCosts.rows() }

@@ -50,6 +50,19 @@ pub Effects is Json
 
 pub const no_effects = Effects { price: 0, cost: 0, volume: 0, mix: 0, launched: 0, dropped: 0 }
 
+pub type Effect = price | cost | volume | mix | launched | dropped
+
+pub fn Effects.get(self, effect: Effect) -> Cents {
+  match effect {
+    :price => @price
+    :cost => @cost
+    :volume => @volume
+    :mix => @mix
+    :launched => @launched
+    :dropped => @dropped
+  }
+}
+
 pub fn Effects.total(self) -> Int { @price + @cost + @volume + @mix + @launched + @dropped }
 
 pub type Bridge {
@@ -80,4 +93,48 @@ pub fn Bridge.new(base: Profit, current: Profit, effects: Effects) -> Bridge {
   claim if succeeds { result.effects == effects }
 
   Bridge { base, current, change: cents(current.profit - base.profit), effects }
+}
+
+// ## Adding bridges up
+
+// Whether each profit and each effect of `whole` is the sum of the parts'.
+pub spec fn is_sum(whole: Bridge, parts: [Bridge]) -> Bool {
+  whole.base.profit == parts.sum(part => part.base.profit)
+    and whole.current.profit == parts.sum(part => part.current.profit)
+    and whole.change == parts.sum(part => part.change)
+    and every effect: Effect {
+      whole.effects.get(effect) == parts.sum(part => part.effects.get(effect))
+    }
+}
+
+pub fn sum(parts: [Bridge]) -> Bridge {
+  claim if succeeds { is_sum(result, parts) }
+
+  var whole = Bridge(Profit(0, 0, 0), Profit(0, 0, 0), no_effects)
+  for at, part in parts {
+    invariant is_sum(whole, parts[..at])
+
+    whole = Bridge(
+      whole.base.plus(part.base),
+      whole.current.plus(part.current),
+      whole.effects.plus(part.effects),
+    )
+  }
+
+  whole
+}
+
+fn Profit.plus(self, other: Profit) -> Profit {
+  Profit(cents(@sales + other.sales), cents(@rebates + other.rebates), cents(@cost + other.cost))
+}
+
+fn Effects.plus(self, other: Effects) -> Effects {
+  Effects {
+    price: cents(@price + other.price),
+    cost: cents(@cost + other.cost),
+    volume: cents(@volume + other.volume),
+    mix: cents(@mix + other.mix),
+    launched: cents(@launched + other.launched),
+    dropped: cents(@dropped + other.dropped),
+  }
 }

@@ -14,11 +14,13 @@ import ./catalog
 import ./database
 import ./ledger
 import ./refusal
+import ./reports
 
 fn add_routes(edit router: http.Router<Text>) {
   accounts.add_routes(edit router)
   catalog.add_routes(edit router)
   ledger.add_routes(edit router)
+  reports.add_routes(edit router)
   router.health("/healthz", () => true)
 }
 

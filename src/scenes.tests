@@ -64,3 +64,28 @@ pub fn load_catalog() {
   products = ["coffee,Coffee,hot", "tea,Tea,hot", "cola,Cola,drink", "jam,Jam,food"]
   expect load("/products", "code,name,category", products).status() == 200
 }
+
+// Sales rise from January to February, and profit falls. In the north, tea replaces coffee, tea
+// has a rebate, cola is dropped and jam is launched. The south sells jam in both months.
+pub fn load_two_months() {
+  load_catalog()
+  costs = load_costs([
+    "coffee,2026-01-01,4",
+    "coffee,2026-02-01,4.50",
+    "tea,2026-01-01,18",
+    "cola,2026-01-01,1",
+    "jam,2026-01-01,2",
+  ])
+  lines = load_lines([
+    "N1,1,2026-01-01,north,coffee,100,1000",
+    "N1,2,2026-01-01,north,tea,100,2000",
+    "N2,1,2026-01-31,north,cola,40,100",
+    "N3,1,2026-02-01,north,coffee,60,660",
+    "N3,2,2026-02-01,north,tea,160,3200",
+    "N4,1,2026-02-28,north,jam,10,50",
+    "S1,1,2026-01-15,south,jam,50,250",
+    "S2,1,2026-02-15,south,jam,70,350",
+  ])
+  rebates = load_rebates(["R1,2026-02-28,north,tea,160"])
+  expect [costs, lines, rebates].all(reply => reply.status() == 200)
+}

@@ -12,7 +12,7 @@ import ./bridge { Bridge, Cents, Effects, Profit, TooLarge, cents, no_effects }
 // What one product did in one period. The quantity is net of returns, in any fixed unit.
 pub data Trade { quantity: Int, money: Profit }
 
-pub data Product { code: Text, category: Text, base: Trade, current: Trade }
+pub data Product { code: Text, name: Text, category: Text, base: Trade, current: Trade }
 
 fn Trade.is_sold(self) -> Bool { @quantity > 0 }
 fn Product.is_continuing(self) -> Bool { @base.is_sold() and @current.is_sold() }

@@ -3,7 +3,7 @@ fn trade(quantity: Int, sales: Cents, cost: Cents, rebates: Cents = 0) -> Trade 
 }
 
 fn product(base: Trade, current: Trade) -> Product {
-  Product { code: "p", category: "c", base, current }
+  Product { code: "p", name: "P", category: "c", base, current }
 }
 
 fn effects(products: [Product]) -> List<Effects> { explain(products).map(each => each.effects) }

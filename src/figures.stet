@@ -1,0 +1,83 @@
+// Adds up what each product did in two periods.
+import error
+import sql { Row }
+import time { Date }
+import server/db { Tx }
+import ./access { Reader }
+import ./bridge { Profit, TooLarge, cents }
+import ./period { Period }
+import ./refusal
+import ./variance { Product, Trade }
+
+// Returns the products that have an invoice line or a rebate in either period, in order of code.
+pub fn products(edit tx: Tx, reader: Reader, base: Period, current: Period) -> List<Product> {
+  var by_code = Map<Text, Product>()
+  for sums in sums_in(edit tx, reader, base) {
+    by_code.get_or_insert_by(sums.code, () => sums.idle_product()).base = sums.trade()
+  }
+
+  for sums in sums_in(edit tx, reader, current) {
+    by_code.get_or_insert_by(sums.code, () => sums.idle_product()).current = sums.trade()
+  }
+
+  by_code.values().sorted_by(product => product.code[..])
+}
+
+// Money is in cents, and the quantity in thousandths.
+data Sums is Row {
+  code: Text,
+  name: Text,
+  category: Text,
+  quantity: i128,
+  sales: i128,
+  rebates: i128,
+  cost: i128,
+  first_day_without_cost: Date?,
+}
+
+// Each line's cost is rounded by itself, so that a profit is the sum of its regions' and its days'.
+fn sums_in(edit tx: Tx, reader: Reader, period: Period) -> List<Sums> {
+  tx.all<Sums>("""
+    with sold as (
+      select product, sum(quantity) as quantity, sum(amount) as sales,
+        sum(round(quantity * latest.cost, 2)) as cost,
+        min(date) filter (where latest.cost is null and quantity <> 0) as first_day_without_cost
+      from {access.invoice_lines(reader)}
+      left join lateral (
+        select cost from {access.unit_costs(reader)}
+        where unit_cost.product = invoice_line.product and valid_from <= invoice_line.date
+        order by valid_from desc limit 1) latest on true
+      where date between {period.first} and {period.last}
+      group by product
+    ), rebated as (
+      select product, sum(amount) as rebates from {access.rebates(reader)}
+      where date between {period.first} and {period.last}
+      group by product
+    )
+    select code, name, category, first_day_without_cost,
+      trunc(coalesce(quantity, 0) * 1000) as quantity, trunc(coalesce(sales, 0) * 100) as sales,
+      trunc(coalesce(rebates, 0) * 100) as rebates, trunc(coalesce(cost, 0) * 100) as cost
+    from sold full join rebated on sold.product = rebated.product
+    join {access.products()} on code = coalesce(sold.product, rebated.product)
+    order by code
+    """)
+}
+
+fn Sums.idle_product(self) -> Product {
+  idle = Trade { quantity: 0, money: Profit(0, 0, 0) }
+  Product { code: @code, name: @name, category: @category, base: idle, current: idle }
+}
+
+fn Sums.trade(self) -> Trade {
+  claim if @first_day_without_cost is not none { fails }
+
+  if @first_day_without_cost is some(day) {
+    missing = error.conflict(code: "missing_cost")
+    fail refusal.naming(missing, `there's no unit cost for {name}`, "{@code} on {day}")
+  }
+
+  Trade {
+    quantity: Int.of(@quantity) else fail TooLarge {},
+    money: Profit(cents(@sales), cents(@rebates), cents(@cost)),
+  }
+}

@@ -1,0 +1,111 @@
+import json
+import keys
+import server/scenarios { Reply }
+import ./bridge { Effects, no_effects }
+import ./scenes {
+  add_manager, admin, load_catalog, load_costs, load_lines, load_two_months, with_server,
+}
+
+with scenarios
+with keys.Keys, KeyChecks = scenes.fake_keys()
+
+const months: Str = "base=2026-01&current=2026-02"
+
+fn effects_at(reply: Reply, path: Str) -> Effects {
+  json.decode<Effects>(reply.json_at("{path}.effects_cents"))
+}
+
+// These were worked out by hand.
+const north = Effects {
+  price: -100_00,
+  cost: -30_00,
+  volume: 80_00,
+  mix: -200_00,
+  launched: 30_00,
+  dropped: -60_00,
+}
+
+const company = Effects {
+  price: -100_00,
+  cost: -30_00,
+  volume: 190_00,
+  mix: -220_00,
+  launched: 0,
+  dropped: -60_00,
+}
+
+test "a bridge explains why sales rose and profit fell" {
+  with_server(() => {
+    load_two_months()
+    report = admin().get("/bridge?{months}")
+    expect report.text_at("scope.current") == "2026-02-01..2026-02-28"
+    expect report.json_at("total.base_cents")
+      == `{"sales":335000,"rebates":0,"cost":234000,"profit":101000}`
+    expect report.json_at("total.current_cents")
+      == `{"sales":426000,"rebates":16000,"cost":331000,"profit":79000}`
+    expect report.int_at("total.change_cents") == -220_00
+    expect effects_at(report, "total") == company
+    expect effects_at(admin().get("/bridge?{months}&region=north"), "total") == north
+  })
+}
+
+test "a period compared with itself, or an empty one with another, gives zeros" {
+  with_server(() => {
+    load_two_months()
+    for periods in ["base=2026-Q1&current=2026-Q1", "base=2019&current=2020"] {
+      expect effects_at(admin().get("/bridge?{periods}"), "total") == no_effects
+    }
+  })
+}
+
+test "a manager's bridge is their own region's" {
+  with_server(() => {
+    load_two_months()
+    mo = add_manager("mo", "north")
+    expect effects_at(mo.get("/bridge?{months}"), "total") == north
+    expect mo.get("/bridge?{months}&region=south").status() == 403
+    expect mo.get("/bridge?{months}&region=west").status() == 403
+  })
+}
+
+test "a report needs two periods, and a region that exists" {
+  with_server(() => {
+    for query in [
+      "base=2026",
+      "base=2026&current=soon",
+      "base=0000&current=2026",
+      "{months}&region=west",
+    ] {
+      expect admin().get("/bridge?{query}").status() == 400
+    }
+  })
+}
+
+test "a sale with no cost stops the report until the cost is loaded" {
+  with_server(() => {
+    load_catalog()
+    _ = load_costs(["tea,2026-01-11,1"])
+    _ = load_lines([
+      "A,1,2026-01-10,north,tea,1,5",
+      "B,1,2026-01-11,north,tea,1,5",
+      "C,1,2026-01-01,north,jam,0,-1",  // A credit with no quantity needs no cost.
+    ])
+
+    refused = admin().get("/bridge?{months}")
+    expect refused.status() == 409
+    expect refused.text_at("error") == "there's no unit cost for tea on 2026-01-10"
+    expect admin().get("/bridge?{months}&region=south").status() == 200
+
+    _ = load_costs(["tea,2025-06-01,0.125"])
+    expect admin().get("/bridge?{months}").int_at("total.base_cents.cost") == 1_13
+  })
+}
+
+test "a figure that's too large is refused, and not wrapped or rounded" {
+  with_server(() => {
+    load_catalog()
+    _ = load_costs(["tea,2026-01-01,1000000000000"])
+    _ = load_lines(["A,1,2026-01-10,north,tea,1000000000000,1000000000000"])
+    expect admin().get("/bridge?{months}").text_at("code") == "too_large"
+  })
+}
