@@ -109,3 +109,33 @@ test "a figure that's too large is refused, and not wrapped or rounded" {
     expect admin().get("/bridge?{months}").text_at("code") == "too_large"
   })
 }
+
+test "drilling down shows the figures that the level above had" {
+  with_server(() => {
+    load_two_months()
+    mo = add_manager("mo", "north")
+    top = mo.get("/bridge?{months}")
+    drink = mo.get("/bridge?{months}&category=drink")
+    hot = mo.get("/bridge?{months}&category=hot")
+
+    expect top.text_at("categories.0.code") == "drink" and top.int_at("products.size") == 0
+    expect effects_at(top, "categories.0") == Effects { ..north, launched: 0 }
+    expect effects_at(top, "categories.1") == Effects { ..no_effects, launched: 30_00 }
+    expect effects_at(drink, "total") == effects_at(top, "categories.0")
+    expect effects_at(drink, "products.0") == Effects { ..no_effects, dropped: -60_00 }
+    expect effects_at(hot, "total") == effects_at(drink, "categories.0")
+    expect effects_at(hot, "products.0")
+      == Effects { ..no_effects, price: 60_00, cost: -30_00, volume: 60_00, mix: -300_00 }
+    expect hot.json_at("products.0.current_quantity") == "60.000"
+    expect mo.get("/bridge?{months}&category=cold").status() == 400
+  })
+}
+
+test "a product that's moved takes both periods to its new category" {
+  with_server(() => {
+    load_two_months()
+    _ = scenes.load("/products", "code,name,category", ["cola,Cola,food"])
+    expect effects_at(admin().get("/bridge?{months}&category=food"), "total").dropped == -60_00
+    expect effects_at(admin().get("/bridge?{months}"), "total") == company
+  })
+}
