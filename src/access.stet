@@ -40,6 +40,11 @@ pub Reader is verbs.Caller<Text> {
   }
 }
 
+// Fails for a region that this reader doesn't cover.
+pub fn Reader.narrowed_to(self, region: Str) -> Reader {
+  Reader { region: region_to_show(@region, region) }
+}
+
 fn region_to_show(own: Text?, asked: Text?) -> Text? {
   // A manager gets their own region or nothing, and everyone else gets what they ask for.
   claim fails == (own is not none and asked is not none and asked != own)

@@ -124,6 +124,32 @@ pub fn sum(parts: [Bridge]) -> Bridge {
   whole
 }
 
+// For parts that were each explained by themselves, as regions are, returns what has to be added to
+// their effects to get the whole's. It only moves cents from one effect to another.
+pub fn between(whole: Bridge, parts: [Bridge]) -> Effects {
+  claim if succeeds { result.total() == 0 }
+  claim if succeeds {
+    every effect: Effect {
+      whole.effects.get(effect) == parts.sum(part => part.effects.get(effect)) + result.get(effect)
+    }
+  }
+
+  together = sum(parts)
+  if together.change != whole.change { panic("each line and rebate is in exactly one part") }
+  whole.effects.plus(together.effects.negated())
+}
+
+fn Effects.negated(self) -> Effects {
+  Effects {
+    price: -@price,
+    cost: -@cost,
+    volume: -@volume,
+    mix: -@mix,
+    launched: -@launched,
+    dropped: -@dropped,
+  }
+}
+
 fn Profit.plus(self, other: Profit) -> Profit {
   Profit(cents(@sales + other.sales), cents(@rebates + other.rebates), cents(@cost + other.cost))
 }

@@ -6,7 +6,7 @@ import sql { Row }
 import server/db { Page, Tx }
 import server/http { SignedIn, WithSlashes }
 import server/verbs { Verbs }
-import ./access { Analyst }
+import ./access { Analyst, Reader }
 import ./refusal
 import ./tree { Category }
 import ./upload { Code, Loaded, Name, Paging }
@@ -29,10 +29,17 @@ pub fn add_routes(edit router: http.Router<Text>) {
 
 // ## Regions
 
-data Region is Csv, Json, Row { code: Code, name: Name }
+pub data Region { code: Code, name: Name }
+pub Region is Csv, Json, Row
 
 fn list_regions(_: SignedIn<Text>, paging: Paging) -> Page<Region> {
   db.page<Region>(access.regions(), "code", paging.page())
+}
+
+pub fn regions_of(edit tx: Tx, reader: Reader) -> List<Region> {
+  var rows = access.regions()
+  if reader.region is some(code) { rows = rows.where("code = {code}") }
+  tx.all<Region>("select * from {rows} order by code")
 }
 
 fn load_regions(analyst: Analyst, edit tx: Tx, request: http.Request, body: http.Body) -> Loaded {

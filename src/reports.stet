@@ -6,7 +6,7 @@ import server/db { Tx }
 import server/http
 import server/verbs { Verbs }
 import ./access { Reader }
-import ./bridge { TooLarge }
+import ./bridge { Bridge, Effects, TooLarge }
 import ./catalog
 import ./drill { Level }
 import ./figures
@@ -17,6 +17,7 @@ import ./upload { Code }
 pub fn add_routes(edit router: http.Router<Text>) {
   router.with(http.Options { cpu: 2s, time_limit: 2m }, reports => {
     reports.query("GET /bridge", show_bridge)
+    reports.query("GET /bridge/regions", show_regions)
   })
 }
 
@@ -53,4 +54,31 @@ fn show_bridge(reader: Reader, edit tx: Tx, question: Question) -> BridgeReport 
 fn level_for(edit tx: Tx, reader: Reader, scope: Scope, tree: Tree) -> Level {
   products = figures.products(edit tx, reader, scope.base, scope.current)
   drill.level(drill.product_rows(products), tree, scope.category)
+}
+
+data RegionRow is Json { code: Text, name: Text, bridge: Flat<Bridge> }
+
+data RegionsReport is Json {
+  scope: Scope,
+  total: Bridge,
+  regions: List<RegionRow>,
+  between_regions_cents: Effects,
+}
+
+// Each region is explained by itself, so its row is just what its manager sees.
+fn show_regions(reader: Reader, edit tx: Tx, question: Question) -> RegionsReport {
+  scope = scope_of(edit tx, reader, question)
+  tree = Tree(catalog.all_categories(edit tx))
+  {
+    total = level_for(edit tx, reader, scope, tree).total
+    regions = catalog.regions_of(edit tx, reader).map(region => {
+      level = level_for(edit tx, reader.narrowed_to(region.code), scope, tree)
+      RegionRow { code: region.code, name: region.name, bridge: Flat(level.total) }
+    })
+
+    between_regions_cents = bridge.between(total, regions.map(row => row.bridge.value))
+    RegionsReport { scope, total, regions, between_regions_cents }
+  } catch TooLarge(_) {
+    fail too_large()
+  }
 }

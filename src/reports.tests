@@ -139,3 +139,22 @@ test "a product that's moved takes both periods to its new category" {
     expect effects_at(admin().get("/bridge?{months}"), "total") == company
   })
 }
+
+test "the regions add up to the company, and a manager gets only their own" {
+  with_server(() => {
+    load_two_months()
+    report = admin().get("/bridge/regions?{months}")
+    expect effects_at(report, "total") == company and effects_at(report, "regions.0") == north
+    expect effects_at(report, "regions.1") == Effects { ..no_effects, volume: 60_00 }
+
+    // Jam is new to the north, but not to the company.
+    expect json.decode<Effects>(report.json_at("between_regions_cents"))
+      == Effects { ..no_effects, launched: -30_00, volume: 50_00, mix: -20_00 }
+
+    own = add_manager("mo", "north").get("/bridge/regions?{months}")
+    expect own.int_at("regions.size") == 1
+      and own.json_at("regions.0") == report.json_at("regions.0")
+    expect effects_at(own, "total") == north
+    expect json.decode<Effects>(own.json_at("between_regions_cents")) == no_effects
+  })
+}
