@@ -62,3 +62,13 @@ pub fn level(rows: [ProductRow], tree: Tree, category: Text?) -> Level {
     bridge.sum(categories.map(row => row.bridge.value) + products.map(row => row.bridge.value))
   Level { total, categories, products }
 }
+
+// Returns the products that are anywhere below `category`.
+pub fn below(take rows: List<ProductRow>, tree: Tree, category: Text?) -> List<ProductRow> {
+  if category is some(top) {
+    branch = Set.of(tree.branch(top))
+    rows.retain(row => branch.has(row.category))
+  }
+
+  rows
+}

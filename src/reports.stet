@@ -8,6 +8,7 @@ import server/verbs { Verbs }
 import ./access { Reader }
 import ./bridge { Bridge, Effects, TooLarge }
 import ./catalog
+import ./causes { Ranking }
 import ./drill { Level }
 import ./figures
 import ./period { Period }
@@ -18,6 +19,7 @@ pub fn add_routes(edit router: http.Router<Text>) {
   router.with(http.Options { cpu: 2s, time_limit: 2m }, reports => {
     reports.query("GET /bridge", show_bridge)
     reports.query("GET /bridge/regions", show_regions)
+    reports.query("GET /causes", show_causes)
   })
 }
 
@@ -78,6 +80,24 @@ fn show_regions(reader: Reader, edit tx: Tx, question: Question) -> RegionsRepor
 
     between_regions_cents = bridge.between(total, regions.map(row => row.bridge.value))
     RegionsReport { scope, total, regions, between_regions_cents }
+  } catch TooLarge(_) {
+    fail too_large()
+  }
+}
+
+type Limit = Int where 1 <= it <= 100
+data HowMany is http.Query { limit: Limit = 5 }
+
+data CausesReport is Json { scope: Scope, total: Bridge, ranking: Flat<Ranking> }
+
+fn show_causes(reader: Reader, edit tx: Tx, question: Question, wanted: HowMany) -> CausesReport {
+  scope = scope_of(edit tx, reader, question)
+  tree = Tree(catalog.all_categories(edit tx))
+  {
+    products = figures.products(edit tx, reader, scope.base, scope.current)
+    rows = drill.below(drill.product_rows(products), tree, scope.category)
+    total = bridge.sum(rows.map(row => row.bridge.value))
+    CausesReport { scope, total, ranking: Flat(causes.rank(rows, wanted.limit)) }
   } catch TooLarge(_) {
     fail too_large()
   }

@@ -2,6 +2,7 @@ import json
 import keys
 import server/scenarios { Reply }
 import ./bridge { Effects, no_effects }
+import ./causes
 import ./scenes {
   add_manager, admin, load_catalog, load_costs, load_lines, load_two_months, with_server,
 }
@@ -156,5 +157,27 @@ test "the regions add up to the company, and a manager gets only their own" {
       and own.json_at("regions.0") == report.json_at("regions.0")
     expect effects_at(own, "total") == north
     expect json.decode<Effects>(own.json_at("between_regions_cents")) == no_effects
+  })
+}
+
+fn ranked(reply: Reply) -> List<Text> {
+  json.decode<List<causes.Cause>>(reply.json_at("causes"))
+    .map(cause => "{cause.effect} {cause.product else "-"} {cause.cents}")
+}
+
+test "a manager gets the biggest causes, and what the rest come to" {
+  with_server(() => {
+    load_two_months()
+    mo = add_manager("mo", "north")
+    report = mo.get("/causes?{months}")
+    expect ranked(report) == [
+      "mix coffee -30000", "price tea -16000", "mix tea 10000", "volume - 8000",
+      "price coffee 6000",
+    ]
+    expect report.int_at("rest_cents") == -60_00 and report.int_at("total.change_cents") == -280_00
+    expect ranked(mo.get("/causes?{months}&limit=1")) == ["mix coffee -30000"]
+    expect ranked(mo.get("/causes?{months}&category=food")) == ["launched jam 3000"]
+    expect ranked(mo.get("/causes?base=2026&current=2026")).is_empty()
+    expect mo.get("/causes?{months}&limit=0").status() == 400
   })
 }
