@@ -1,0 +1,128 @@
+// Tests that cross the routes: who may use which, and what happens when callers overlap.
+import tasks
+import server/access_test { Customer }
+import server/scenarios { kill, start }
+import ./scenes {
+  add_analyst, add_manager, admin, load, load_costs, load_lines, load_rebates, load_two_months,
+  post_csv, with_server,
+}
+
+with scenarios
+with Keys, KeyChecks = scenes.fake_keys()
+
+const months: Str = "base=2026-01&current=2026-02"
+
+const uploads: List<Text> = [
+  "/regions", "/categories", "/products", "/invoice-lines", "/rebates", "/unit-costs",
+]
+
+test "a manager can't load or delete anything, or list the costs or the accounts" {
+  with_server(() => {
+    load_two_months()
+    mo = add_manager("mo", "north")
+    for path in uploads + ["/accounts", "/accounts/1/token"] {
+      expect mo.post(path, "[]").status() == 403
+    }
+
+    for path in [
+      "/regions/south", "/categories/food", "/products/jam", "/invoices/N1", "/rebates/R1",
+      "/unit-costs/tea/2026-01-01", "/accounts/2",
+    ] {
+      expect mo.delete(path).status() == 403
+    }
+
+    expect mo.get("/unit-costs").status() == 403 and mo.get("/accounts").status() == 403
+  })
+}
+
+test "nothing that happens in another region changes what a manager sees" {
+  with_server(() => {
+    load_two_months()
+    mo = add_manager("mo", "north")
+    paths = ["/bridge", "/bridge/regions", "/causes", "/invoice-lines", "/rebates"]
+    seen = paths.map(path => mo.get("{path}?{months}").body)
+
+    // The first of these has no cost.
+    expect load_lines(["S3,1,2025-01-01,south,tea,1,5", "S4,1,2026-02-02,south,cola,900,4000"])
+        .status()
+      == 200
+    expect load_rebates(["R2,2026-01-02,south,tea,77"]).status() == 200
+    expect paths.map(path => mo.get("{path}?{months}").body) == seen
+    for path in paths {
+      expect mo.get("{path}?{months}&region=south").status() == 403
+    }
+  })
+}
+
+test "analysts who load the same file at once count it once, and no report sees half of it" {
+  with_server(() => {
+    load_two_months()
+    analysts = [add_analyst("ann"), add_analyst("bo")]
+    before = admin().get("/bridge/regions?{months}").body
+    file = [
+      "invoice,line,date,region,product,quantity,amount",
+      "X,1,2026-01-20,north,tea,1,30",
+      "Y,1,2026-02-20,south,tea,1,50",
+    ]
+
+    replies = tasks.map_index(6, at => {
+      if at < 2 {
+        post_csv(analysts[at], "/invoice-lines", file)
+      } else {
+        admin().get("/bridge/regions?{months}")
+      }
+    })
+
+    after = admin().get("/bridge/regions?{months}")
+    expect replies.all(reply => reply.status() == 200)
+    expect replies[2..].all(reply => reply.body == before or reply.body == after.body)
+    expect after.int_at("total.change_cents") == -200_00
+  })
+}
+
+test "what was loaded outlasts a restart" {
+  with_server(() => {
+    load_two_months()
+    kill()
+    start([])
+    expect admin().get("/bridge?{months}").int_at("total.change_cents") == -220_00
+  })
+}
+
+// Each region is a customer, whose manager mustn't reach another's rows.
+fn set_up_region(name: Str) -> Customer {
+  _ = load("/regions", "code,name", ["{name},{name}"])
+  _ = load("/categories", "code,name,parent", ["drink,Drink,"])
+  _ = load("/products", "code,name,category", ["tea,Tea,drink"])
+  _ = load_costs(["tea,2026-01-01,1"])
+  _ = load_lines(["{name},1,2026-01-01,{name},tea,2,9", "{name},2,2026-02-01,{name},tea,3,11"])
+  _ = load_rebates(["{name}-1,2026-01-01,{name},tea,1", "{name}-2,2026-02-01,{name},tea,2"])
+
+  _ = add_analyst("{name}'s analyst")
+  manager = add_manager(name, name)
+  for path in ["/bridge", "/bridge/regions", "/causes"] {
+    _ = manager.get("{path}?{months}&region={name}&category=drink")
+  }
+
+  for path in ["/invoice-lines", "/rebates"] {
+    _ = manager.get("{path}?period=2026&product=tea")
+    _ = manager.get("{path}?after={manager.get("{path}?limit=1").text_at("next")}")
+  }
+
+  Customer {
+    people: [manager],
+    staff: [admin()],
+    staff_only: ["/accounts/*", "/unit-costs/*", "/invoices/*", "/rebates/:rebate*"],
+    refused: [(manager, "POST PUT PATCH DELETE /*")],
+  }
+}
+
+// This finds each route by itself, including any that are added later.
+test "each route keeps regions apart" {
+  set_time_limit(5m)
+  access_test.run(with_server, set_up_region, [
+    :shared("/regions/*"),
+    :shared("/categories/*"),
+    :shared("/products/*"),
+  ])
+}
