@@ -1,0 +1,32 @@
+#!/usr/bin/env python3
+"""Loads a file of the largest size allowed, and reports on 100,000 products in one category."""
+import service
+
+MAX_BODY = 8 << 20
+CODES = [f"p{i}" for i in range(100_000)]
+PERIODS = "base=2026-01&current=2026-02"
+
+# Each product's price, cost and share all change, so each has as many causes as it can.
+lines = []
+for i, code in enumerate(CODES):
+    lines.append((f"a{i}", 1, "2026-01-15", "north", code, 1, 10))
+    lines.append((f"b{i}", 1, "2026-02-15", "south", code, 1 + i % 2, 9 * (1 + i % 2)))
+file = service.csv_file("invoice-lines", lines)
+assert MAX_BODY * 0.8 < len(file) <= MAX_BODY
+
+with service.running():
+    service.load("regions", [("north", "North"), ("south", "South")])
+    service.load("categories", [("all", "Everything", "")])
+    service.load("products", [(code, f"A product whose code is {code}", "all") for code in CODES])
+    service.load("unit-costs", [(code, f"2026-0{month}-01", 3 + month) for code in CODES for month in (1, 2)])
+    assert service.call("/invoice-lines", file.ljust(MAX_BODY, b"\n")) == (200, b'{"loaded":200000}')
+
+    level = service.get(f"/bridge?{PERIODS}&category=all")
+    assert len(level["products"]) == len(CODES)
+    assert level["total"]["effects_cents"] == {
+        "price": -150_000_00, "cost": -150_000_00, "volume": 300_000_00,
+        "mix": 0, "launched": 0, "dropped": 0,
+    }
+    assert service.get(f"/bridge/regions?{PERIODS}")["total"] == level["total"]
+    causes = service.get(f"/causes?{PERIODS}&limit=100")["causes"]
+    assert len(causes) == 100 and causes[0] == {"effect": "volume", "cents": 300_000_00}
