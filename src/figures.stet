@@ -37,7 +37,11 @@ data Sums is Row {
 
 // Each line's cost is rounded by itself, so that a profit is the sum of its regions' and its days'.
 fn sums_in(edit tx: Tx, reader: Reader, period: Period) -> List<Sums> {
-  tx.all<Sums>("""
+  claim if succeeds {
+    every each in result { each.first_day_without_cost is none }
+  }
+
+  sums = tx.all<Sums>("""
     with sold as (
       select product, sum(quantity) as quantity, sum(amount) as sales,
         sum(round(quantity * latest.cost, 2)) as cost,
@@ -61,6 +65,18 @@ fn sums_in(edit tx: Tx, reader: Reader, period: Period) -> List<Sums> {
     join {access.products()} on code = coalesce(sold.product, rebated.product)
     order by code
     """)
+
+  if sums.any(each => each.first_day_without_cost is not none) { fail missing_costs(sums) }
+  sums
+}
+
+// Names many products at once, so that an analyst needn't find them one report at a time.
+fn missing_costs(sums: [Sums]) -> error.Error {
+  missing = sums.filter_map(each => each.first_day_without_cost.map(day => "{each.code} on {day}"))
+  named = missing.first_items(100)
+  var list = named.join(", ")
+  if named.size < missing.size { list.add(", and {missing.size - named.size} more") }
+  refusal.naming(error.conflict(code: "missing_cost"), `there's no unit cost for {name}`, list)
 }
 
 fn Sums.idle_product(self) -> Product {
@@ -69,13 +85,6 @@ fn Sums.idle_product(self) -> Product {
 }
 
 fn Sums.trade(self) -> Trade {
-  claim if @first_day_without_cost is not none { fails }
-
-  if @first_day_without_cost is some(day) {
-    missing = error.conflict(code: "missing_cost")
-    fail refusal.naming(missing, `there's no unit cost for {name}`, "{@code} on {day}")
-  }
-
   Trade {
     quantity: Int.of(@quantity) else fail TooLarge {},
     money: Profit(cents(@sales), cents(@rebates), cents(@cost)),

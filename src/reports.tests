@@ -89,15 +89,17 @@ test "a sale with no cost stops the report until the cost is loaded" {
     _ = load_lines([
       "A,1,2026-01-10,north,tea,1,5",
       "B,1,2026-01-11,north,tea,1,5",
+      "B,2,2026-01-11,north,cola,1,5",
       "C,1,2026-01-01,north,jam,0,-1",  // A credit with no quantity needs no cost.
     ])
 
     refused = admin().get("/bridge?{months}")
     expect refused.status() == 409
-    expect refused.text_at("error") == "there's no unit cost for tea on 2026-01-10"
+    expect refused.text_at("error")
+      == "there's no unit cost for cola on 2026-01-11, tea on 2026-01-10"
     expect admin().get("/bridge?{months}&region=south").status() == 200
 
-    _ = load_costs(["tea,2025-06-01,0.125"])
+    _ = load_costs(["tea,2025-06-01,0.125", "cola,2026-01-11,0"])
     expect admin().get("/bridge?{months}").int_at("total.base_cents.cost") == 1_13
   })
 }
