@@ -148,12 +148,6 @@ proof fn equal_rates_round_alike(amount: Int, a: Growth, by_a: Int, b: Growth, b
   require a.base > 0 and is_rounded(by_a, amount * a.current, a.base)
   require b.base > 0 and is_rounded(by_b, amount * b.current, b.base)
   claim if a.base * b.current == a.current * b.base { by_a == by_b }
-
-  if a.base * b.current == a.current * b.base {
-    prove amount * a.current * b.base == amount * b.current * a.base
-    prove is_rounded(by_a, amount * a.current * b.base, a.base * b.base)
-    prove is_rounded(by_b, amount * b.current * a.base, a.base * b.base)
-  }
 }
 
 // Whether `amount` is within `halves` half cents of the exact fraction.
