@@ -23,3 +23,29 @@
 5. A regional manager sees only their own region's figures, and changes nothing.
 6. A file is loaded whole or not at all, and loading it again counts nothing twice.
 7. A sale whose cost is unknown is never reported as pure profit.
+
+## Other rules
+- There's one company and one currency, and a product costs the same in every region.
+- A product is sold in a period if its quantity there, net of returns, is above zero. A return is a
+  line with a negative quantity, and a credit note may have a quantity of zero.
+- A line costs its quantity times the unit cost in force on its date, rounded to a cent, with a half
+  going away from zero. That includes a return. So unit costs with fractions of a cent can show a
+  small cost effect though they didn't change.
+- If a line with a quantity has no unit cost, reports on its region and period get 409
+  `missing_cost`, whatever their category. The reply names up to 100 of the products.
+- Periods may overlap, differ in length, be empty or come in either order. Nothing is prorated.
+- Both periods are shown in today's tree of categories. It can't have a loop, and a product may be
+  at any level of it.
+- A category's volume and mix are its share of the region's or the company's. So a product that sold
+  the same while others grew has a volume effect, and a mix effect that cancels it.
+- Causes are ranked by size, up or down. Volume is one cause, and the other effects are one for each
+  product. Ties go by product code, with volume last, and a cause of zero isn't listed.
+- Invoice and rebate numbers have to be unique across regions and years. A row whose key is stored
+  for another region gets 409, so delete it first to move it.
+- Loading an invoice again keeps any of its lines that the new file lacks. Delete it first to lose them.
+- A file is refused if it has a key twice, an unknown code, or more decimal places than its column.
+  An amount, a quantity or a unit cost may be up to a trillion, and only a cost can't be negative.
+- A report with a figure of over 90 trillion gets 422 `too_large`.
+- A region, a category or a product that's in use can't be deleted.
+- A manager has one region. To change it, or a role, delete the account and add another. The first
+  admin's account can't be deleted, and a new token ends the account's last one.

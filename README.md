@@ -1,3 +1,117 @@
 # Price, volume and mix
 
-An HTTP service on Postgres that explains a change in gross profit.
+An HTTP service on Postgres that explains a change in gross profit as the effects of price, cost,
+volume, product mix, and products launched or dropped. Analysts load the data. Regional managers
+drill into their own figures, and get a ranked list of the biggest causes.
+
+## Running it
+Postgres 14 or later has to be installed.
+
+    export ADMIN_TOKEN=$(openssl rand -hex 16)
+    stet run        # serves http://127.0.0.1:8080, on a development database
+
+`stet release` builds a program in out/ that uses the database in DATABASE_URL. HOST and PORT say
+where it listens, and HOSTS lists the names that it answers to.
+
+In another shell with the same ADMIN_TOKEN, load two months:
+
+    api() { curl -s -H "Authorization: Bearer ${TOKEN:-$ADMIN_TOKEN}" "127.0.0.1:8080/$@"; echo; }
+    load() { to=$1; shift; printf '%s\n' "$@" | api $to -H 'Content-Type: text/csv' --data-binary @-; }
+
+    load regions code,name north,North
+    load categories code,name,parent drink,Drinks, hot,Hot,drink
+    load products code,name,category coffee,Coffee,hot tea,Tea,hot
+    load unit-costs product,valid_from,cost coffee,2026-01-01,4 coffee,2026-02-01,4.50 tea,2026-01-01,18
+    load invoice-lines invoice,line,date,region,product,quantity,amount \
+      N1,1,2026-01-10,north,coffee,100,1000 N1,2,2026-01-10,north,tea,100,2000 \
+      N2,1,2026-02-10,north,coffee,60,660 N2,2,2026-02-10,north,tea,160,3200
+    load rebates rebate,date,region,product,amount R1,2026-02-28,north,tea,160
+
+Then add a manager, and ask as them:
+
+    api accounts --json '{"name": "Mo", "role": "manager", "region": "north"}'
+    TOKEN=$(api accounts/2/token -X POST | cut -d'"' -f4)
+    api 'causes?base=2026-01&current=2026-02&limit=2'
+
+Sales rose by 860.00 and profit fell by 250.00, mostly because less of the blend was coffee:
+
+    {"scope": {"base": "2026-01-01..2026-01-31", "current": "2026-02-01..2026-02-28", "region": "north"},
+     "total": {
+       "base_cents": {"sales": 300000, "rebates": 0, "cost": 220000, "profit": 80000},
+       "current_cents": {"sales": 386000, "rebates": 16000, "cost": 315000, "profit": 55000},
+       "change_cents": -25000,
+       "effects_cents": {"price": -10000, "cost": -3000, "volume": 8000, "mix": -20000, "launched": 0, "dropped": 0}},
+     "causes": [
+       {"effect": "mix", "product": "coffee", "name": "Coffee", "cents": -30000},
+       {"effect": "price", "product": "tea", "name": "Tea", "cents": -16000}],
+     "rest_cents": 21000}
+
+## Reports
+Each takes `base` and `current`, which are periods such as `2026`, `2026-Q1`, `2026-03` or
+`2026-03-01..2026-03-15` (both days included), and may take `region` and `category`. A manager always
+gets their own region, and 403 if they ask for another. Money in a report is in whole cents.
+
+| Route | Beside the `total`, it has |
+|-|-|
+| `GET /bridge` | The same figures for the `categories` and `products` one level down |
+| `GET /bridge/regions` | The same figures for the `regions`, and `between_regions_cents` |
+| `GET /causes` | The biggest `causes` (5, or a `limit` of up to 100), and `rest_cents` for the others |
+
+Take a product with quantity q, price p (after rebates) and unit cost c, where 0 is the base period
+and 1 the current one. Q is the quantity of all the products that sold in both periods, in the
+region or the company. An effect is positive if it raised the profit.
+
+| Effect | For a product that sold in both periods |
+|-|-|
+| volume | (q0 × Q1/Q0 − q0) × (p0 − c0) |
+| mix | (q1 − q0 × Q1/Q0) × (p0 − c0) |
+| price | q1 × (p1 − p0) |
+| cost | q1 × (c0 − c1) |
+
+Any other product's whole change is `launched` if it sold in the current period, and otherwise
+`dropped`. A category is the sum of its products. Each region is explained by itself, so what's
+launched there may be volume and mix for the company. `between_regions_cents` holds that difference,
+and adds up to zero.
+
+## Loading
+Analysts POST a `text/csv` file with a header row, or a JSON array, of up to 8 MiB. It's saved whole or
+not at all, and a row replaces the stored one that has its key, shown here in bold. Load in this order.
+
+| POST or GET | Columns | DELETE |
+|-|-|-|
+| `/regions` | **code**, name | `/regions/CODE` |
+| `/categories` | **code**, name, parent (empty for a root) | `/categories/CODE` |
+| `/products` | **code**, name, category | `/products/CODE` |
+| `/unit-costs` | **product**, **valid_from**, cost (6 places) | `/unit-costs/PRODUCT/DAY` |
+| `/invoice-lines` | **invoice**, **line**, date, region, product, quantity (3 places), amount (2 places, for the whole line) | `/invoices/INVOICE` |
+| `/rebates` | **rebate**, date, region, product, amount | `/rebates/REBATE` |
+
+A list gives up to 1,000 `items`, and a `next` to send as `after`. Invoice lines and rebates can be
+filtered by `region`, `product` and `period`, and unit costs by `product`. Managers can list the
+first three, and their own region's lines and rebates.
+
+Admins can do what analysts can, and have `GET /accounts`, `POST /accounts` (with the role `manager`,
+`analyst` or `admin`), `POST /accounts/ID/token` and `DELETE /accounts/ID`.
+
+On four cores, 200,000 lines load in about 6 s. Comparing two years with 2 million lines and 100,000
+products takes 1 s for one of 20 regions, 9 s for the company, and 27 s for the table of regions.
+
+## What's proved
+These hold for every report that's given, starting from each product's totals for the two periods.
+- The six effects add up to the change in profit, to the cent, in every total and every row.
+- A product that sold in only one period is all launched or all dropped, with no price effect.
+- If each product's totals are the same in both periods, every effect is zero.
+- A product's price and cost effects are within half a cent of the formulas, and its volume within
+  one. Each of those, and mix, is exactly zero if what it measures didn't change.
+- A level's total is the sum of the rows shown under it, effect by effect. So is the company's, with
+  `between_regions_cents`.
+- The listed causes and `rest_cents` add up to the change. The step that picks the causes lists the
+  biggest first, and leaves out none that's bigger than one it lists.
+- The function that picks a caller's region never gives a manager another one, or the company.
+
+That the regions' changes add up to the company's is checked on every call.
+
+The rest is only tested: the SQL that works out the totals, finds missing costs and keeps to a
+region; that each product is shown under its own code, category and causes; that
+ordinary figures are never refused as too large; roles; and loading, with retries, crashes and
+overlapping callers. test/model.py compares every report with a plain model in exact fractions.
