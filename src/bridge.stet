@@ -97,14 +97,56 @@ pub fn Bridge.new(base: Profit, current: Profit, effects: Effects) -> Bridge {
 
 // ## Adding bridges up
 
-// Whether each profit and each effect of `whole` is the sum of the parts'.
+// Each amount that a bridge shows.
+pub type Figure =
+  | base_sales
+  | base_rebates
+  | base_cost
+  | base_profit
+  | current_sales
+  | current_rebates
+  | current_cost
+  | current_profit
+  | change
+  | price
+  | cost
+  | volume
+  | mix
+  | launched
+  | dropped
+
+pub spec fn Bridge.amount(self, figure: Figure) -> Int {
+  match figure {
+    :base_sales => @base.sales
+    :base_rebates => @base.rebates
+    :base_cost => @base.cost
+    :base_profit => @base.profit
+    :current_sales => @current.sales
+    :current_rebates => @current.rebates
+    :current_cost => @current.cost
+    :current_profit => @current.profit
+    :change => @change
+    :price => @effects.price
+    :cost => @effects.cost
+    :volume => @effects.volume
+    :mix => @effects.mix
+    :launched => @effects.launched
+    :dropped => @effects.dropped
+  }
+}
+
+// A field that's added to a bridge breaks this until it's a Figure too.
+pub proof fn figures_are_all_there_is(a: Bridge, b: Bridge) {
+  require every figure: Figure { a.amount(figure) == b.amount(figure) }
+  claim a == b
+
+  prove Figure.all.all(figure => a.amount(figure) == b.amount(figure))
+}
+
 pub spec fn is_sum(whole: Bridge, parts: [Bridge]) -> Bool {
-  whole.base.profit == parts.sum(part => part.base.profit)
-    and whole.current.profit == parts.sum(part => part.current.profit)
-    and whole.change == parts.sum(part => part.change)
-    and every effect: Effect {
-      whole.effects.get(effect) == parts.sum(part => part.effects.get(effect))
-    }
+  every figure: Figure {
+    whole.amount(figure) == parts.sum(part => part.amount(figure))
+  }
 }
 
 pub fn sum(parts: [Bridge]) -> Bridge {
@@ -127,16 +169,29 @@ pub fn sum(parts: [Bridge]) -> Bridge {
 // For parts that were each explained by themselves, as regions are, returns what has to be added to
 // their effects to get the whole's. It only moves cents from one effect to another.
 pub fn between(whole: Bridge, parts: [Bridge]) -> Effects {
-  claim if succeeds { result.total() == 0 }
-  claim if succeeds {
-    every effect: Effect {
-      whole.effects.get(effect) == parts.sum(part => part.effects.get(effect)) + result.get(effect)
-    }
-  }
+  claim if succeeds { result.total() == 0 and is_sum_with(whole, parts, result) }
 
   together = sum(parts)
-  if together.change != whole.change { panic("each line and rebate is in exactly one part") }
+  if together.base != whole.base or together.current != whole.current {
+    panic("each line and rebate is in exactly one part")
+  }
+
   whole.effects.plus(together.effects.negated())
+}
+
+// Like `is_sum`, with `extra` added to the parts' effects.
+pub spec fn is_sum_with(whole: Bridge, parts: [Bridge], extra: Effects) -> Bool {
+  every figure: Figure {
+    whole.amount(figure) - parts.sum(part => part.amount(figure)) == match figure {
+      :price => extra.price
+      :cost => extra.cost
+      :volume => extra.volume
+      :mix => extra.mix
+      :launched => extra.launched
+      :dropped => extra.dropped
+      else => 0
+    }
+  }
 }
 
 fn Effects.negated(self) -> Effects {

@@ -9,6 +9,7 @@ from fractions import Fraction
 import service
 
 EFFECTS = ["price", "cost", "volume", "mix", "launched", "dropped"]
+MONEY = ["sales", "rebates", "cost", "profit"]
 REGIONS = ["east", "north", "south"]
 rng = random.Random(2027)
 
@@ -42,29 +43,33 @@ def nearest(cents):
 
 
 def trade(product, region, period):
-    """Returns the quantity, and the net revenue and the cost in cents."""
+    """Returns the quantity, and the period's figures in cents."""
     def counts(on, where, what):
         return what == product and region in ("", where) and period[0] <= on <= period[1]
 
-    quantity = revenue = cost = 0
+    quantity = sales = cost = 0
     for _, _, on, where, what, units, amount in lines:
         if counts(on, where, what):
             _, unit_cost = max((start, c) for p, start, c in costs if p == product and start <= on)
             quantity += Fraction(units)
-            revenue += int(amount * 100)
+            sales += int(amount * 100)
             cost += nearest(Fraction(units) * Fraction(unit_cost) * 100)
-    revenue -= sum(int(amount * 100) for _, on, where, what, amount in rebates if counts(on, where, what))
-    return quantity, revenue, cost
+    rebated = sum(int(amount * 100) for _, on, where, what, amount in rebates if counts(on, where, what))
+    return quantity, {"sales": sales, "rebates": rebated, "cost": cost, "profit": sales - rebated - cost}
 
 
 def explain(region, base, current):
-    """Returns each product's effects, and its profit in each period."""
+    """Returns each product's effects, and its figures in each period."""
     trades = {p: (trade(p, region, base), trade(p, region, current)) for p in homes}
     both = [p for p, (old, new) in trades.items() if old[0] > 0 and new[0] > 0]
     explained = {}
-    for product, ((q0, r0, c0), (q1, r1, c1)) in trades.items():
-        figures = Counter(base=r0 - c0, current=r1 - c1)
-        change = figures["current"] - figures["base"]
+    for product, ((q0, old), (q1, new)) in trades.items():
+        r0, c0 = old["sales"] - old["rebates"], old["cost"]
+        r1, c1 = new["sales"] - new["rebates"], new["cost"]
+        change = new["profit"] - old["profit"]
+        figures = Counter()
+        for name in MONEY:
+            figures["base", name], figures["current", name] = old[name], new[name]
         if product in both:
             growth = sum(trades[p][1][0] for p in both) / sum(trades[p][0][0] for p in both)
             figures["price"] = r1 - nearest(r0 / q0 * q1)
@@ -88,8 +93,8 @@ def check(bridge, explained, products):
         return sum(explained[product][name] for product in products)
 
     assert bridge["effects_cents"] == {name: total(name) for name in EFFECTS}, bridge
-    assert bridge["base_cents"]["profit"] == total("base"), bridge
-    assert bridge["current_cents"]["profit"] == total("current"), bridge
+    for period in ["base", "current"]:
+        assert bridge[f"{period}_cents"] == {name: total((period, name)) for name in MONEY}, bridge
     assert bridge["change_cents"] == sum(bridge["effects_cents"].values()), bridge
 
 
