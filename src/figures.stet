@@ -11,16 +11,70 @@ import ./variance { Product, Trade }
 
 // Returns the products that have an invoice line or a rebate in either period, in order of code.
 pub fn products(edit tx: Tx, reader: Reader, base: Period, current: Period) -> List<Product> {
+  claim if succeeds { variance.is_in_order(result) }
+  claim if succeeds and base == current {
+    every product in result { product.base == product.current }
+  }
+
+  // Each period's totals go on its own side.
+  claim if succeeds {
+    any sums_in(_, whose, period) returned sums {
+      whose == reader and period == base and is_side_of(sums, result, :base)
+    }
+  }
+
+  claim if succeeds {
+    any sums_in(_, whose, period) returned sums {
+      whose == reader and period == current and is_side_of(sums, result, :current)
+    }
+  }
+
+  base_sums = sums_in(edit tx, reader, base)
+  if base == current { return side_by_side(base_sums, base_sums) }
+  side_by_side(base_sums, sums_in(edit tx, reader, current))
+}
+
+fn side_by_side(base: [Sums], current: [Sums]) -> List<Product> {
+  claim if succeeds { variance.is_in_order(result) }
+  claim if succeeds {
+    is_side_of(base, result, :base) and is_side_of(current, result, :current)
+  }
+
+  claim if succeeds {
+    every product in result { is_named_by(base, product) or is_named_by(current, product) }
+  }
+
+  claim if succeeds and base == current {
+    every product in result { product.base == product.current }
+  }
+
   var by_code = Map<Text, Product>()
-  for sums in sums_in(edit tx, reader, base) {
+  for at, sums in base {
+    invariant every done in base[..at] { by_code.has(done.code) }
+    invariant every code, product in by_code {
+      product.code == code and is_made_of(product, base[..at], [])
+    }
+
     by_code.get_or_insert_by(sums.code, () => sums.idle_product()).base = sums.trade()
   }
 
-  for sums in sums_in(edit tx, reader, current) {
+  for at, sums in current {
+    invariant every done in base { by_code.has(done.code) }
+    invariant every done in current[..at] { by_code.has(done.code) }
+    invariant every code, product in by_code {
+      product.code == code and is_made_of(product, base, current[..at])
+    }
+
     by_code.get_or_insert_by(sums.code, () => sums.idle_product()).current = sums.trade()
   }
 
-  by_code.values().sorted_by(product => product.code[..])
+  spec products = by_code.values()
+  prove products.all_distinct(product => product.code)
+  prove every product in products { is_made_of(product, base, current) }
+  prove is_side_of(base, products, :base) and is_side_of(current, products, :current)
+  sorted = by_code.values().sorted_by(product => product.code[..])
+  proof permutation_distinct(sorted, products, product => product.code)
+  sorted
 }
 
 // Money is in cents, and the quantity in thousandths.
@@ -89,4 +143,41 @@ fn Sums.trade(self) -> Trade {
     quantity: Int.of(@quantity) else fail TooLarge {},
     money: Profit(cents(@sales), cents(@rebates), cents(@cost)),
   }
+}
+
+// ## What the claims mean
+
+type Side = base | current
+
+// Whether each of one period's rows has a product, and each product has its own row's totals on
+// that side, or zeros if it has no row.
+spec fn is_side_of(rows: [Sums], products: [Product], side: Side) -> Bool {
+  (every row in rows { products.any(product => product.code == row.code) })
+    and every product in products { has_totals(rows, product, side) }
+}
+
+spec fn has_totals(rows: [Sums], product: Product, side: Side) -> Bool {
+  Trade { quantity, money } = if side == :base { product.base } else { product.current }
+  if rows.last_where(row => row.code == product.code) is some(row) {
+    quantity == row.quantity
+      and money.sales == row.sales
+      and money.rebates == row.rebates
+      and money.cost == row.cost
+  } else {
+    quantity == 0 and money.sales == 0 and money.rebates == 0 and money.cost == 0
+  }
+}
+
+spec fn is_named_by(rows: [Sums], product: Product) -> Bool {
+  rows.any(
+    row => row.code == product.code
+      and row.name == product.name
+      and row.category == product.category
+  )
+}
+
+spec fn is_made_of(product: Product, base: [Sums], current: [Sums]) -> Bool {
+  has_totals(base, product, :base)
+    and has_totals(current, product, :current)
+    and (is_named_by(base, product) or is_named_by(current, product))
 }

@@ -118,6 +118,13 @@ fn Growth.scale(self, amount: Int) -> Cents {
 // ## What the claims mean
 // These are written apart from the code above, so that one slip can't change both.
 
+// So no product is there twice.
+pub spec fn is_in_order(products: [Product]) -> Bool {
+  every j in 0..products.size {
+    every i in 0..j { products[i].code < products[j].code }
+  }
+}
+
 spec fn sold_in_both(product: Product) -> Bool {
   product.base.quantity > 0 and product.current.quantity > 0
 }
