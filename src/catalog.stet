@@ -8,7 +8,7 @@ import server/http { SignedIn, WithSlashes }
 import server/verbs { Verbs }
 import ./access { Analyst, Reader }
 import ./refusal
-import ./tree { Category }
+import ./tree { Category, Tree, Unrooted }
 import ./upload { Code, Loaded, Name, Paging }
 
 pub fn add_routes(edit router: http.Router<Text>) {
@@ -63,8 +63,12 @@ fn list_categories(_: SignedIn<Text>, paging: Paging) -> Page<Category> {
   db.page<Category>(access.categories(), "code", paging.page())
 }
 
-pub fn all_categories(edit tx: Tx) -> List<Category> {
-  tx.all<Category>("select * from {access.categories()} order by code")
+fn read_tree(edit tx: Tx) -> Tree {
+  Tree(tx.all<Category>("select * from {access.categories()} order by code"))
+}
+
+pub fn saved_tree(edit tx: Tx) -> Tree {
+  read_tree(edit tx) catch Unrooted(_) { panic("a loop of categories is never saved") }
 }
 
 // The whole tree is checked after the write, and a failure rolls that back. Transactions are
@@ -84,7 +88,7 @@ fn load_categories(
   )
 
   require_known(edit tx, :category, categories.filter_map(category => category.parent))
-  if tree.find_unrooted(all_categories(edit tx)) is some(code) {
+  _ = read_tree(edit tx) catch Unrooted { code } {
     fail refusal.naming(error.bad_request(code: "loop"), `the parents of {name} form a loop`, code)
   }
 

@@ -48,7 +48,7 @@ data BridgeReport is Json { scope: Scope, level: Flat<Level> }
 
 fn show_bridge(reader: Reader, edit tx: Tx, question: Question) -> BridgeReport {
   scope = scope_of(edit tx, reader, question)
-  tree = Tree(catalog.all_categories(edit tx))
+  tree = catalog.saved_tree(edit tx)
   level = level_for(edit tx, reader, scope, tree) catch TooLarge(_) { fail too_large() }
   BridgeReport { scope, level: Flat(level) }
 }
@@ -70,7 +70,7 @@ data RegionsReport is Json {
 // Each region is explained by itself, so its row is just what its manager sees.
 fn show_regions(reader: Reader, edit tx: Tx, question: Question) -> RegionsReport {
   scope = scope_of(edit tx, reader, question)
-  tree = Tree(catalog.all_categories(edit tx))
+  tree = catalog.saved_tree(edit tx)
   {
     total = level_for(edit tx, reader, scope, tree).total
     regions = catalog.regions_of(edit tx, reader).map(region => {
@@ -92,7 +92,7 @@ data CausesReport is Json { scope: Scope, total: Bridge, ranking: Flat<Ranking> 
 
 fn show_causes(reader: Reader, edit tx: Tx, question: Question, wanted: HowMany) -> CausesReport {
   scope = scope_of(edit tx, reader, question)
-  tree = Tree(catalog.all_categories(edit tx))
+  tree = catalog.saved_tree(edit tx)
   {
     products = figures.products(edit tx, reader, scope.base, scope.current)
     rows = drill.below(drill.product_rows(products), tree, scope.category)

@@ -28,7 +28,10 @@ test "every loop and missing parent among four categories is found" {
   choices: List<Int?> = [none, 0, 1, 2, 3, 4]
   for n in 0..6 * 6 * 6 * 6 {
     parents = [n, n / 6, n / 36, n / 216].map(digits => choices[digits % 6])
-    unrooted = [0, 1, 2, 3].first_where(at => not reaches_a_root(parents, at))
-    expect find_unrooted(numbered(parents)) == unrooted.map(at => "{at}")
+    if [0, 1, 2, 3].first_where(at => not reaches_a_root(parents, at)) is some(at) {
+      expect Tree(numbered(parents)) fails Unrooted { code: "{at}" }
+    } else {
+      expect Tree(numbered(parents)) succeeds
+    }
   }
 }
