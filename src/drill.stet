@@ -2,7 +2,7 @@
 // the sum of what's in it, so its figures are the same from wherever it's seen.
 import format { Flat }
 import json { Json }
-import ./bridge { Bridge }
+import ./bridge { Bridge, Effects, no_effects }
 import ./tree { Tree }
 import ./variance { Product }
 
@@ -27,6 +27,22 @@ pub data Level { total: Bridge, categories: List<CategoryRow>, products: List<Pr
 pub Level is Json
 
 pub fn product_rows(products: [Product]) -> List<ProductRow> {
+  claim if succeeds { are_rows_of(result, products) }
+
+  // A product that sold in only one period is all launched or all dropped, and has no price effect.
+  claim if succeeds {
+    every row in result {
+      if row.base_quantity <= 0 or row.current_quantity <= 0 { is_launched_or_dropped(row) }
+    }
+  }
+
+  // A period compared with itself gives all zeros.
+  claim if succeeds and products.all(product => product.base == product.current) {
+    every row in result {
+      row.bridge.value.change == 0 and row.bridge.value.effects == no_effects
+    }
+  }
+
   bridges = variance.explain(products)
   List.filled_by(products.size, at => ProductRow {
     code: products[at].code,
@@ -71,4 +87,28 @@ pub fn below(take rows: List<ProductRow>, tree: Tree, category: Text?) -> List<P
   }
 
   rows
+}
+
+// ## What the claims mean
+
+// Whether there's a row for each product, in the same order, with that product's own bridge.
+pub spec fn are_rows_of(rows: [ProductRow], products: [Product]) -> Bool {
+  rows.size == products.size and every at, product in products {
+    rows[at].code == product.code
+      and rows[at].name == product.name
+      and rows[at].category == product.category
+      and rows[at].base_quantity == Quantity.units(product.base.quantity)
+      and rows[at].current_quantity == Quantity.units(product.current.quantity)
+      and variance.explains(rows[at].bridge.value, product, products)
+  }
+}
+
+spec fn is_launched_or_dropped(row: ProductRow) -> Bool {
+  change = row.bridge.value.change
+  row.bridge.value.effects
+    == if row.current_quantity > 0 {
+      Effects { ..no_effects, launched: change }
+    } else {
+      Effects { ..no_effects, dropped: change }
+    }
 }

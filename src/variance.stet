@@ -25,13 +25,7 @@ data Growth { base: Int, current: Int }
 pub fn explain(products: [Product]) -> List<Bridge> {
   claim if succeeds { result.size == products.size }
   claim if succeeds {
-    every at, product in products { has_figures_of(result[at], product) }
-  }
-
-  claim if succeeds {
-    every at, product in products {
-      follows_the_rules(product, result[at].effects, base_units(products), current_units(products))
-    }
+    every at in 0..products.size { explains(result[at], products[at], products) }
   }
 
   // A period compared with itself gives all zeros.
@@ -123,6 +117,12 @@ pub spec fn is_in_order(products: [Product]) -> Bool {
   every j in 0..products.size {
     every i in 0..j { products[i].code < products[j].code }
   }
+}
+
+// Whether this is the right bridge for `product`, when it's one of `all`.
+pub spec fn explains(explained: Bridge, product: Product, all: [Product]) -> Bool {
+  has_figures_of(explained, product)
+    and follows_the_rules(product, explained.effects, base_units(all), current_units(all))
 }
 
 spec fn sold_in_both(product: Product) -> Bool {
