@@ -96,7 +96,7 @@ fn show_causes(reader: Reader, edit tx: Tx, question: Question, wanted: HowMany)
   {
     products = figures.products(edit tx, reader, scope.base, scope.current)
     rows = drill.below(drill.product_rows(products), tree, scope.category)
-    total = bridge.sum(rows.map(row => row.bridge.value))
+    total = drill.total_of(rows)
     CausesReport { scope, total, ranking: Flat(causes.rank(rows, wanted.limit)) }
   } catch TooLarge(_) {
     fail too_large()

@@ -10,8 +10,13 @@ part proofs/tree
 pub data Category { code: Code, name: Name, parent: Code? }
 pub Category is Csv, Json, Row
 
-pub type Tree { pub readonly categories: ProofOnly<List<Category>>, children: Children }
+pub type Tree {
+  pub readonly categories: ProofOnly<List<Category>>,
+  codes: Set<Text>,
+  children: Children,
+}
   claim has_unique_codes(@categories) and has_no_loop(@categories)
+  claim every code: Text { @codes.has(code) == is_below(@categories, code, none) }
   claim is_index_of(@children, @categories)
 
 type Children = Map<Text?, List<Category>>
@@ -37,7 +42,13 @@ pub fn Tree.new(categories: [Category]) -> Tree {
     fail Unrooted { code: stray.code }
   }
 
-  Tree { categories: proof_only(categories), children }
+  Tree { categories: proof_only(categories), codes: rooted, children }
+}
+
+pub fn Tree.has(self, code: Text) -> Bool {
+  claim result == is_below(@categories, code, none)
+
+  @codes.has(code)
 }
 
 pub fn Tree.children_of(self, parent: Text?) -> List<Category> {
@@ -128,4 +139,25 @@ pub spec fn is_within(all: [Category], code: Text?, top: Text?) -> Bool {
 // Whether every category's parents lead to the top of the tree.
 pub spec fn has_no_loop(all: [Category]) -> Bool {
   every category in all { is_below(all, category.code, none) }
+}
+
+// What's below a category is in just one of its children's branches, and nothing else is in any.
+pub proof fn branches_partition(tree: Tree, code: Text, top: Text?) {
+  claim children_in(tree.categories, top)
+      .count(child => is_within(tree.categories, code, child.code))
+    == if is_below(tree.categories, code, top) { 1 } else { 0 }
+  claim not is_below(tree.categories, code, code)
+
+  all = tree.categories
+  is_not_its_own_ancestor(all, code)
+  only_categories_are_below(all, code, none)
+  if has_code(all, code) {
+    prove every steps: Steps {
+      if leads_to(all, code, none, steps.count) { is_partitioned(all, code, top) }
+    } by {
+      rooted_is_partitioned(all, code, top, steps.count)
+    }
+  } else {
+    stranger_is_partitioned(all, code, top)
+  }
 }

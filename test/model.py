@@ -42,19 +42,21 @@ def nearest(cents):
     return int(abs(cents) + Fraction(1, 2)) * (1 if cents >= 0 else -1)
 
 
+def counts(entry, product, region, period):
+    on, where, what = entry
+    return what == product and region in ("", where) and period[0] <= on <= period[1]
+
+
 def trade(product, region, period):
     """Returns the quantity, and the period's figures in cents."""
-    def counts(on, where, what):
-        return what == product and region in ("", where) and period[0] <= on <= period[1]
-
     quantity = sales = cost = 0
     for _, _, on, where, what, units, amount in lines:
-        if counts(on, where, what):
+        if counts((on, where, what), product, region, period):
             _, unit_cost = max((start, c) for p, start, c in costs if p == product and start <= on)
             quantity += Fraction(units)
             sales += int(amount * 100)
             cost += nearest(Fraction(units) * Fraction(unit_cost) * 100)
-    rebated = sum(int(amount * 100) for _, on, where, what, amount in rebates if counts(on, where, what))
+    rebated = sum(int(amount * 100) for _, *entry, amount in rebates if counts(entry, product, region, period))
     return quantity, {"sales": sales, "rebates": rebated, "cost": cost, "profit": sales - rebated - cost}
 
 
@@ -67,7 +69,7 @@ def explain(region, base, current):
         r0, c0 = old["sales"] - old["rebates"], old["cost"]
         r1, c1 = new["sales"] - new["rebates"], new["cost"]
         change = new["profit"] - old["profit"]
-        figures = Counter()
+        figures = Counter(base_quantity=q0, current_quantity=q1)
         for name in MONEY:
             figures["base", name], figures["current", name] = old[name], new[name]
         if product in both:
@@ -98,14 +100,22 @@ def check(bridge, explained, products):
     assert bridge["change_cents"] == sum(bridge["effects_cents"].values()), bridge
 
 
-def check_level(query, explained, category):
+def has_entries(product, region, periods):
+    entries = [line[2:5] for line in lines] + [rebate[1:4] for rebate in rebates]
+    return any(counts(entry, product, region, period) for entry in entries for period in periods)
+
+
+def check_level(query, explained, category, listed):
     level = service.get(f"/bridge?{query}")
     check(level["total"], explained, below(category))
     assert [row["code"] for row in level["categories"]] == [c for c in parents if parents[c] == category]
     for row in level["categories"]:
         check(row, explained, below(row["code"]))
+    assert [row["code"] for row in level["products"]] == sorted(p for p in listed if homes[p] == category)
     for row in level["products"]:
-        assert homes[row["code"]] == category
+        assert (row["name"], row["category"]) == (row["code"].upper(), category), row
+        for name in ["base_quantity", "current_quantity"]:
+            assert Fraction(str(row[name])) == explained[row["code"]][name], row
         check(row, explained, [row["code"]])
 
 
@@ -135,7 +145,7 @@ def check_regions(query, by_region, products):
 with service.running():
     service.load("regions", [(code, code) for code in REGIONS])
     service.load("categories", [(code, code, parent) for code, parent in parents.items()])
-    service.load("products", [(code, code, home) for code, home in homes.items()])
+    service.load("products", [(code, code.upper(), home) for code, home in homes.items()])
     service.load("unit-costs", costs)
     service.load("invoice-lines", lines)
     service.load("rebates", rebates)
@@ -143,9 +153,10 @@ with service.running():
     for days in [(0, 30, 31, 59), (3, 8, 40, 47), (50, 59, 0, 4), (0, 40, 20, 59), (9, 9, 10, 10), (5, 25, 5, 25)]:
         base, current = (day(days[0]), day(days[1])), (day(days[2]), day(days[3]))
         by_region = {region: explain(region, base, current) for region in [""] + REGIONS}
+        listed = {region: [p for p in homes if has_entries(p, region, [base, current])] for region in by_region}
         for category in [""] + list(parents):
             query = f"base={base[0]}..{base[1]}&current={current[0]}..{current[1]}&category={category}"
             check_regions(query, by_region, below(category))
             for region, explained in by_region.items():
-                check_level(f"{query}&region={region}", explained, category)
+                check_level(f"{query}&region={region}", explained, category, listed[region])
                 check_causes(f"{query}&region={region}", explained, below(category))

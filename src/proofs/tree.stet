@@ -207,3 +207,49 @@ proof fn walk_ends(all: [Category], top: Text?, codes: [Text]) {
     }
   }
 }
+
+// ## Dividing a branch among its children
+
+spec fn is_partitioned(all: [Category], code: Text?, top: Text?) -> Bool {
+  children_in(all, top).count(child => is_within(all, code, child.code))
+    == if is_below(all, code, top) { 1 } else { 0 }
+}
+
+proof fn stranger_is_partitioned(all: [Category], code: Text?, top: Text?) {
+  require not has_code(all, code)
+  claim is_partitioned(all, code, top)
+
+  only_categories_are_below(all, code, top)
+  prove every child in children_in(all, top) { not is_within(all, code, child.code) } by {
+    only_categories_are_below(all, code, child.code)
+  }
+}
+
+proof fn rooted_is_partitioned(all: [Category], code: Text?, top: Text?, steps: Int) {
+  require has_unique_codes(all), has_no_loop(all), leads_to(all, code, none, steps)
+  decreases steps
+  claim is_partitioned(all, code, top)
+
+  if steps > 0 and all.first_where(category => code == category.code) is some(found) {
+    children = children_in(all, top)
+    rooted_is_partitioned(all, found.parent, top, steps - 1)
+    is_not_its_own_ancestor(all, code)
+    is_not_its_own_ancestor(all, top)
+    below_through_parent(all, found, code)
+    below_through_parent(all, found, top)
+    prove every child in children {
+      is_below(all, code, child.code) == is_within(all, found.parent, child.code)
+    } by {
+      below_through_parent(all, found, child.code)
+    }
+
+    prove children.count(child => is_within(all, code, child.code))
+      == children.count(child => code == child.code)
+        + children.count(child => is_within(all, found.parent, child.code))
+    children_are(all, top)
+    prove children.all_distinct(child => child.code)
+    prove children.count(child => code == child.code) == if top == found.parent { 1 } else { 0 }
+  } else {
+    stranger_is_partitioned(all, code, top)
+  }
+}
