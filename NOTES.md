@@ -39,7 +39,8 @@
 - A category's volume and mix are its share of the region's or the company's. So a product that sold
   the same while others grew has a volume effect, and a mix effect that cancels it.
 - Causes are ranked by size, up or down. Volume is one cause, and the other effects are one for each
-  product. Ties go by product code, with volume last, and a cause of zero isn't listed.
+  product. Ties go by product code, with volume last, and within a product price comes before cost,
+  and cost before mix. A cause of zero isn't listed.
 - Invoice and rebate numbers have to be unique across regions and years. A row whose key is stored
   for another region gets 409, so delete it first to move it.
 - Loading an invoice again keeps any of its lines that the new file lacks. Delete it first to lose them.

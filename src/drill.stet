@@ -30,6 +30,7 @@ pub Level is Json
 
 pub fn product_rows(products: [Product]) -> List<ProductRow> {
   claim if succeeds { are_rows_of(result, products) }
+  claim if succeeds and variance.is_in_order(products) { is_in_order(result) }
 
   // A product that sold in only one period is all launched or all dropped, and has no price effect.
   claim if succeeds {
@@ -128,6 +129,7 @@ pub fn total_of(rows: [ProductRow]) -> Bridge {
 // Returns the products that are anywhere below `category`.
 pub fn below(take rows: List<ProductRow>, tree: Tree, category: Text?) -> List<ProductRow> {
   claim result == if category is none { old rows } else { rows_within(old rows, tree, category) }
+  claim if is_in_order(old rows) { is_in_order(result) }
 
   if category is some(top) {
     branch = Set.of(tree.branch(top))
@@ -166,6 +168,12 @@ pub spec fn are_rows_of(rows: [ProductRow], products: [Product]) -> Bool {
       and rows[at].base_quantity == Quantity.units(product.base.quantity)
       and rows[at].current_quantity == Quantity.units(product.current.quantity)
       and variance.explains(rows[at].bridge.value, product, products)
+  }
+}
+
+pub spec fn is_in_order(rows: [ProductRow]) -> Bool {
+  every j in 0..rows.size {
+    every i in 0..j { rows[i].code < rows[j].code }
   }
 }
 

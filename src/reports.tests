@@ -183,3 +183,32 @@ test "a manager gets the biggest causes, and what the rest come to" {
     expect mo.get("/causes?{months}&limit=0").status() == 400
   })
 }
+
+test "causes of the same size go by product code, with volume last" {
+  with_server(() => {
+    load_catalog()
+    _ = load_costs([
+      "tea,2026-01-01,10", "tea,2026-02-01,15", "coffee,2026-01-01,0", "cola,2026-01-01,0",
+      "jam,2026-01-01,0",
+    ])
+    _ = load_lines([
+      "A,1,2026-01-10,north,tea,1,20",
+      "A,2,2026-01-10,north,jam,1,10",
+      "A,3,2026-01-10,north,coffee,1,10",
+      "B,1,2026-02-10,north,tea,2,50",
+      "B,2,2026-02-10,north,cola,1,10",
+    ])
+
+    tied: List<Text> = [
+      "dropped coffee -1000",
+      "launched cola 1000",
+      "dropped jam -1000",
+      "price tea 1000",
+      "cost tea -1000",
+      "volume - 1000",
+    ]
+    for limit in 1..=7 {
+      expect ranked(admin().get("/causes?{months}&limit={limit}")) == tied.first_items(limit)
+    }
+  })
+}

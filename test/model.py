@@ -124,9 +124,15 @@ def check_causes(query, explained, products):
     check(report["total"], explained, products)
     causes = {(name, p): explained[p][name] for p in products for name in EFFECTS if name != "volume"}
     causes["volume", None] = sum(explained[p]["volume"] for p in products)
-    sizes = sorted((abs(cents) for cents in causes.values() if cents), reverse=True)
-    assert [abs(cause["cents"]) for cause in report["causes"]] == sizes[:7], report
+
+    def place(cause):
+        name, product = cause
+        return -abs(causes[cause]), product is None, product, EFFECTS.index(name)
+
+    biggest = sorted((cause for cause in causes if causes[cause]), key=place)[:7]
+    assert [(cause["effect"], cause.get("product")) for cause in report["causes"]] == biggest, report
     for cause in report["causes"]:
+        assert cause.get("name", "") == cause.get("product", "").upper(), cause
         assert causes.pop((cause["effect"], cause.get("product"))) == cause["cents"], cause
     assert report["rest_cents"] == sum(causes.values()), report
 
