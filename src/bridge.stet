@@ -95,6 +95,9 @@ pub fn Bridge.new(base: Profit, current: Profit, effects: Effects) -> Bridge {
   Bridge { base, current, change: cents(current.profit - base.profit), effects }
 }
 
+// What comparing a period with itself gives.
+pub spec fn Bridge.is_unchanged(self) -> Bool { @change == 0 and @effects == no_effects }
+
 // ## Adding bridges up
 
 // Each amount that a bridge shows.
@@ -151,10 +154,12 @@ pub spec fn is_sum(whole: Bridge, parts: [Bridge]) -> Bool {
 
 pub fn sum(parts: [Bridge]) -> Bridge {
   claim if succeeds { is_sum(result, parts) }
+  claim if succeeds and parts.all(part => part.is_unchanged()) { result.is_unchanged() }
 
   var whole = Bridge(Profit(0, 0, 0), Profit(0, 0, 0), no_effects)
   for at, part in parts {
     invariant is_sum(whole, parts[..at])
+    invariant if parts.all(each => each.is_unchanged()) { whole.is_unchanged() }
 
     whole = Bridge(
       whole.base.plus(part.base),
@@ -170,6 +175,9 @@ pub fn sum(parts: [Bridge]) -> Bridge {
 // their effects to get the whole's. It only moves cents from one effect to another.
 pub fn between(whole: Bridge, parts: [Bridge]) -> Effects {
   claim if succeeds { result.total() == 0 and is_sum_with(whole, parts, result) }
+  claim if succeeds and whole.is_unchanged() and parts.all(part => part.is_unchanged()) {
+    result == no_effects
+  }
 
   together = sum(parts)
   if together.base != whole.base or together.current != whole.current {

@@ -21,8 +21,14 @@ pub fn rank(rows: [ProductRow], limit: Size) -> Ranking {
       == rows.sum(row => row.bridge.value.change)
   }
 
+  claim if succeeds and drill.are_unchanged(rows) {
+    result.causes.is_empty() and result.rest_cents == 0
+  }
+
+  proof unchanged_rows_have_no_cause(rows)
   all = all_causes(rows)
   spec unsorted = all
+  prove if drill.are_unchanged(rows) and all.size > 0 { all.has(all[0]) }
   (causes, rest) = biggest(all, limit)
   proof biggest_are_ranked(rows, unsorted, causes, rest, limit)
   Ranking { causes, rest_cents: cents(rest.sum(cause => i128(cause.cents))) }

@@ -70,6 +70,7 @@ pub fn level(rows: [ProductRow], tree: Tree, category: Text?) -> Level {
   }
 
   claim if succeeds and category is none { is_total(result.total, rows) }
+  claim if succeeds and are_unchanged(rows) { is_unchanged_level(result) }
 
   categories = category_rows(rows, tree, category)
   proof filter_all(rows, row => is_within(tree.categories, row.category, none))
@@ -77,6 +78,13 @@ pub fn level(rows: [ProductRow], tree: Tree, category: Text?) -> Level {
   total =
     bridge.sum(categories.map(row => row.bridge.value) + products.map(row => row.bridge.value))
   proof level_adds_up(rows, tree, category, categories, products, total)
+  proof unchanged_adds_up_to_unchanged(rows, tree, category, total)
+  prove every row in categories {
+    if are_unchanged(rows) { row.bridge.value.is_unchanged() }
+  } by {
+    unchanged_adds_up_to_unchanged(rows, tree, row.code, row.bridge.value)
+  }
+
   Level { total, categories, products }
 }
 
@@ -122,6 +130,7 @@ fn category_row(
 
 pub fn total_of(rows: [ProductRow]) -> Bridge {
   claim if succeeds { is_total(result, rows) }
+  claim if succeeds and are_unchanged(rows) { result.is_unchanged() }
 
   bridge.sum(rows.map(row => row.bridge.value))
 }
@@ -130,6 +139,7 @@ pub fn total_of(rows: [ProductRow]) -> Bridge {
 pub fn below(take rows: List<ProductRow>, tree: Tree, category: Text?) -> List<ProductRow> {
   claim result == if category is none { old rows } else { rows_within(old rows, tree, category) }
   claim if is_in_order(old rows) { is_in_order(result) }
+  claim if are_unchanged(old rows) { are_unchanged(result) }
 
   if category is some(top) {
     branch = Set.of(tree.branch(top))
@@ -222,4 +232,14 @@ pub spec fn is_level(shown: Level, rows: [ProductRow], tree: Tree, top: Text?) -
   is_total(shown.total, rows_within(rows, tree, top))
     and shown.products == rows.filter(row => top == row.category)
     and are_rows_for(shown.categories, children_in(tree.categories, top), rows, tree)
+}
+
+pub spec fn are_unchanged(rows: [ProductRow]) -> Bool {
+  every row in rows { row.bridge.value.is_unchanged() }
+}
+
+pub spec fn is_unchanged_level(shown: Level) -> Bool {
+  shown.total.is_unchanged()
+    and are_unchanged(shown.products)
+    and every row in shown.categories { row.bridge.value.is_unchanged() }
 }

@@ -6,10 +6,10 @@ import server/db { Tx }
 import server/http
 import server/verbs { Verbs }
 import ./access { Reader }
-import ./bridge { Bridge, Effects, TooLarge }
+import ./bridge { Bridge, Effects, TooLarge, no_effects }
 import ./catalog
 import ./causes { Ranking }
-import ./drill { Level }
+import ./drill { Level, ProductRow }
 import ./figures
 import ./period { Period }
 import ./tree { Tree }
@@ -30,6 +30,8 @@ data Question is http.Query { base: Period, current: Period, category: Code? = n
 data Scope is Json { base: Period, current: Period, region: Text?, category: Text? }
 
 fn scope_of(edit tx: Tx, reader: Reader, question: Question) -> Scope {
+  claim if succeeds { is_scope_of(result, reader, question) }
+
   if reader.region is some(code) { catalog.require_known(edit tx, :region, [code]) }
   if question.category is some(code) { catalog.require_known(edit tx, :category, [code]) }
   Scope {
@@ -44,9 +46,39 @@ fn too_large() -> error.Error {
   error.new(422, "a figure is too large to report exactly", code: "too_large")
 }
 
+// Every report starts from these rows.
+fn rows_for(edit tx: Tx, reader: Reader, scope: Scope) -> List<ProductRow> {
+  claim if succeeds {
+    any figures.products(_, whose, base, current) returned products {
+      whose == reader
+        and base == scope.base
+        and current == scope.current
+        and drill.are_rows_of(result, products)
+    }
+  }
+
+  claim if succeeds { drill.is_in_order(result) }
+  claim if succeeds and scope.base == scope.current { drill.are_unchanged(result) }
+
+  drill.product_rows(figures.products(edit tx, reader, scope.base, scope.current))
+}
+
 data BridgeReport is Json { scope: Scope, level: Flat<Level> }
 
 fn show_bridge(reader: Reader, edit tx: Tx, question: Question) -> BridgeReport {
+  claim if succeeds { is_scope_of(result.scope, reader, question) }
+  claim if succeeds {
+    any rows_for(_, whose, scope) returned rows {
+      whose == reader and scope == result.scope and any catalog.saved_tree(_) returned tree {
+        drill.is_level(result.level.value, rows, tree, question.category)
+      }
+    }
+  }
+
+  claim if succeeds and question.base == question.current {
+    drill.is_unchanged_level(result.level.value)
+  }
+
   scope = scope_of(edit tx, reader, question)
   tree = catalog.saved_tree(edit tx)
   level = level_for(edit tx, reader, scope, tree) catch TooLarge(_) { fail too_large() }
@@ -54,8 +86,9 @@ fn show_bridge(reader: Reader, edit tx: Tx, question: Question) -> BridgeReport 
 }
 
 fn level_for(edit tx: Tx, reader: Reader, scope: Scope, tree: Tree) -> Level {
-  products = figures.products(edit tx, reader, scope.base, scope.current)
-  drill.level(drill.product_rows(products), tree, scope.category)
+  claim if succeeds and scope.base == scope.current { drill.is_unchanged_level(result) }
+
+  drill.level(rows_for(edit tx, reader, scope), tree, scope.category)
 }
 
 data RegionRow is Json { code: Text, name: Text, bridge: Flat<Bridge> }
@@ -69,6 +102,26 @@ data RegionsReport is Json {
 
 // Each region is explained by itself, so its row is just what its manager sees.
 fn show_regions(reader: Reader, edit tx: Tx, question: Question) -> RegionsReport {
+  claim if succeeds { is_scope_of(result.scope, reader, question) }
+  claim if succeeds { is_total_for(result.total, reader.region, result.scope) }
+  claim if succeeds {
+    every row in result.regions { is_total_for(row.bridge.value, row.code, result.scope) }
+  }
+
+  claim if succeeds {
+    bridge.is_sum_with(
+      result.total,
+      result.regions.map(row => row.bridge.value),
+      result.between_regions_cents,
+    )
+  }
+
+  claim if succeeds and question.base == question.current {
+    result.total.is_unchanged()
+      and result.regions.all(row => row.bridge.value.is_unchanged())
+      and result.between_regions_cents == no_effects
+  }
+
   scope = scope_of(edit tx, reader, question)
   tree = catalog.saved_tree(edit tx)
   {
@@ -91,14 +144,56 @@ data HowMany is http.Query { limit: Limit = 5 }
 data CausesReport is Json { scope: Scope, total: Bridge, ranking: Flat<Ranking> }
 
 fn show_causes(reader: Reader, edit tx: Tx, question: Question, wanted: HowMany) -> CausesReport {
+  claim if succeeds { is_scope_of(result.scope, reader, question) }
+  claim if succeeds {
+    any rows_for(_, whose, scope) returned rows {
+      whose == reader and scope == result.scope and any catalog.saved_tree(_) returned tree {
+        drill.is_total(result.total, drill.below(rows, tree, question.category))
+          and causes.are_biggest(
+            result.ranking.value.causes,
+            drill.below(rows, tree, question.category),
+            wanted.limit,
+          )
+      }
+    }
+  }
+
+  claim if succeeds {
+    result.ranking.value.causes.sum(cause => cause.cents) + result.ranking.value.rest_cents
+      == result.total.change
+  }
+
+  claim if succeeds and question.base == question.current {
+    result.total.is_unchanged()
+      and result.ranking.value.causes.is_empty()
+      and result.ranking.value.rest_cents == 0
+  }
+
   scope = scope_of(edit tx, reader, question)
   tree = catalog.saved_tree(edit tx)
   {
-    products = figures.products(edit tx, reader, scope.base, scope.current)
-    rows = drill.below(drill.product_rows(products), tree, scope.category)
+    rows = drill.below(rows_for(edit tx, reader, scope), tree, scope.category)
     total = drill.total_of(rows)
     CausesReport { scope, total, ranking: Flat(causes.rank(rows, wanted.limit)) }
   } catch TooLarge(_) {
     fail too_large()
+  }
+}
+
+// ## What the claims mean
+
+spec fn is_scope_of(scope: Scope, reader: Reader, question: Question) -> Bool {
+  scope.base == question.base
+    and scope.current == question.current
+    and scope.region == reader.region
+    and scope.category == question.category
+}
+
+// Whether `total` adds up the products in this category that were read for `region`.
+spec fn is_total_for(total: Bridge, region: Text?, wanted: Scope) -> Bool {
+  any rows_for(_, reader, scope) returned rows {
+    reader.region == region and scope == wanted and any catalog.saved_tree(_) returned tree {
+      drill.is_total(total, drill.rows_within(rows, tree, wanted.category))
+    }
   }
 }

@@ -85,3 +85,9 @@ proof fn biggest_are_ranked(
     every cause in listed { outranks(cause, other) }
   }
 }
+
+proof fn unchanged_rows_have_no_cause(rows: [ProductRow]) {
+  claim if drill.are_unchanged(rows) {
+    every cause: Cause { not is_cause(cause, rows) }
+  }
+}

@@ -131,3 +131,28 @@ proof fn level_adds_up(
       == categories.sum(row => row.bridge.value.amount(figure)) + amount_of(products, figure)
   }
 }
+
+proof fn unchanged_total(rows: [ProductRow], total: Bridge) {
+  claim if are_unchanged(rows) and is_total(total, rows) { total.is_unchanged() }
+
+  if are_unchanged(rows) {
+    prove every figure: Figure {
+      if figure is :change | :price | :cost | :volume | :mix | :launched | :dropped {
+        amount_of(rows, figure) == 0
+      }
+    } by {
+      sum_bounds(rows, row => row.bridge.value.amount(figure), 0, 0)
+    }
+
+    prove Figure.all.all(
+      figure => not is_total(total, rows) or total.amount(figure) == amount_of(rows, figure)
+    )
+  }
+}
+
+proof fn unchanged_adds_up_to_unchanged(rows: [ProductRow], tree: Tree, top: Text?, total: Bridge) {
+  require is_total(total, rows_within(rows, tree, top))
+  claim if are_unchanged(rows) { total.is_unchanged() }
+
+  unchanged_total(rows_within(rows, tree, top), total)
+}
