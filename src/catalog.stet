@@ -72,7 +72,8 @@ pub fn saved_tree(edit tx: Tx) -> Tree {
 }
 
 // The whole tree is checked after the write, and a failure rolls that back. Transactions are
-// serializable, so two files can't each add half of a loop.
+// serializable, so two files can't each add half of a loop. The database would refuse a loop too,
+// but wouldn't tell the caller where it is.
 fn load_categories(
   analyst: Analyst,
   edit tx: Tx,

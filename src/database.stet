@@ -1,5 +1,6 @@
 // The tables. `stet test` checks every statement in the program against them.
 import server/db
+import server/db_rules
 import server/idempotency_sql
 
 pub type Migrations {}
@@ -83,6 +84,33 @@ pub Migrations is db.Schema {
           valid_from date not null,
           cost numeric(19, 6) not null check (cost >= 0),
           primary key (product, valid_from))
+        """,
+    ),
+    // This table's one row carries the next rule. On `category` itself, the rule would walk the
+    // whole tree again for each row of a file.
+    db.step(
+      "create_category_tree",
+      """
+        create table category_tree (id boolean primary key check (id));
+        insert into category_tree values (true)
+        """,
+    ),
+    // The children are looked up in a JSON object that's built once. With a join, Postgres may scan
+    // the table for each level, which takes minutes on a deep tree.
+    db_rules.always(
+      "tree_has_no_loop",
+      "category_tree",
+      """
+        (select count(*) from category) = (
+          with recursive rooted as (
+            select root.code from category root where root.parent is null
+            union all
+            select jsonb_array_elements_text((
+              select jsonb_object_agg(family.parent, family.codes) from (
+                select child.parent, jsonb_agg(child.code) as codes from category child
+                where child.parent is not null group by child.parent) family) -> rooted.code)
+            from rooted)
+          select count(*) from rooted)
         """,
     ),
   ]

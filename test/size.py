@@ -30,3 +30,10 @@ with service.running():
     assert service.get(f"/bridge/regions?{PERIODS}")["total"] == level["total"]
     causes = service.get(f"/causes?{PERIODS}&limit=100")["causes"]
     assert len(causes) == 100 and causes[0] == {"effect": "volume", "cents": 300_000_00}
+
+    # Checking for loops mustn't take a pass over the tree for each category, or for each level.
+    chain = [(f"c{i}", "A level", f"c{i - 1}" if i else "") for i in range(20_000)]
+    service.load("categories", [("all", "Everything", chain[-1][0])] + chain[::-1])
+    assert service.get(f"/bridge?{PERIODS}")["total"] == level["total"]
+    status, body = service.call("/categories", service.csv_file("categories", [("c0", "A loop", "all")]))
+    assert status == 400 and b'"code":"loop"' in body, (status, body)

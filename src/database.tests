@@ -1,0 +1,41 @@
+// These statements go straight to the database, as a later route's or another program's could.
+import keys
+import sql
+import server/scenarios
+import server/test_db
+import ./scenes { load_catalog, with_server }
+
+with scenarios
+with Keys, keys.KeyChecks = scenes.fake_keys()
+
+// Runs the statements as one transaction, and returns "saved" or why they were refused.
+fn outcome(statements: [Sql]) -> Text {
+  with db.Pool = db.new_pool(), db.Db = test_db.of_scene() {
+    db.transaction(tx => {
+      for statement in statements { tx.execute(db.unchecked(statement)) }
+    }) catch e {
+      return "{e}"
+    }
+  }
+
+  "saved"
+}
+
+test "the database refuses a loop of categories, whoever writes it" {
+  with_server(() => {
+    load_catalog()
+    loops: [Sql] = [
+      "update category set parent = 'hot' where code = 'drink'",
+      "update category set parent = 'hot' where parent is null",
+      "insert into category values ('a', 'A', 'a')",
+      "insert into category values ('a', 'A', 'b'), ('b', 'B', 'a')",
+    ]
+    for statement in loops { expect outcome([statement]).contains("tree_has_no_loop") }
+
+    // Only the commit counts, so a parent and its child can change places.
+    expect outcome([
+      "update category set parent = 'hot' where code = 'drink'",
+      "update category set parent = null where code = 'hot'",
+    ]) == "saved"
+  })
+}
