@@ -115,9 +115,14 @@ pub fn products() -> sql.Rows<Products> { Products.rows().read_only() }
 pub fn products_to_load(_: Analyst) -> sql.Writable<Products, sql.Everyone> { Products.rows() }
 
 // Figures are read through a Reader, so a manager's statements only reach their own region.
+// No statement may move a row to another region.
 
 pub type InvoiceLines {}
-InvoiceLines is tables.Shared { name = "invoice_line" }
+
+InvoiceLines is tables.Shared {
+  name = "invoice_line"
+  fixed = ["region"]
+}
 
 pub fn invoice_lines(reader: Reader) -> sql.Rows<InvoiceLines> {
   all = InvoiceLines.rows().read_only()
@@ -129,7 +134,11 @@ pub fn invoice_lines_to_load(_: Analyst) -> sql.Writable<InvoiceLines, sql.Every
 }
 
 pub type Rebates {}
-Rebates is tables.Shared { name = "rebate" }
+
+Rebates is tables.Shared {
+  name = "rebate"
+  fixed = ["region"]
+}
 
 pub fn rebates(reader: Reader) -> sql.Rows<Rebates> {
   all = Rebates.rows().read_only()

@@ -43,6 +43,8 @@ pub fn regions_of(edit tx: Tx, reader: Reader) -> List<Region> {
 }
 
 fn load_regions(analyst: Analyst, edit tx: Tx, request: http.Request, body: http.Body) -> Loaded {
+  claim if succeeds { upload.is_written_whole<access.Regions, Region>(body) }
+
   regions = upload.rows<Region>(request, body)
   upload.refuse_repeats(regions, region => region.code)
   loaded = tx.insert_all(
@@ -80,6 +82,11 @@ fn load_categories(
   request: http.Request,
   body: http.Body,
 ) -> Loaded {
+  claim if succeeds { upload.is_written_whole<access.Categories, Category>(body) }
+  claim if succeeds {
+    after Tx.insert_all returned _ { read_tree returned _ }
+  }
+
   categories = upload.rows<Category>(request, body)
   upload.refuse_repeats(categories, category => category.code)
   loaded = tx.insert_all(
@@ -109,6 +116,8 @@ fn list_products(_: SignedIn<Text>, paging: Paging) -> Page<Product> {
 }
 
 fn load_products(analyst: Analyst, edit tx: Tx, request: http.Request, body: http.Body) -> Loaded {
+  claim if succeeds { upload.is_written_whole<access.Products, Product>(body) }
+
   products = upload.rows<Product>(request, body)
   upload.refuse_repeats(products, product => product.code)
   require_known(edit tx, :category, products.map(product => product.category))

@@ -39,3 +39,20 @@ test "the database refuses a loop of categories, whoever writes it" {
     ]) == "saved"
   })
 }
+
+test "the database refuses a second copy of a row, and a product in no category" {
+  with_server(() => {
+    scenes.load_two_months()
+    copies: [Sql] = [
+      "insert into region select code, 'Copy' from region",
+      "insert into category select code, 'Copy', null from category",
+      "insert into product select code, 'Copy', 'drink' from product where code = 'tea'",
+      "insert into unit_cost select product, valid_from, 99 from unit_cost",
+      "insert into invoice_line values ('N1', 1, '2020-01-01', 'south', 'jam', 9, 9)",
+      "insert into rebate values ('R1', '2020-01-01', 'south', 'jam', 9)",
+    ]
+    for statement in copies { expect outcome([statement]) == "it already exists" }
+    expect outcome(["update product set category = 'gone'"])
+      == "a link to another record doesn't allow this change"
+  })
+}

@@ -70,6 +70,16 @@ fn load_invoice_lines(
   request: http.Request,
   body: http.Body,
 ) -> Loaded {
+  claim if succeeds {
+    upload.is_written_whole<access.InvoiceLines, InvoiceLine>(body)
+  }
+
+  claim if succeeds {
+    any Tx.insert_all<access.InvoiceLines, sql.Everyone, InvoiceLine>(
+      _, _, file, _,
+    ) returned count { count == file.size }
+  }
+
   lines = upload.rows<InvoiceLine>(request, body)
   upload.refuse_repeats(lines, line => "line {line.line} of invoice {line.invoice}")
   catalog.require_known(edit tx, :region, lines.map(line => line.region))
@@ -124,6 +134,13 @@ fn list_rebates(reader: Reader, edit tx: Tx, filter: Filter, paging: Paging) -> 
 }
 
 fn load_rebates(analyst: Analyst, edit tx: Tx, request: http.Request, body: http.Body) -> Loaded {
+  claim if succeeds { upload.is_written_whole<access.Rebates, Rebate>(body) }
+  claim if succeeds {
+    any Tx.insert_all<access.Rebates, sql.Everyone, Rebate>(_, _, file, _) returned count {
+      count == file.size
+    }
+  }
+
   rebates = upload.rows<Rebate>(request, body)
   upload.refuse_repeats(rebates, rebate => "rebate {rebate.rebate}")
   catalog.require_known(edit tx, :region, rebates.map(rebate => rebate.region))
@@ -159,6 +176,8 @@ fn load_unit_costs(
   request: http.Request,
   body: http.Body,
 ) -> Loaded {
+  claim if succeeds { upload.is_written_whole<access.UnitCosts, UnitCost>(body) }
+
   costs = upload.rows<UnitCost>(request, body)
   upload.refuse_repeats(costs, cost => "the cost of {cost.product} from {cost.valid_from}")
   catalog.require_known(edit tx, :product, costs.map(cost => cost.product))

@@ -16,6 +16,29 @@ import ./ledger
 import ./refusal
 import ./reports
 
+// Only these functions write to the database.
+claim never uses Db.write except [
+  catalog.load_regions,
+  catalog.load_categories,
+  catalog.load_products,
+  ledger.load_invoice_lines,
+  ledger.load_rebates,
+  ledger.load_unit_costs,
+  catalog.delete_region,
+  catalog.delete_category,
+  catalog.delete_product,
+  ledger.delete_invoice,
+  ledger.delete_rebate,
+  ledger.delete_unit_cost,
+  accounts.add_account,
+  accounts.delete_account,
+  accounts.replace_token,
+  db.Database.migrate,
+]
+
+// A category's parent can only be set by the load that checks for loops.
+claim never uses access.categories_to_load except [catalog.load_categories, catalog.delete_category]
+
 fn add_routes(edit router: http.Router<Text>) {
   accounts.add_routes(edit router)
   catalog.add_routes(edit router)

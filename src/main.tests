@@ -80,6 +80,90 @@ test "analysts who load the same file at once count it once, and no report sees 
   })
 }
 
+// `changed` has the key of `first` and differs in every column that may change. `other` has a new
+// key.
+data Upload { path: Text, first: Text, changed: Text, other: Text }
+
+const samples: List<Upload> = [
+  Upload {
+    path: "/regions",
+    first: `{"code":"x","name":"X"}`,
+    changed: `{"code":"x","name":"Ex"}`,
+    other: `{"code":"y","name":"Y"}`,
+  },
+  Upload {
+    path: "/categories",
+    first: `{"code":"x","name":"X","parent":"hot"}`,
+    changed: `{"code":"x","name":"Ex"}`,
+    other: `{"code":"y","name":"Y","parent":"x"}`,
+  },
+  Upload {
+    path: "/products",
+    first: `{"code":"x","name":"X","category":"hot"}`,
+    changed: `{"code":"x","name":"Ex","category":"food"}`,
+    other: `{"code":"y","name":"X","category":"hot"}`,
+  },
+  Upload {
+    path: "/unit-costs",
+    first: `{"product":"tea","valid_from":"2026-01-05","cost":1.000000}`,
+    changed: `{"product":"tea","valid_from":"2026-01-05","cost":2.000000}`,
+    other: `{"product":"tea","valid_from":"2026-01-06","cost":1.000000}`,
+  },
+  Upload {
+    path: "/invoice-lines",
+    first: `{"invoice":"X","line":1,"date":"2026-01-05","region":"north","product":"tea","quantity":1.000,"amount":3.00}`,
+    changed: `{"invoice":"X","line":1,"date":"2026-02-05","region":"north","product":"jam","quantity":2.000,"amount":4.00}`,
+    other: `{"invoice":"X","line":2,"date":"2026-01-05","region":"north","product":"tea","quantity":1.000,"amount":3.00}`,
+  },
+  Upload {
+    path: "/rebates",
+    first: `{"rebate":"X","date":"2026-01-05","region":"north","product":"tea","amount":3.00}`,
+    changed: `{"rebate":"X","date":"2026-02-05","region":"north","product":"jam","amount":4.00}`,
+    other: `{"rebate":"Y","date":"2026-01-05","region":"north","product":"tea","amount":3.00}`,
+  },
+]
+
+test "each kind of file is saved whole or not at all, and sending it again changes nothing" {
+  expect samples.map(sample => sample.path).sorted() == uploads.sorted()
+  with_server(() => {
+    load_two_months()
+    for sample in samples {
+      Upload { path, first, changed, other } = sample
+      expect admin().post(path, "[{first}]").int_at("loaded") == 1
+      before = admin().get(path)
+      expect admin().post(path, "[{changed},{other},{first}]").text_at("code") == "repeated"
+      expect admin().post(path, "[{changed},{other},\{}]").status() == 400
+      expect admin().get(path).body == before.body
+
+      expect admin().post(path, "[{changed},{other}]").int_at("loaded") == 2
+      after = admin().get(path)
+      expect after.int_at("items.size") == before.int_at("items.size") + 1
+      expect after.body.contains(changed) and after.body.contains(other)
+      expect admin().post(path, "[{other},{changed}]").int_at("loaded") == 2
+      expect admin().get(path).body == after.body
+    }
+  })
+}
+
+test "a file that's refused after its rows were written leaves none of them" {
+  with_server(() => {
+    load_two_months()
+    before = uploads.map(path => admin().get(path).body)
+    refusals = [
+      load("/categories", "code,name,parent", ["new,New,", "drink,Renamed,hot"]),
+      load("/categories", "code,name,parent", ["new,New,", "drink,Renamed,nowhere"]),
+      load_lines([
+        "X,1,2026-01-01,north,tea,1,1", "N1,1,2026-01-01,north,tea,1,1",
+        "S1,1,2026-01-01,north,tea,1,1",
+      ]),
+      load_rebates(["X,2026-01-01,north,tea,1", "R1,2026-01-01,south,tea,1"]),
+    ]
+    expect refusals.map(reply => reply.text_at("code"))
+      == ["loop", "unknown", "other_region", "other_region"]
+    expect uploads.map(path => admin().get(path).body) == before
+  })
+}
+
 test "what was loaded outlasts a restart" {
   with_server(() => {
     load_two_months()

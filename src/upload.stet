@@ -3,6 +3,8 @@
 import csv { Csv }
 import error
 import json { Json }
+import sql { Row }
+import server/db { Tx }
 import server/http
 import server/owned
 import ./refusal
@@ -51,5 +53,18 @@ pub fn refuse_repeats<T>(rows: [T], key_of: fn(T) -> Text) {
     }
 
     seen.add(key)
+  }
+}
+
+// Whether the calls so far read `body` as a file, and wrote all of its rows to `Table` in the only
+// insert that they made.
+pub spec fn is_written_whole<Table: sql.Named, T: Csv + Json + Owned + Row>(
+  body: http.Body,
+) -> Bool {
+  Tx.insert_all.calls.size == 1 and any rows<T>(_, sent) returned file {
+    identical(sent, body)
+      and any Tx.insert_all<Table, sql.Everyone, T>(_, _, written, _) returned _ {
+        identical(written, file)
+      }
   }
 }

@@ -18,9 +18,9 @@ HEADERS = {
 }
 
 
-def call(path, body=None, content_type="text/csv"):
+def call(path, body=None, content_type="text/csv", method=None):
     headers = {"authorization": f"Bearer {TOKEN}", "content-type": content_type}
-    request = urllib.request.Request(os.environ["URL"] + path, body, headers)
+    request = urllib.request.Request(os.environ["URL"] + path, body, headers, method=method)
     try:
         with urllib.request.urlopen(request, timeout=150) as reply:
             return reply.status, reply.read()

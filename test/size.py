@@ -19,6 +19,13 @@ with service.running():
     service.load("categories", [("all", "Everything", "")])
     service.load("products", [(code, f"A product whose code is {code}", "all") for code in CODES])
     service.load("unit-costs", [(code, f"2026-0{month}-01", 3 + month) for code in CODES for month in (1, 2)])
+
+    # A file this long takes many statements. If its last row is refused, the others are too.
+    service.load("invoice-lines", [lines[-1][:3] + ("north",) + lines[-1][4:]])
+    assert service.call("/invoice-lines", file)[0] == 409
+    assert len(service.get("/invoice-lines")["items"]) == 1
+    assert service.call(f"/invoices/{lines[-1][0]}", method="DELETE")[0] == 204
+
     assert service.call("/invoice-lines", file.ljust(MAX_BODY, b"\n")) == (200, b'{"loaded":200000}')
 
     level = service.get(f"/bridge?{PERIODS}&category=all")
