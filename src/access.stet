@@ -34,6 +34,14 @@ pub Reader is verbs.Caller<Text> {
   checks = ["region"]
 
   fn admit(take by: SignedIn<Text>, given: Asked, edit tx: Tx) -> Reader {
+    claim if succeeds {
+      any Tx.one<Assignment>(_, _) returned found {
+        found is some(stored)
+          and result.region
+            == if stored.region is none { given.query.region } else { stored.region }
+      }
+    }
+
     account = tx.one<Assignment>("select region from {Accounts.readable(by.owner())}")
       else fail error.forbidden()
     Reader { region: region_to_show(account.region, given.query.region) }
@@ -42,6 +50,9 @@ pub Reader is verbs.Caller<Text> {
 
 // Fails for a region that this reader doesn't cover.
 pub fn Reader.narrowed_to(self, region: Str) -> Reader {
+  claim succeeds == (@region is none or @region == region)
+  claim if succeeds { result.region == region }
+
   Reader { region: region_to_show(@region, region) }
 }
 

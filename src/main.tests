@@ -1,7 +1,11 @@
 // Tests that cross the routes: who may use which, and what happens when callers overlap.
+import sql
 import tasks
 import server/access_test { Customer }
 import server/scenarios { kill, start }
+import server/test_db
+import server/two_worlds
+import ./database
 import ./scenes {
   add_analyst, add_manager, admin, load, load_costs, load_lines, load_rebates, load_two_months,
   post_csv, with_server,
@@ -51,6 +55,37 @@ test "nothing that happens in another region changes what a manager sees" {
     for path in paths {
       expect mo.get("{path}?{months}&region=south").status() == 403
     }
+  })
+}
+
+// These rows don't go through the routes, since `two_worlds` tries each word that it sees in each
+// input of each route.
+fn with_northern_sales(scene: fn()) {
+  inserts: Sql = """
+    insert into region values ('north', 'North'), ('south', 'South');
+    insert into category values ('drink', 'Drink', null);
+    insert into product values ('tea', 'Tea', 'drink'), ('cola', 'Cola', 'drink');
+    insert into unit_cost values ('tea', '2026-01-01', 1000);
+    insert into invoice_line values
+      ('N', 1, '2026-01-01', 'north', 'tea', 2, 3000), ('N', 2, '2026-02-01', 'north', 'tea', 3, 4000)
+    """
+  test_db.run(main, database.Migrations.steps, inserts: [inserts], scene)
+}
+
+// In one world the south has a sale with no cost, and a figure that's too large. Either would stop
+// a report that reached it.
+test "no reply or refusal tells a manager about another region's sales" {
+  set_time_limit(5m)
+  two_worlds.run(with_northern_sales, worlds => {
+    mo = add_manager("mo", "north")
+    _ = worlds.secretly(owner: admin(), outsiders: [mo], () => {
+      load_lines(["S,1,2026-01-01,south,cola,1,1", "S,2,2026-02-01,south,tea,1000000000000,1"])
+    })
+
+    // These get 409 if the row is in use, which only an analyst may learn.
+    for path in ["/regions/south", "/categories/drink", "/products/cola"] { _ = mo.delete(path) }
+    for path in uploads { _ = mo.post(path, "[]") }
+    worlds.also_get(["/bridge", "/bridge/regions", "/causes"].map(path => "{path}?{months}"))
   })
 }
 
