@@ -104,12 +104,71 @@ test "a sale with no cost stops the report until the cost is loaded" {
   })
 }
 
+test "a missing cost stops every report, on either side and whatever its category" {
+  with_server(() => {
+    load_catalog()
+    _ = load_costs(["tea,2026-06-01,1", "jam,2020-01-01,1"])
+    _ = load_lines([
+      "A,1,2026-01-31,north,tea,0.001,5",
+      "B,1,2026-02-01,north,tea,-1,-5",  // A return needs a cost too,
+      "C,1,2026-03-10,north,tea,1,5",    // and so does a sale that's returned in the same period.
+      "C,2,2026-03-11,north,tea,-1,-4",
+      "D,1,2026-06-01,north,tea,1,5",
+    ])
+
+    mo = add_manager("mo", "north")
+    for path in ["/bridge", "/bridge/regions", "/causes"] {
+      for month in ["2026-01", "2026-02", "2026-03"] {
+        for (base, current) in [(month, "2026-06"), ("2026-06", month), (month, month)] {
+          reply = mo.get("{path}?base={base}&current={current}&category=food")
+          expect reply.status() == 409 and reply.text_at("code") == "missing_cost"
+        }
+      }
+
+      expect mo.get("{path}?base=2026-04&current=2026-06").int_at("total.change_cents") == 4_00
+    }
+
+    expect admin().delete("/unit-costs/tea/2026-06-01").status() == 204
+    expect mo.get("/bridge?base=2026-04&current=2026-06").status() == 409
+  })
+}
+
+test "a refusal names 100 of the products that have no cost" {
+  with_server(() => {
+    load_catalog()
+    codes = List.filled_by(102, at => "p{at.zero_pad(3)}")
+    products = codes.map(code => "{code},{code},food").join("\n")
+    _ = scenes.load("/products", "code,name,category", [products])
+    _ = load_lines([codes.map(code => "{code},1,2026-01-01,north,{code},1,1").join("\n")])
+    named = codes[..100].map(code => "{code} on 2026-01-01").join(", ")
+    expect admin().get("/bridge?{months}").text_at("error")
+      == "there's no unit cost for {named}, and 2 more"
+  })
+}
+
 test "a figure that's too large is refused, and not wrapped or rounded" {
   with_server(() => {
     load_catalog()
     _ = load_costs(["tea,2026-01-01,1000000000000"])
     _ = load_lines(["A,1,2026-01-10,north,tea,1000000000000,1000000000000"])
-    expect admin().get("/bridge?{months}").text_at("code") == "too_large"
+    for path in ["/bridge", "/bridge/regions", "/causes"] {
+      reply = admin().get("{path}?{months}")
+      expect reply.status() == 422 and reply.text_at("code") == "too_large"
+    }
+  })
+}
+
+test "a line's cost is rounded by itself, with a half going away from zero" {
+  with_server(() => {
+    load_catalog()
+    _ = load_costs(["tea,2026-01-01,0.005"])
+    _ = load_lines([
+      "A,1,2026-01-10,north,tea,1,1", "A,2,2026-01-10,north,tea,1,1",
+      "B,1,2026-02-10,north,tea,-1,-1",
+    ])
+    report = admin().get("/bridge?{months}")
+    expect report.int_at("total.base_cents.cost") == 2
+      and report.int_at("total.current_cents.cost") == -1
   })
 }
 
