@@ -142,8 +142,6 @@ pub spec fn Bridge.amount(self, figure: Figure) -> Int {
 pub proof fn figures_are_all_there_is(a: Bridge, b: Bridge) {
   require every figure: Figure { a.amount(figure) == b.amount(figure) }
   claim a == b
-
-  prove Figure.all.all(figure => a.amount(figure) == b.amount(figure))
 }
 
 pub spec fn is_sum(whole: Bridge, parts: [Bridge]) -> Bool {

@@ -26,11 +26,7 @@ pub fn rank(rows: [ProductRow], limit: Size) -> Ranking {
   }
 
   proof unchanged_rows_have_no_cause(rows)
-  all = all_causes(rows)
-  spec unsorted = all
-  prove if drill.are_unchanged(rows) and all.size > 0 { all.has(all[0]) }
-  (causes, rest) = biggest(all, limit)
-  proof biggest_are_ranked(rows, unsorted, causes, rest, limit)
+  (causes, rest) = biggest(all_causes(rows), limit)
   Ranking { causes, rest_cents: cents(rest.sum(cause => i128(cause.cents))) }
 }
 
@@ -49,7 +45,8 @@ fn all_causes(rows: [ProductRow]) -> List<Cause> {
   for at, row in rows {
     invariant causes.sum(cause => cause.cents) + volume
       == rows[..at].sum(each => each.bridge.value.change)
-    invariant volume == volume_of(rows[..at])
+
+    // The sort keeps ties in this order, which is by product code.
     invariant are_product_causes(causes, rows[..at])
 
     volume = cents(volume + row.bridge.value.effects.volume)

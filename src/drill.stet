@@ -73,12 +73,10 @@ pub fn level(rows: [ProductRow], tree: Tree, category: Text?) -> Level {
   claim if succeeds and are_unchanged(rows) { is_unchanged_level(result) }
 
   categories = category_rows(rows, tree, category)
-  proof filter_all(rows, row => is_within(tree.categories, row.category, none))
   products = rows.filter(row => category == row.category)
   total =
     bridge.sum(categories.map(row => row.bridge.value) + products.map(row => row.bridge.value))
   proof level_adds_up(rows, tree, category, categories, products, total)
-  proof unchanged_adds_up_to_unchanged(rows, tree, category, total)
   prove every row in categories {
     if are_unchanged(rows) { row.bridge.value.is_unchanged() }
   } by {
@@ -104,9 +102,7 @@ fn category_rows(rows: [ProductRow], tree: Tree, parent: Text?) -> List<Category
 
   children = tree.children_of(parent)
   var shown = List<CategoryRow>()
-  for at, child in children {
-    invariant are_rows_for(shown, children[..at], rows, tree)
-
+  for child in children {
     shown.push(category_row(child, by_category, tree, proof_only(rows)))
   }
 

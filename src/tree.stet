@@ -34,7 +34,6 @@ pub fn Tree.new(categories: [Category]) -> Tree {
     panic("a category's code is its primary key")
   }
 
-  prove has_unique_codes(categories)
   children: Children = categories.group_by(category => category.parent)
   prove is_index_of(children, categories)
   rooted = Set.of(descendants(children, none, proof_only(categories)))
@@ -79,6 +78,7 @@ fn descendants(children: Children, top: Text?, all: ProofOnly<List<Category>>) -
   proof walk_starts(all, top, codes)
   spec most = all.size
   while visited < codes.size {
+    // What's been found is just the children of what's been visited.
     invariant is_walk(all, top, codes, visited)
     decreases most - visited
 
@@ -150,14 +150,11 @@ pub proof fn branches_partition(tree: Tree, code: Text, top: Text?) {
 
   all = tree.categories
   is_not_its_own_ancestor(all, code)
-  only_categories_are_below(all, code, none)
   if has_code(all, code) {
     prove every steps: Steps {
       if leads_to(all, code, none, steps.count) { is_partitioned(all, code, top) }
     } by {
       rooted_is_partitioned(all, code, top, steps.count)
     }
-  } else {
-    stranger_is_partitioned(all, code, top)
   }
 }

@@ -41,16 +41,7 @@ proof fn one_more_product(rows: [ProductRow], at: Int, before: [Cause], causes: 
   require are_product_causes(before, rows[..at]), causes == before + own_causes(rows[at])
   claim are_product_causes(causes, rows[..at + 1])
 
-  added = own_causes(rows[at])
   own_causes_are_right(rows[at])
-  prove every cause in before { cause.product is some(code) and code < rows[at].code }
-  prove every cause in added { cause.product == rows[at].code }
-  prove is_in_tie_order(causes)
-  prove every cause: Cause { causes.has(cause) == (before.has(cause) or added.has(cause)) }
-  prove every cause: Cause {
-    rows[..at + 1].any(row => is_cause_in(cause, row))
-      == (rows[..at].any(row => is_cause_in(cause, row)) or is_cause_in(cause, rows[at]))
-  }
 }
 
 proof fn volume_is_last(rows: [ProductRow], causes: [Cause], volume: Cents) {
@@ -59,30 +50,6 @@ proof fn volume_is_last(rows: [ProductRow], causes: [Cause], volume: Cents) {
   claim every cause in causes { cause.product is not none }
   claim every cause: Cause {
     causes.has(cause) == (cause.effect != :volume and is_cause(cause, rows))
-  }
-}
-
-proof fn biggest_are_ranked(
-  rows: [ProductRow],
-  all: [Cause],
-  listed: [Cause],
-  rest: [Cause],
-  limit: Int,
-) {
-  require every cause: Cause { all.has(cause) == is_cause(cause, rows) }
-  require is_permutation(listed + rest, all), is_ranked(listed + rest)
-  require listed.size == min(limit, all.size)
-  claim are_biggest(listed, rows, limit)
-
-  sorted = listed + rest
-  permutation_size(sorted, all)
-  prove every cause: Cause { sorted.has(cause) == all.has(cause) }
-  prove every cause: Cause { sorted.has(cause) == (listed.has(cause) or rest.has(cause)) }
-  prove every i in 0..listed.size { sorted[i] == listed[i] }
-  prove every j in 0..rest.size { sorted[listed.size + j] == rest[j] }
-  prove is_ranked(listed)
-  prove every other in rest {
-    every cause in listed { outranks(cause, other) }
   }
 }
 

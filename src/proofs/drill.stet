@@ -20,9 +20,6 @@ proof fn groups_add_up(
     others = codes[..codes.size - 1]
     groups_add_up(rows, by_category, others, figure)
     prove (by_category.get(last) else []) == rows.filter(row => row.category == last)
-    prove amount_of(rows.filter(row => codes.has(row.category)), figure)
-      == amount_of(rows.filter(row => others.has(row.category)), figure)
-        + amount_of(rows.filter(row => row.category == last), figure)
   }
 }
 
@@ -41,22 +38,11 @@ proof fn branch_adds_up(
   } by {
     groups_add_up(rows, by_category, branch, figure)
   }
-
-  filter_same(
-    rows,
-    row => branch.has(row.category),
-    row => is_within(tree.categories, row.category, top),
-  )
 }
 
 // What `row` adds to this figure of the branch that starts at `top`.
 spec fn share(row: ProductRow, tree: Tree, top: Text?, figure: Figure) -> Int {
   if is_within(tree.categories, row.category, top) { row.bridge.value.amount(figure) } else { 0 }
-}
-
-proof fn shares_add_up(rows: [ProductRow], tree: Tree, top: Text?, figure: Figure) {
-  claim amount_of(rows_within(rows, tree, top), figure)
-    == rows.sum(row => share(row, tree, top, figure))
 }
 
 proof fn shares_are_counted(row: ProductRow, tree: Tree, children: [Category], figure: Figure) {
@@ -84,13 +70,6 @@ proof fn children_add_up(rows: [ProductRow], tree: Tree, top: Text?, figure: Fig
     branches_partition(tree, row.category, top)
   }
 
-  prove every child in children {
-    amount_of(rows_within(rows, tree, child.code), figure)
-      == rows.sum(row => share(row, tree, child.code, figure))
-  } by {
-    shares_add_up(rows, tree, child.code, figure)
-  }
-
   sum_by_rows_or_columns(
     rows,
     children,
@@ -98,7 +77,6 @@ proof fn children_add_up(rows: [ProductRow], tree: Tree, top: Text?, figure: Fig
     row => share_of_children(row, tree, top, figure),
     child => amount_of(rows_within(rows, tree, child.code), figure),
   )
-  shares_add_up(rows, tree, top, figure)
   prove rows.sum(row => share(row, tree, top, figure))
     == rows.sum(row => share_of_children(row, tree, top, figure))
       + amount_of(rows.filter(row => top == row.category), figure)
@@ -140,13 +118,7 @@ proof fn unchanged_total(rows: [ProductRow], total: Bridge) {
       if figure is :change | :price | :cost | :volume | :mix | :launched | :dropped {
         amount_of(rows, figure) == 0
       }
-    } by {
-      sum_bounds(rows, row => row.bridge.value.amount(figure), 0, 0)
     }
-
-    prove Figure.all.all(
-      figure => not is_total(total, rows) or total.amount(figure) == amount_of(rows, figure)
-    )
   }
 }
 

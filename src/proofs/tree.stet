@@ -26,10 +26,6 @@ proof fn leading_is_below(all: [Category], code: Text?, top: Text?, steps: Steps
   claim is_below(all, code, top)
 }
 
-proof fn only_categories_are_below(all: [Category], code: Text?, top: Text?) {
-  claim if is_below(all, code, top) { has_code(all, code) }
-}
-
 // A category is below just its parent, and what its parent is below.
 proof fn below_through_parent(all: [Category], category: Category, top: Text?) {
   require has_unique_codes(all), all.has(category)
@@ -77,10 +73,8 @@ proof fn rooted_is_not_in_a_loop(all: [Category], code: Text?, steps: Int) {
   decreases steps
   claim not is_below(all, code, code)
 
-  only_categories_are_below(all, code, code)
   if steps > 0 and all.first_where(category => code == category.code) is some(found) {
     rooted_is_not_in_a_loop(all, found.parent, steps - 1)
-    below_through_parent(all, found, code)
     below_through_parent(all, found, found.parent)
     prove every up: Steps {
       if leads_to(all, found.parent, code, up.count) { is_below(all, found.parent, found.parent) }
@@ -94,7 +88,6 @@ proof fn is_not_its_own_ancestor(all: [Category], code: Text?) {
   require has_unique_codes(all), has_no_loop(all)
   claim not is_below(all, code, code)
 
-  only_categories_are_below(all, code, code)
   prove every steps: Steps {
     if leads_to(all, code, none, steps.count) { not is_below(all, code, code) }
   } by {
@@ -132,7 +125,6 @@ proof fn walk_starts(all: [Category], top: Text?, codes: [Text]) {
   require has_unique_codes(all), codes == codes_of_children(all, top)
   claim is_walk(all, top, codes, 0)
 
-  children_are(all, top)
   prove every category in all {
     if top == category.parent { is_below(all, category.code, top) }
   } by {
@@ -147,10 +139,7 @@ proof fn walk_goes_on(all: [Category], top: Text?, before: [Text], visited: Int,
   claim is_walk(all, top, codes, visited + 1)
 
   parent = before[visited]
-  added = codes_of_children(all, parent)
   children_are(all, parent)
-  prove is_below(all, parent, top)
-  prove not is_visited(top, before, visited, parent)
   prove every category in all {
     if category.parent == parent {
       is_below(all, category.code, top) and not before.has(category.code)
@@ -158,24 +147,11 @@ proof fn walk_goes_on(all: [Category], top: Text?, before: [Text], visited: Int,
   } by {
     below_through_parent(all, category, top)
   }
-
-  prove every code in added { is_below(all, code, top) and not before.has(code) }
-  prove codes.all_distinct(code => code)
-  prove every category in all {
-    is_visited(top, codes, visited + 1, category.parent)
-      == (is_visited(top, before, visited, category.parent) or category.parent == parent)
-  }
-
-  prove every category in all {
-    codes.has(category.code) == (before.has(category.code) or added.has(category.code))
-  }
 }
 
 proof fn walk_is_short(all: [Category], top: Text?, codes: [Text], visited: Int) {
   require is_walk(all, top, codes, visited)
   claim codes.size <= all.size
-
-  prove every code in codes { has_code(all, code) } by { only_categories_are_below(all, code, top) }
 
   pigeonhole(codes, code => code, all.map(category => category.code))
 }
@@ -188,7 +164,6 @@ proof fn walk_reaches(all: [Category], top: Text?, codes: [Text], code: Text?, s
 
   if steps > 0 and all.first_where(category => code == category.code) is some(found) {
     walk_reaches(all, top, codes, found.parent, steps - 1)
-    prove codes.has(found.code)
   }
 }
 
@@ -215,16 +190,6 @@ spec fn is_partitioned(all: [Category], code: Text?, top: Text?) -> Bool {
     == if is_below(all, code, top) { 1 } else { 0 }
 }
 
-proof fn stranger_is_partitioned(all: [Category], code: Text?, top: Text?) {
-  require not has_code(all, code)
-  claim is_partitioned(all, code, top)
-
-  only_categories_are_below(all, code, top)
-  prove every child in children_in(all, top) { not is_within(all, code, child.code) } by {
-    only_categories_are_below(all, code, child.code)
-  }
-}
-
 proof fn rooted_is_partitioned(all: [Category], code: Text?, top: Text?, steps: Int) {
   require has_unique_codes(all), has_no_loop(all), leads_to(all, code, none, steps)
   decreases steps
@@ -249,7 +214,5 @@ proof fn rooted_is_partitioned(all: [Category], code: Text?, top: Text?, steps: 
     children_are(all, top)
     prove children.all_distinct(child => child.code)
     prove children.count(child => code == child.code) == if top == found.parent { 1 } else { 0 }
-  } else {
-    stranger_is_partitioned(all, code, top)
   }
 }
