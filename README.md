@@ -97,21 +97,59 @@ On four cores, 200,000 lines load in about 6 s. Comparing two years with 2 milli
 products takes 1 s for one of 20 regions, 9 s for the company, and 27 s for the table of regions.
 
 ## What's proved
-These hold for every report that's given, starting from each product's totals for the two periods.
+The proofs of a report start from the rows that SQL returns, which are each product's totals for a
+period and the list of categories. They end at the reply, before it's written as JSON. They cover
+every report that's given, and don't say that one always is.
+
+**The effects**
 - The six effects add up to the change in profit, to the cent, in every total and every row.
+- Each product is reported with its own totals, on the right side, for the periods and the region
+  that were asked for.
 - A product that sold in only one period is all launched or all dropped, with no price effect.
-- If each product's totals are the same in both periods, every effect is zero.
+- A period compared with itself gives a change and effects of zero everywhere, and no causes.
 - A product's price and cost effects are within half a cent of the formulas, and its volume within
   one. Each of those, and mix, is exactly zero if what it measures didn't change.
-- A level's total is the sum of the rows shown under it, effect by effect. So is the company's, with
-  `between_regions_cents`.
-- The listed causes and `rest_cents` add up to the change. The step that picks the causes lists the
-  biggest first, and leaves out none that's bigger than one it lists.
-- The function that picks a caller's region never gives a manager another one, or the company.
 
-That the regions' changes add up to the company's is checked on every call.
+**Drilling down.** These hold for sales, rebates, cost, profit, the change and each effect.
+- A level lists just the categories and products that are directly in it, each once, and its total
+  is their sum.
+- A category's row is the sum of all the products below it, at any depth. It equals the total that
+  you get by drilling into it, and the total in its `/causes`.
+- The total at the top is the sum of all the products.
+- A region's row adds up the products that were read for that region.
 
-The rest is only tested: the SQL that works out the totals, finds missing costs and keeps to a
-region; that each product is shown under its own code, category and causes; that
-ordinary figures are never refused as too large; roles; and loading, with retries, crashes and
-overlapping callers. test/model.py compares every report with a plain model in exact fractions.
+**Causes**
+- Each listed cause is the effect that it names of the product that it names, or the whole volume.
+  None is zero, and none is listed twice.
+- They're the biggest, in order, with ties as NOTES.md gives them. The list is only shorter than the
+  limit if there are no others.
+- They and `rest_cents` add up to the change.
+
+**Loading and access**
+- A load only succeeds if it passed all the rows that it read from the file to a single insert. For
+  invoice lines and rebates, the database also has to report as many rows written.
+- A load of categories only succeeds if the tree that it then reads back has no loop. That check
+  always ends, and refuses no tree that's sound.
+- A caller whose account has a region is never given another one, or the company, to read.
+- No report uses a product that the query marked as lacking a cost. Marking them is only tested.
+
+The compiler also checks that the app's only writes are in the handlers listed in src/main.stet.
+
+## What's checked as it runs
+- The database refuses any commit that leaves a loop of categories, two rows with one key, or a row
+  whose region, category or product doesn't exist.
+- `/bridge/regions` checks on every call that the regions' sales, rebates and cost add up to the
+  total's. Given that, their effects are proved to add up too, with `between_regions_cents`.
+- Every report checks that the tree has no loop, and both `/bridge` routes that each product's
+  category is in it. They fail with 500 rather than leave a product out.
+
+## What's only tested
+- The SQL: that it gives one row for each product with the right totals, finds missing costs, keeps
+  to a region, and replaces a stored row with the file's.
+- That a load which is refused or cut short saves nothing, and that sending a file again changes
+  nothing. Every kind of file is refused and sent again, and invoice lines are also tried with
+  crashes and overlapping callers.
+- Roles, and that no reply or refusal tells a manager about another region's figures.
+- Reading periods and files, writing JSON, and that ordinary figures are never refused as too large.
+
+test/model.py compares every report with a plain model in exact fractions.
