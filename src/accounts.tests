@@ -1,6 +1,7 @@
 import keys
-import server/scenarios { anonymous }
-import ./scenes { add_analyst, add_manager, admin, with_server }
+import tasks
+import server/scenarios { Reply, TestClient, anonymous, wait }
+import ./scenes { add_admin, add_analyst, add_manager, admin, with_server }
 
 with scenarios
 with Keys, keys.KeyChecks = scenes.fake_keys()
@@ -35,5 +36,42 @@ test "a deleted account can't sign in, and the first admin stays" {
     expect admin().delete("/accounts/2").status() == 204
     expect ann.get("/regions").status() == 401
     expect admin().delete("/accounts/1").status() == 409
+  })
+}
+
+// The client signs in, `meanwhile` runs, and only then does the rest of the body arrive. If that
+// took over 3 s, the library would sign them in again.
+fn send_slowly(client: TestClient, method: Str, path: Str, body: Str, meanwhile: fn()) -> Reply {
+  replies = tasks.map_index(2, at => {
+    if at == 0 {
+      return some(client.with_slow_body(2s).call(method, path, body))
+    }
+
+    wait(1s)
+    meanwhile()
+    none
+  })
+
+  replies[0] else panic("the first task sends the request")
+}
+
+test "a file that's still arriving when its analyst is deleted isn't saved" {
+  with_server(() => {
+    reply = send_slowly(add_analyst("ann"), "POST", "/regions", `[{"code":"n","name":"N"}]`, () => {
+      expect admin().delete("/accounts/2").status() == 204
+    })
+
+    expect reply.status() == 401
+    expect admin().get("/regions").int_at("items.size") == 0
+  })
+}
+
+test "a stolen token that has been replaced can't fetch the next one" {
+  with_server(() => {
+    reply = send_slowly(add_admin("al"), "POST", "/accounts/2/token", `{          }`, () => {
+      expect admin().post("/accounts/2/token", "").status() == 201
+    })
+
+    expect reply.status() == 401
   })
 }

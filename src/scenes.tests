@@ -31,6 +31,10 @@ pub fn add_analyst(name: Str) -> TestClient {
   add_account(name, json.object().text("name", name).text("role", "analyst").finish())
 }
 
+pub fn add_admin(name: Str) -> TestClient {
+  add_account(name, json.object().text("name", name).text("role", "admin").finish())
+}
+
 pub fn post_csv(client: TestClient, path: Str, lines: [Str]) -> Reply {
   client.with_header("content-type", "text/csv").post(path, lines.join("\n"))
 }
