@@ -75,3 +75,30 @@ test "a stolen token that has been replaced can't fetch the next one" {
     expect reply.status() == 401
   })
 }
+
+// This finds each route by itself, including any that are added later.
+test "no route answers a caller who lost access while their body was arriving" {
+  is_deleted = each(true, false)
+  with_server(() => {
+    routes = scenarios.served_routes().filter(((_, pattern)) => pattern != "/healthz")
+    expect routes.size > 20
+    var answered = List<Text>()
+    for at, (method, pattern) in routes {
+      (al, account) = (add_admin("al"), "/accounts/{at + 2}")
+      path = scenarios.fill_in_path(pattern, ["1"])[0]
+      reply = send_slowly(al, method, path, "[          ]", () => {
+        ended = if is_deleted {
+          admin().delete(account)
+        } else {
+          admin().post("{account}/token", "")
+        }
+
+        expect ended.status() is 201 | 204
+      })
+
+      if reply.status() != 401 { answered.push("{method} {pattern} {reply.status()}") }
+    }
+
+    expect answered == []
+  })
+}
