@@ -50,3 +50,5 @@
 - A region, a category or a product that's in use can't be deleted.
 - A manager has one region. To change it, or a role, delete the account and add another. The first
   admin's account can't be deleted, and a new token ends the account's last one.
+- A deleted account or a replaced token gets 401, even for a request whose body was still arriving.
+  One that has arrived and is being worked on may finish.

@@ -8,3 +8,6 @@ limits src/main.stet
   // One file says which rows a statement can reach. Plain SQL can reach any (stet doc POSTGRES).
   only src/access may use server/tables
   nobody may use db.unchecked
+
+  // A route takes one of src/access's callers. The library's own don't look at the token again.
+  nobody may use http.SignedIn.admit, http.Staff.admit, verbs.HasRole.admit

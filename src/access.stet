@@ -18,22 +18,66 @@ pub type Role = manager | analyst | admin
 pub Role is Json
 pub Role is Row
 
+// What a caller signed in with. ADMIN_TOKEN has no hash, since it isn't stored.
+pub type Login { account: Int, token_hash: [u8; 32]? }
+
+data Assignment is Row { region: Text? }
+
+// A caller signs in before their body arrives, and may have lost access since. So each kind of
+// caller below reads the account again, in the handler's own transaction.
+fn live_account(edit tx: Tx, by: SignedIn<Login>) -> Assignment {
+  var account = Accounts.readable(by.owner())
+  if by.id.token_hash is some(hash) { account = account.where("token_hash = {hash}") }
+  tx.one<Assignment>("select region from {account}") else fail error.new(401, "sign in to do this")
+}
+
+// A caller of any role.
+pub check Member {}
+
+pub Member is verbs.Caller<Login> {
+  checks = ["token"]
+
+  fn admit(take by: SignedIn<Login>, _: (), edit tx: Tx) -> Member {
+    _ = live_account(edit tx, by)
+    Member {}
+  }
+}
+
 // An analyst or an admin.
-pub type Analyst = verbs.HasRole<Text, 1>
-expect Int(Role.analyst) == 1
+pub check Analyst {}
+
+pub Analyst is verbs.Caller<Login> {
+  checks = ["token"]
+  role = Int(Role.analyst)
+
+  fn admit(take by: SignedIn<Login>, _: (), edit tx: Tx) -> Analyst {
+    _ = live_account(edit tx, by)
+    Analyst {}
+  }
+}
+
+pub check Admin { staff: Staff<Login> }
+
+pub Admin is verbs.Caller<Login> {
+  checks = ["token"]
+
+  fn admit(take by: Staff<Login>, _: (), edit tx: Tx) -> Admin {
+    _ = live_account(edit tx, http.caller_of_staff(by))
+    Admin { staff: by }
+  }
+}
 
 // A caller who may read figures, and the region that they're kept to. None means the whole company.
 pub check Reader { pub readonly region: Text? }
 
-data Assignment is Row { region: Text? }
 data InRegion is http.Query { region: Text? = none }
 data Asked { query: InRegion }
 
 // Reads `?region=`, which a manager may leave out.
-pub Reader is verbs.Caller<Text> {
-  checks = ["region"]
+pub Reader is verbs.Caller<Login> {
+  checks = ["token", "region"]
 
-  fn admit(take by: SignedIn<Text>, given: Asked, edit tx: Tx) -> Reader {
+  fn admit(take by: SignedIn<Login>, given: Asked, edit tx: Tx) -> Reader {
     claim if succeeds {
       any Tx.one<Assignment>(_, _) returned found {
         found is some(stored)
@@ -42,8 +86,7 @@ pub Reader is verbs.Caller<Text> {
       }
     }
 
-    account = tx.one<Assignment>("select region from {Accounts.readable(by.owner())}")
-      else fail error.forbidden()
+    account = live_account(edit tx, by)
     Reader { region: region_to_show(account.region, given.query.region) }
   }
 }
@@ -74,20 +117,23 @@ pub const admin_id = 1
 data TokenOwner is Row { id: Int, role: Role }
 
 // The admin's token is a setting. Every other is stored, as its hash.
-pub fn sign_in(request: http.SignInRequest, admin_token: keys.Key) -> auth.SignIn<Text> {
+pub fn sign_in(request: http.SignInRequest, admin_token: keys.Key) -> auth.SignIn<Login> {
   proof = auth.verify_key("ADMIN_TOKEN", request.bearer(), admin_token) catch e {
     return auth.key_unavailable(e)
   }
 
   if proof is not none {
-    return auth.by_proof_lookup(proof, _ => :found("{admin_id}", Int(Role.admin)))
+    admin = Login { account: admin_id, token_hash: none }
+    return auth.by_proof_lookup_with_id(proof, _ => :found(admin, Int(Role.admin)), id_of)
   }
 
-  auth.by_hash(request.bearer(), hash => {
+  auth.by_hash_with_id(request.bearer(), hash => {
     owner = Accounts.whole().find_by_token<TokenOwner>("token_hash", hash) else return :unknown
-    :found("{owner.id}", Int(owner.role))
-  })
+    :found(Login { account: owner.id, token_hash: hash }, Int(owner.role))
+  }, id_of)
 }
+
+fn id_of(login: Login) -> Text { "{login.account}" }
 
 // ## Tables
 
@@ -98,8 +144,8 @@ Accounts is tables.OfMember {
   member_column = "id"
 }
 
-pub fn accounts_for_staff(staff: Staff<Text>) -> sql.Writable<Accounts, sql.Everyone> {
-  Accounts.whole().for_staff(staff)
+pub fn accounts(admin: Admin) -> sql.Writable<Accounts, sql.Everyone> {
+  Accounts.whole().for_staff(admin.staff)
 }
 
 // Anyone who is signed in may read the catalog, which has no figures.

@@ -4,15 +4,15 @@ import json { Json }
 import sql { Row }
 import server/auth
 import server/db { Page, Tx }
-import server/http { Created, Staff }
+import server/http { Created }
 import server/row
 import server/verbs { Verbs }
-import ./access { Role }
+import ./access { Admin, Login, Role }
 import ./catalog
 import ./upload { Code, Paging }
 
-pub fn add_routes(edit router: http.Router<Text>) {
-  router.read("GET /accounts", list_accounts)
+pub fn add_routes(edit router: http.Router<Login>) {
+  router.query("GET /accounts", list_accounts)
   router.change("POST /accounts", add_account)
   router.change("DELETE /accounts/:id", delete_account)
 
@@ -24,14 +24,14 @@ type Name = Text where 1 <= it.char_count() <= 100
 
 data Account is Json, Row { id: Int, name: Text, role: Role, region: Text? }
 
-fn list_accounts(staff: Staff<Text>, paging: Paging) -> Page<Account> {
-  db.page<Account>(access.accounts_for_staff(staff), "id", paging.page())
+fn list_accounts(admin: Admin, edit tx: Tx, paging: Paging) -> Page<Account> {
+  tx.page<Account>(access.accounts(admin), "id", paging.page())
 }
 
 data NewAccount is Json { name: Name, role: Role, region: Code? }
 data Added is Json, Row { id: Int }
 
-fn add_account(staff: Staff<Text>, edit tx: Tx, new: NewAccount) -> Created<Added> {
+fn add_account(admin: Admin, edit tx: Tx, new: NewAccount) -> Created<Added> {
   error.check(
     (new.role == :manager) == (new.region is not none),
     "a manager needs a region, and nobody else has one",
@@ -39,21 +39,19 @@ fn add_account(staff: Staff<Text>, edit tx: Tx, new: NewAccount) -> Created<Adde
   if new.region is some(region) { catalog.require_known(edit tx, :region, [region]) }
 
   Created(row.required(tx.execute_one<Added>("""
-    insert into {access.accounts_for_staff(staff)} (name, role, region)
+    insert into {access.accounts(admin)} (name, role, region)
     values ({new.name}, {new.role}, {new.region}) returning *
     """)))
 }
 
-fn delete_account(staff: Staff<Text>, edit tx: Tx, id: Int) {
+fn delete_account(admin: Admin, edit tx: Tx, id: Int) {
   if id == access.admin_id { fail error.conflict("ADMIN_TOKEN signs in to this account") }
-  tx.must_change("delete from {access.accounts_for_staff(staff)} where id = {id}")
+  tx.must_change("delete from {access.accounts(admin)} where id = {id}")
 }
 
 // The account's last token stops working. `must_change` fails with 404 if no row matches.
-fn replace_token(staff: Staff<Text>, edit tx: Tx, id: Int) -> http.Response {
+fn replace_token(admin: Admin, edit tx: Tx, id: Int) -> http.Response {
   token = auth.new_token()
-  tx.must_change(
-    "update {access.accounts_for_staff(staff)} set token_hash = {token.hash} where id = {id}"
-  )
+  tx.must_change("update {access.accounts(admin)} set token_hash = {token.hash} where id = {id}")
   http.json_with_token(201, "token", token)
 }

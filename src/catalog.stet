@@ -4,17 +4,17 @@ import error
 import json { Json }
 import sql { Row }
 import server/db { Page, Tx }
-import server/http { SignedIn, WithSlashes }
+import server/http { WithSlashes }
 import server/verbs { Verbs }
-import ./access { Analyst, Reader }
+import ./access { Analyst, Login, Member, Reader }
 import ./refusal
 import ./tree { Category, Tree, Unrooted }
 import ./upload { Code, Loaded, Name, Paging }
 
-pub fn add_routes(edit router: http.Router<Text>) {
-  router.read("GET /regions", list_regions)
-  router.read("GET /categories", list_categories)
-  router.read("GET /products", list_products)
+pub fn add_routes(edit router: http.Router<Login>) {
+  router.query("GET /regions", list_regions)
+  router.query("GET /categories", list_categories)
+  router.query("GET /products", list_products)
   router.with(upload.limits, loads => {
     loads.change("POST /regions", load_regions)
     loads.change("POST /categories", load_categories)
@@ -32,8 +32,8 @@ pub fn add_routes(edit router: http.Router<Text>) {
 pub data Region { code: Code, name: Name }
 pub Region is Csv, Json, Row
 
-fn list_regions(_: SignedIn<Text>, paging: Paging) -> Page<Region> {
-  db.page<Region>(access.regions(), "code", paging.page())
+fn list_regions(_: Member, edit tx: Tx, paging: Paging) -> Page<Region> {
+  tx.page<Region>(access.regions(), "code", paging.page())
 }
 
 pub fn regions_of(edit tx: Tx, reader: Reader) -> List<Region> {
@@ -61,8 +61,8 @@ fn delete_region(analyst: Analyst, edit tx: Tx, code: WithSlashes) {
 
 // ## Categories
 
-fn list_categories(_: SignedIn<Text>, paging: Paging) -> Page<Category> {
-  db.page<Category>(access.categories(), "code", paging.page())
+fn list_categories(_: Member, edit tx: Tx, paging: Paging) -> Page<Category> {
+  tx.page<Category>(access.categories(), "code", paging.page())
 }
 
 fn read_tree(edit tx: Tx) -> Tree {
@@ -111,8 +111,8 @@ fn delete_category(analyst: Analyst, edit tx: Tx, code: WithSlashes) {
 
 data Product is Csv, Json, Row { code: Code, name: Name, category: Code }
 
-fn list_products(_: SignedIn<Text>, paging: Paging) -> Page<Product> {
-  db.page<Product>(access.products(), "code", paging.page())
+fn list_products(_: Member, edit tx: Tx, paging: Paging) -> Page<Product> {
+  tx.page<Product>(access.products(), "code", paging.page())
 }
 
 fn load_products(analyst: Analyst, edit tx: Tx, request: http.Request, body: http.Body) -> Loaded {

@@ -7,15 +7,15 @@ import time { Date }
 import server/db { Page, Tx }
 import server/http { WithSlashes }
 import server/verbs { Verbs }
-import ./access { Analyst, Reader }
+import ./access { Analyst, Login, Reader }
 import ./catalog
 import ./period { Period }
 import ./upload { Code, Loaded, Paging }
 
-pub fn add_routes(edit router: http.Router<Text>) {
+pub fn add_routes(edit router: http.Router<Login>) {
   router.query("GET /invoice-lines", list_invoice_lines)
   router.query("GET /rebates", list_rebates)
-  router.read("GET /unit-costs", list_unit_costs)
+  router.query("GET /unit-costs", list_unit_costs)
   router.with(upload.limits, loads => {
     loads.change("POST /invoice-lines", load_invoice_lines)
     loads.change("POST /rebates", load_rebates)
@@ -164,10 +164,15 @@ fn delete_rebate(analyst: Analyst, edit tx: Tx, rebate: WithSlashes) {
 data UnitCost is Csv, Json, Row { product: Code, valid_from: Date, cost: Cost }
 data OfProduct is http.Query { product: Code? = none }
 
-fn list_unit_costs(analyst: Analyst, filter: OfProduct, paging: Paging) -> Page<UnitCost> {
+fn list_unit_costs(
+  analyst: Analyst,
+  edit tx: Tx,
+  filter: OfProduct,
+  paging: Paging,
+) -> Page<UnitCost> {
   var rows = access.unit_costs_to_load(analyst).read_only()
   if filter.product is some(product) { rows = rows.where("product = {product}") }
-  db.page<UnitCost>(rows, "product, valid_from", paging.page())
+  tx.page<UnitCost>(rows, "product, valid_from", paging.page())
 }
 
 fn load_unit_costs(

@@ -8,7 +8,7 @@ import system
 import server/config
 import server/db { Db, Tx }
 import server/http
-import ./access { Role }
+import ./access { Login, Role }
 import ./accounts
 import ./catalog
 import ./database
@@ -39,7 +39,7 @@ claim never uses Db.write except [
 // A category's parent can only be set by the load that checks for loops.
 claim never uses access.categories_to_load except [catalog.load_categories, catalog.delete_category]
 
-fn add_routes(edit router: http.Router<Text>) {
+fn add_routes(edit router: http.Router<Login>) {
   accounts.add_routes(edit router)
   catalog.add_routes(edit router)
   ledger.add_routes(edit router)

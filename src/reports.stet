@@ -5,7 +5,7 @@ import json { Json }
 import server/db { Tx }
 import server/http
 import server/verbs { Verbs }
-import ./access { Reader }
+import ./access { Login, Reader }
 import ./bridge { Bridge, Effects, TooLarge, no_effects }
 import ./catalog
 import ./causes { Ranking }
@@ -15,7 +15,7 @@ import ./period { Period }
 import ./tree { Tree }
 import ./upload { Code }
 
-pub fn add_routes(edit router: http.Router<Text>) {
+pub fn add_routes(edit router: http.Router<Login>) {
   router.with(http.Options { cpu: 2s, time_limit: 2m }, reports => {
     reports.query("GET /bridge", show_bridge)
     reports.query("GET /bridge/regions", show_regions)
