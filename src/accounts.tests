@@ -102,3 +102,9 @@ test "no route answers a caller who lost access while their body was arriving" {
     expect answered == []
   })
 }
+
+test "an admin can't get a token for the first admin's account, which would outlast their own" {
+  with_server(() => {
+    expect add_admin("al").post("/accounts/1/token", "").status() == 409
+  })
+}
