@@ -113,5 +113,14 @@ pub Migrations is db.Schema {
           select count(*) from rooted)
         """,
     ),
+    // ADMIN_TOKEN is this account's one token, so changing that setting ends all access to it.
+    db.step(
+      "first_admin_has_no_stored_token",
+      """
+        update account set token_hash = null where id = 1;
+        alter table account
+          add constraint first_admin_has_no_stored_token check (id <> 1 or token_hash is null)
+        """,
+    ),
   ]
 }

@@ -3,7 +3,8 @@ import keys
 import sql
 import server/scenarios
 import server/test_db
-import ./scenes { load_catalog, with_server }
+import ./main
+import ./scenes { admin, load_catalog, with_server, with_token }
 
 with scenarios
 with Keys, keys.KeyChecks = scenes.fake_keys()
@@ -54,5 +55,16 @@ test "the database refuses a second copy of a row, and a product in no category"
     for statement in copies { expect outcome([statement]) == "it already exists" }
     expect outcome(["update product set category = 'gone'"])
       == "a link to another record doesn't allow this change"
+  })
+}
+
+test "a token that was stored for the first admin ends, and the database refuses another" {
+  store: Sql = "update account set token_hash = sha256('spare') where id = 1"
+  other: Sql = "insert into account (name, role, token_hash) values ('bo', 'admin', sha256('own'))"
+  test_db.run(main.main, Migrations.steps[..11], inserts: [store, other], () => {
+    expect with_token("al", "spare").get("/accounts").status() == 401
+    expect with_token("bo", "own").get("/accounts").status() == 200
+    expect admin().get("/accounts").status() == 200
+    expect outcome([store]) != "saved"
   })
 }
