@@ -48,7 +48,8 @@
   An amount, a quantity or a unit cost may be up to a trillion, and only a cost can't be negative.
 - A report with a figure of over 90 trillion gets 422 `too_large`.
 - A region, a category or a product that's in use can't be deleted.
-- A manager has one region. To change it, or a role, delete the account and add another. The first
-  admin's account can't be deleted, and a new token ends the account's last one.
+- A manager has one region. To change it, or a role, delete the account and add another. A new
+  token ends the account's last one.
+- The first admin's account can't be deleted or given a token (409). Only ADMIN_TOKEN signs in to it.
 - A deleted account or a replaced token gets 401, even for a request whose body was still arriving.
   One that has arrived and is being worked on may finish.

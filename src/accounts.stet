@@ -45,13 +45,18 @@ fn add_account(admin: Admin, edit tx: Tx, new: NewAccount) -> Created<Added> {
 }
 
 fn delete_account(admin: Admin, edit tx: Tx, id: Int) {
-  if id == access.admin_id { fail error.conflict("ADMIN_TOKEN signs in to this account") }
+  refuse_first_admin(id)
   tx.must_change("delete from {access.accounts(admin)} where id = {id}")
 }
 
 // The account's last token stops working. `must_change` fails with 404 if no row matches.
 fn replace_token(admin: Admin, edit tx: Tx, id: Int) -> http.Response {
+  refuse_first_admin(id)
   token = auth.new_token()
   tx.must_change("update {access.accounts(admin)} set token_hash = {token.hash} where id = {id}")
   http.json_with_token(201, "token", token)
+}
+
+fn refuse_first_admin(id: Int) {
+  if id == access.admin_id { fail error.conflict("ADMIN_TOKEN signs in to this account") }
 }
