@@ -172,6 +172,16 @@ test "a line's cost is rounded by itself, with a half going away from zero" {
   })
 }
 
+test "a sample's rounded cost isn't taken for the unit cost of a bulk order" {
+  with_server(() => {
+    load_catalog()
+    _ = load_costs(["tea,2026-01-01,0.0149"])
+    _ = load_lines(["A,1,2026-01-10,north,tea,1,0.02", "B,1,2026-02-10,north,tea,1000000,20000"])
+    expect effects_at(admin().get("/bridge?{months}"), "total")
+      == Effects { ..no_effects, volume: 5_099_99 }
+  })
+}
+
 test "drilling down shows the figures that the level above had" {
   with_server(() => {
     load_two_months()
