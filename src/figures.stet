@@ -77,7 +77,7 @@ fn side_by_side(base: [Sums], current: [Sums]) -> List<Product> {
   sorted
 }
 
-// Money is in cents, and the quantity in thousandths.
+// Money is in cents, and the quantity in thousandths. `cost_rounding` is as in a Trade.
 data Sums is Row {
   code: Text,
   name: Text,
@@ -86,6 +86,7 @@ data Sums is Row {
   sales: i128,
   rebates: i128,
   cost: i128,
+  cost_rounding: Int,
   first_day_without_cost: Date?,
 }
 
@@ -98,7 +99,7 @@ fn sums_in(edit tx: Tx, reader: Reader, period: Period) -> List<Sums> {
   sums = tx.all<Sums>("""
     with sold as (
       select product, sum(quantity) as quantity, sum(amount) as sales,
-        sum(round(quantity * latest.cost, 2)) as cost,
+        sum(round(quantity * latest.cost, 2)) as cost, sum(quantity * latest.cost) as exact_cost,
         min(date) filter (where latest.cost is null and quantity <> 0) as first_day_without_cost
       from {access.invoice_lines(reader)}
       left join lateral (
@@ -114,7 +115,8 @@ fn sums_in(edit tx: Tx, reader: Reader, period: Period) -> List<Sums> {
     )
     select code, name, category, first_day_without_cost,
       trunc(coalesce(quantity, 0) * 1000) as quantity, trunc(coalesce(sales, 0) * 100) as sales,
-      trunc(coalesce(rebates, 0) * 100) as rebates, trunc(coalesce(cost, 0) * 100) as cost
+      trunc(coalesce(rebates, 0) * 100) as rebates, trunc(coalesce(cost, 0) * 100) as cost,
+      (coalesce(cost - exact_cost, 0) * 1000000000)::bigint as cost_rounding
     from sold full join rebated on sold.product = rebated.product
     join {access.products()} on code = coalesce(sold.product, rebated.product)
     order by code
@@ -142,6 +144,7 @@ fn Sums.trade(self) -> Trade {
   Trade {
     quantity: Int.of(@quantity) else fail TooLarge {},
     money: Profit(cents(@sales), cents(@rebates), cents(@cost)),
+    cost_rounding: @cost_rounding,
   }
 }
 
@@ -157,14 +160,24 @@ spec fn is_side_of(rows: [Sums], products: [Product], side: Side) -> Bool {
 }
 
 spec fn has_totals(rows: [Sums], product: Product, side: Side) -> Bool {
-  Trade { quantity, money } = if side == :base { product.base } else { product.current }
+  Trade { quantity, money, cost_rounding } = if side == :base {
+    product.base
+  } else {
+    product.current
+  }
+
   if rows.last_where(row => row.code == product.code) is some(row) {
     quantity == row.quantity
       and money.sales == row.sales
       and money.rebates == row.rebates
       and money.cost == row.cost
+      and cost_rounding == row.cost_rounding
   } else {
-    quantity == 0 and money.sales == 0 and money.rebates == 0 and money.cost == 0
+    quantity == 0
+      and money.sales == 0
+      and money.rebates == 0
+      and money.cost == 0
+      and cost_rounding == 0
   }
 }
 

@@ -182,6 +182,29 @@ test "a sample's rounded cost isn't taken for the unit cost of a bulk order" {
   })
 }
 
+type Thousandths = Int where 1 <= it <= 1_000_000_000
+type Millionths = Int where 0 <= it <= 100_000_000
+type Quantity = Decimal(3)
+type Cost = Decimal(6)
+
+test "at one unit cost, selling more or less is all volume" (
+  sold: Thousandths,
+  then: Thousandths,
+  cost: Millionths,
+) {
+  with_server(() => {
+    load_catalog()
+    _ = load_costs(["tea,2026-01-01,{Cost.units(cost)}"])
+    _ = load_lines([
+      "A,1,2026-01-10,north,tea,{Quantity.units(sold)},0",
+      "B,1,2026-02-10,north,tea,{Quantity.units(then)},0",
+    ])
+    report = admin().get("/bridge?{months}")
+    expect effects_at(report, "total")
+      == Effects { ..no_effects, volume: report.int_at("total.change_cents") }
+  })
+}
+
 test "drilling down shows the figures that the level above had" {
   with_server(() => {
     load_two_months()

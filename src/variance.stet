@@ -10,7 +10,14 @@
 import ./bridge { Bridge, Cents, Effects, Profit, TooLarge, cents, no_effects }
 
 // What one product did in one period. The quantity is net of returns, in any fixed unit.
-pub data Trade { quantity: Int, money: Profit }
+pub data Trade {
+  quantity: Int,
+  money: Profit,
+  cost_rounding: Int = 0,  // What rounding each line's cost to a cent added to it, in grains.
+}
+
+// A quantity has 3 places and a unit cost has 6, so a line's exact cost is a whole number of these.
+const grains_per_cent = 10_000_000
 
 pub data Product { code: Text, name: Text, category: Text, base: Trade, current: Trade }
 
@@ -184,7 +191,12 @@ spec fn follows_the_rules(
   }
 }
 
-// Mix is what these leave, since a bridge adds up.
+// The quantities times their unit costs, in grains.
+spec fn unrounded_cost(trade: Trade) -> Int { trade.money.cost * 10_000_000 - trade.cost_rounding }
+
+// The formulas take the unit costs as they were loaded. What rounding the lines did to the profit
+// is counted once, and never scaled. It's in volume if that changed, and in cost if the product's
+// own quantity didn't. Mix is what these leave, since a bridge adds up.
 spec fn matches_the_formulas(
   base: Trade,
   current: Trade,
@@ -194,12 +206,19 @@ spec fn matches_the_formulas(
 ) -> Bool {
   (q0, q1) = (base.quantity, current.quantity)
   (r0, r1) = (base.money.sales - base.money.rebates, current.money.sales - current.money.rebates)
+  (c0, c1) = (unrounded_cost(base), unrounded_cost(current))
+  rounding = base.cost_rounding - current.cost_rounding
+  volume = (r0 * 10_000_000 - c0) * (all_current - all_base) + rounding * all_base
+  extra = if current.cost_rounding == 0 { 0 } else { 1 }
   is_near(effects.price, r1 * q0 - r0 * q1, q0, 1)
-    and is_near(effects.cost, base.money.cost * q1 - current.money.cost * q0, q0, 1)
-    and is_near(effects.volume, base.money.profit * (all_current - all_base), all_base, 2)
+    and (q0 != q1 or effects.cost == base.money.cost - current.money.cost)
+    and (q0 == q1 or is_near(effects.cost, c0 * q1 - c1 * q0, q0 * 10_000_000, 1 + extra))
+    and (all_base == all_current
+      or is_near(effects.volume, volume, all_base * 10_000_000, 2 + extra))
 }
 
-// Rounding never puts even a cent on something that stayed the same.
+// Rounding never puts even a cent on something that stayed the same, unless the same quantity at
+// the same unit cost was split into lines that round differently.
 spec fn blames_nothing_unchanged(
   base: Trade,
   current: Trade,
@@ -209,8 +228,11 @@ spec fn blames_nothing_unchanged(
 ) -> Bool {
   (q0, q1) = (base.quantity, current.quantity)
   (r0, r1) = (base.money.sales - base.money.rebates, current.money.sales - current.money.rebates)
+  is_split_differently = q0 == q1 and base.cost_rounding != current.cost_rounding
   (r0 * q1 != r1 * q0 or effects.price == 0)
-    and (base.money.cost * q1 != current.money.cost * q0 or effects.cost == 0)
+    and (unrounded_cost(base) * q1 != unrounded_cost(current) * q0
+      or is_split_differently
+      or effects.cost == 0)
     and (all_base != all_current or effects.volume == 0)
     and (q0 * all_current != q1 * all_base or effects.mix == 0)
 }
