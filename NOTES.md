@@ -29,8 +29,10 @@
 - A product is sold in a period if its quantity there, net of returns, is above zero. A return is a
   line with a negative quantity, and a credit note may have a quantity of zero.
 - A line costs its quantity times the unit cost in force on its date, rounded to a cent, with a half
-  going away from zero. That includes a return. So unit costs with fractions of a cent can show a
-  small cost effect though they didn't change.
+  going away from zero. That includes a return.
+- The effects use the unit costs as they were loaded. What rounding the lines did to a product's
+  profit, up to half a cent for each, is in volume. If the overall quantity didn't change it's in
+  mix, and if the product's own didn't, it's in cost.
 - If a line with a quantity has no unit cost, reports on its region and period get 409
   `missing_cost`, whatever their category. The reply names up to 100 of the products.
 - Periods may overlap, differ in length, be empty or come in either order. Nothing is prorated.

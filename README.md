@@ -107,8 +107,10 @@ every report that's given, and don't say that one always is.
   that were asked for.
 - A product that sold in only one period is all launched or all dropped, with no price effect.
 - A period compared with itself gives a change and effects of zero everywhere, and no causes.
-- A product's price and cost effects are within half a cent of the formulas, and its volume within
-  one. Each of those, and mix, is exactly zero if what it measures didn't change.
+- A product's price effect is within half a cent of its formula, cost within one and volume within
+  one and a half, apart from what rounding each line's cost did to the profit (see NOTES.md).
+- Price, cost, volume and mix are each exactly zero if what they measure didn't change. The
+  exception is cost, when the same quantity was split into lines that round differently.
 
 **Drilling down.** These hold for sales, rebates, cost, profit, the change and each effect.
 - A level lists just the categories and products that are directly in it, each once, and its total

@@ -9,6 +9,8 @@
 // no remainder is left to hide anywhere.
 import ./bridge { Bridge, Cents, Effects, Profit, TooLarge, cents, no_effects }
 
+part proofs/variance
+
 // What one product did in one period. The quantity is net of returns, in any fixed unit.
 pub data Trade {
   quantity: Int,
@@ -26,6 +28,8 @@ fn Product.is_continuing(self) -> Bool { @base.is_sold() and @current.is_sold() 
 
 // A quantity in each period.
 data Growth { base: Int, current: Int }
+
+const no_growth = Growth { base: 1, current: 1 }
 
 // Returns a bridge for each product, in the same order. Volume and mix are measured against all of
 // these products together.
@@ -93,11 +97,18 @@ fn continuing_effects(base: Trade, current: Trade, overall: Growth) -> Effects {
 
   own = Growth { base: base.quantity, current: current.quantity }
   revenue = base.money.sales - base.money.rebates
-  (revenue_at_old_mix, cost_at_old_mix) = (overall.scale(revenue), overall.scale(base.money.cost))
-  (revenue_at_old_price, cost_at_old_rate) = (own.scale(revenue), own.scale(base.money.cost))
+  (revenue_at_old_mix, revenue_at_old_price) = (overall.scale(revenue), own.scale(revenue))
+  current_exact_cost = current.exact_cost_at(no_growth)
+  rounding = current.money.cost - current_exact_cost
+  (cost_at_old_mix, cost_at_old_rate) =
+    (base.cost_at(overall, rounding), base.cost_at(own, rounding))
   profit_at_old_mix = revenue_at_old_mix - cost_at_old_mix
   proof equal_rates_round_alike(revenue, own, revenue_at_old_price, overall, revenue_at_old_mix)
-  proof equal_rates_round_alike(base.money.cost, own, cost_at_old_rate, overall, cost_at_old_mix)
+  proof cost_step_fits(base, current, cost_at_old_rate, current_exact_cost)
+  proof mix_step_fits(base, own, cost_at_old_rate, overall, cost_at_old_mix, rounding)
+  proof volume_step_fits(
+    base, current, overall, revenue_at_old_mix, cost_at_old_mix, current_exact_cost,
+  )
 
   Effects {
     ..no_effects,
@@ -114,6 +125,27 @@ fn Growth.scale(self, amount: Int) -> Cents {
   claim if succeeds { is_rounded(result, amount * @current, @base) }
 
   cents(amount.mul_div(@current, @base, :half_up) else fail TooLarge {})
+}
+
+// Returns what the cost would be if the quantity had grown at this rate, into lines whose rounding
+// adds `rounding` cents. Scaling the rounded cost would turn half a cent on a small order into
+// thousands on a large one.
+fn Trade.cost_at(self, growth: Growth, rounding: Int) -> Cents {
+  require growth.base > 0
+  claim if succeeds { is_cost_at(result, self, growth, rounding) }
+
+  if growth.base == growth.current { return @money.cost }
+  cents(i128(@exact_cost_at(growth)) + rounding)
+}
+
+// Like `cost_at`, with no line rounded. It's to the nearest cent.
+fn Trade.exact_cost_at(self, growth: Growth) -> Cents {
+  require growth.base > 0
+  claim if succeeds { is_scaled_cost(result, self, growth) }
+
+  grains = i128(@money.cost) * grains_per_cent - @cost_rounding
+  scaled = grains.mul_div(growth.current, i128(growth.base) * grains_per_cent, :half_up)
+  cents(scaled else fail TooLarge {})
 }
 
 // ## What the claims mean
@@ -158,10 +190,13 @@ spec fn is_rounded(amount: Int, numerator: Int, denominator: Int) -> Bool {
   }
 }
 
-proof fn equal_rates_round_alike(amount: Int, a: Growth, by_a: Int, b: Growth, by_b: Int) {
-  require a.base > 0 and is_rounded(by_a, amount * a.current, a.base)
-  require b.base > 0 and is_rounded(by_b, amount * b.current, b.base)
-  claim if a.base * b.current == a.current * b.base { by_a == by_b }
+spec fn is_scaled_cost(amount: Int, trade: Trade, growth: Growth) -> Bool {
+  is_rounded(amount, unrounded_cost(trade) * growth.current, growth.base * 10_000_000)
+}
+
+spec fn is_cost_at(amount: Int, trade: Trade, growth: Growth, rounding: Int) -> Bool {
+  if growth.base == growth.current { return amount == trade.money.cost }
+  is_scaled_cost(amount - rounding, trade, growth)
 }
 
 // Whether `amount` is within `halves` half cents of the exact fraction.
@@ -206,15 +241,30 @@ spec fn matches_the_formulas(
 ) -> Bool {
   (q0, q1) = (base.quantity, current.quantity)
   (r0, r1) = (base.money.sales - base.money.rebates, current.money.sales - current.money.rebates)
-  (c0, c1) = (unrounded_cost(base), unrounded_cost(current))
-  rounding = base.cost_rounding - current.cost_rounding
-  volume = (r0 * 10_000_000 - c0) * (all_current - all_base) + rounding * all_base
-  extra = if current.cost_rounding == 0 { 0 } else { 1 }
   is_near(effects.price, r1 * q0 - r0 * q1, q0, 1)
-    and (q0 != q1 or effects.cost == base.money.cost - current.money.cost)
-    and (q0 == q1 or is_near(effects.cost, c0 * q1 - c1 * q0, q0 * 10_000_000, 1 + extra))
-    and (all_base == all_current
-      or is_near(effects.volume, volume, all_base * 10_000_000, 2 + extra))
+    and is_cost_effect(effects.cost, base, current)
+    and is_volume_effect(effects.volume, base, current, all_base, all_current)
+}
+
+spec fn is_cost_effect(amount: Int, base: Trade, current: Trade) -> Bool {
+  (q0, q1) = (base.quantity, current.quantity)
+  if q0 == q1 { return amount == base.money.cost - current.money.cost }
+  exact = unrounded_cost(base) * q1 - unrounded_cost(current) * q0
+  is_near(amount, exact, q0 * 10_000_000, if current.cost_rounding == 0 { 1 } else { 2 })
+}
+
+spec fn is_volume_effect(
+  amount: Int,
+  base: Trade,
+  current: Trade,
+  all_base: Int,
+  all_current: Int,
+) -> Bool {
+  if all_base == all_current { return amount == 0 }
+  margin = (base.money.sales - base.money.rebates) * 10_000_000 - unrounded_cost(base)
+  exact =
+    margin * (all_current - all_base) + (base.cost_rounding - current.cost_rounding) * all_base
+  is_near(amount, exact, all_base * 10_000_000, if current.cost_rounding == 0 { 2 } else { 3 })
 }
 
 // Rounding never puts even a cent on something that stayed the same, unless the same quantity at

@@ -60,9 +60,29 @@ test "a figure that's too large is refused" {
   expect explain([heavy, heavy]) fails TooLarge {}
 }
 
-data Sample { quantity: i16, sales: i32, rebates: i16, cost: i32 }
+// Each of these lines is one unit that costs 12.5 cents, which is rounded to 13, and sells for 20.
+fn single_units(lines: Int) -> Trade {
+  Trade { ..trade(lines, 20 * lines, 13 * lines), cost_rounding: lines * grains_per_cent / 2 }
+}
 
-fn Sample.trade(self) -> Trade { trade(@quantity, @sales, @cost, @rebates) }
+test "the rounding of lines is put on what changed" {
+  expect effects([product(single_units(1000), single_units(2000))])
+    == [Effects { ..no_effects, volume: 7000 }]
+  shifted = [
+    product(single_units(10), single_units(30)),
+    product(single_units(30), single_units(10)),
+  ]
+  expect effects(shifted)
+    == [Effects { ..no_effects, mix: 140 }, Effects { ..no_effects, mix: -140 }]
+  expect effects([product(single_units(1000), trade(1000, 20_000, 14_000))])
+    == [Effects { ..no_effects, cost: -1000 }]
+}
+
+data Sample { quantity: i16, sales: i32, rebates: i16, cost: i32, cost_rounding: i32 }
+
+fn Sample.trade(self) -> Trade {
+  Trade { ..trade(@quantity, @sales, @cost, @rebates), cost_rounding: @cost_rounding }
+}
 
 test "ordinary figures are never refused, and add up" (samples: List<(Sample, Sample)>) {
   products = samples.map(((base, current)) => product(base.trade(), current.trade()))

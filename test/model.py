@@ -48,16 +48,17 @@ def counts(entry, product, region, period):
 
 
 def trade(product, region, period):
-    """Returns the quantity, and the period's figures in cents."""
-    quantity = sales = cost = 0
+    """Returns the quantity, the period's figures in cents, and its cost with no line rounded."""
+    quantity = sales = cost = exact = 0
     for _, _, on, where, what, units, amount in lines:
         if counts((on, where, what), product, region, period):
             _, unit_cost = max((start, c) for p, start, c in costs if p == product and start <= on)
             quantity += Fraction(units)
             sales += int(amount * 100)
             cost += nearest(Fraction(units) * Fraction(unit_cost) * 100)
+            exact += Fraction(units) * Fraction(unit_cost) * 100
     rebated = sum(int(amount * 100) for _, *entry, amount in rebates if counts(entry, product, region, period))
-    return quantity, {"sales": sales, "rebates": rebated, "cost": cost, "profit": sales - rebated - cost}
+    return quantity, {"sales": sales, "rebates": rebated, "cost": cost, "profit": sales - rebated - cost}, exact
 
 
 def explain(region, base, current):
@@ -65,7 +66,7 @@ def explain(region, base, current):
     trades = {p: (trade(p, region, base), trade(p, region, current)) for p in homes}
     both = [p for p, (old, new) in trades.items() if old[0] > 0 and new[0] > 0]
     explained = {}
-    for product, ((q0, old), (q1, new)) in trades.items():
+    for product, ((q0, old, exact0), (q1, new, exact1)) in trades.items():
         r0, c0 = old["sales"] - old["rebates"], old["cost"]
         r1, c1 = new["sales"] - new["rebates"], new["cost"]
         change = new["profit"] - old["profit"]
@@ -75,8 +76,10 @@ def explain(region, base, current):
         if product in both:
             growth = sum(trades[p][1][0] for p in both) / sum(trades[p][0][0] for p in both)
             figures["price"] = r1 - nearest(r0 / q0 * q1)
-            figures["cost"] = nearest(c0 / q0 * q1) - c1
-            figures["volume"] = nearest(r0 * growth) - nearest(c0 * growth) - (r0 - c0)
+            figures["cost"] = c0 - c1 if q0 == q1 else nearest(exact0 / q0 * q1) - nearest(exact1)
+            if growth != 1:
+                rounding = c1 - nearest(exact1)
+                figures["volume"] = nearest(r0 * growth) - nearest(exact0 * growth) - rounding - (r0 - c0)
             figures["mix"] = change - figures["price"] - figures["cost"] - figures["volume"]
         else:
             figures["launched" if q1 > 0 else "dropped"] = change
