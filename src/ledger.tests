@@ -106,3 +106,13 @@ test "a unit cost is replaced by its product and day, and can't be negative" {
       == `[{"product":"tea","valid_from":"2026-02-01","cost":0.012345}]`
   })
 }
+
+test "an invoice number can't hide a space, or be one that couldn't be deleted" {
+  with_server(() => {
+    load_catalog()
+    _ = load_lines([north_line])
+    invoice = each("A/1\u{a0}", ".", "A\t1")
+    expect load_lines(["{invoice},1,2026-01-31,north,tea,1.5,3.00"]).status() == 400
+    expect count_lines(admin()) == 1
+  })
+}
