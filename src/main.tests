@@ -1,6 +1,8 @@
 // Tests that cross the routes: who may use which, and what happens when callers overlap.
+import json
 import sql
 import tasks
+import unicode
 import server/access_test { Customer }
 import server/scenarios { kill, start }
 import server/test_db
@@ -176,6 +178,56 @@ test "each kind of file is saved whole or not at all, and sending it again chang
       expect after.body.contains(changed) and after.body.contains(other)
       expect admin().post(path, "[{other},{changed}]").int_at("loaded") == 2
       expect admin().get(path).body == after.body
+    }
+  })
+}
+
+// Loads a row whose key has this code, and returns the status and the path that deletes the row.
+fn load_with_code(sample: Upload, code: Str) -> (Int, Text) {
+  row = sample.first.replace(`"x"`, `"X"`).replace(`"X"`, json.quote(code))
+  list = if sample.path == "/invoice-lines" { "/invoices" } else { sample.path[..] }
+  (admin().post(sample.path, "[{row}]").status(), "{list}/{code.percent_encode()}")
+}
+
+const awkward: List<Text> = [
+  "",
+  "a",
+  ".",
+  "..",
+  "/",
+  "\\",
+  ";",
+  "\t",
+  "\u{7f}",
+  "\u{a0}",
+  "\u{3000}",
+]
+
+// A unit cost has no code of its own.
+test "any code that loads can be deleted, and has no space at either end" {
+  with_server(() => {
+    load_two_months()
+    for sample in samples.filter(sample => sample.path != "/unit-costs") {
+      for code in [
+        "2026/001",
+        "A.1",
+        "a..b",
+        "v1./.x",
+        "A\\1;2",
+        "50% off?",
+        "Thé\u{a0}vert",
+        "茶",
+      ] {
+        (status, path) = load_with_code(sample, code)
+        expect status == 200 and admin().delete(path).status() == 204
+      }
+
+      for code in awkward.flat_map(first => awkward.map(second => first + second)) {
+        (status, path) = load_with_code(sample, code)
+        if status == 400 { continue }
+        expect admin().delete(path).status() == 204
+        expect code == unicode.trim(code)
+      }
     }
   })
 }
