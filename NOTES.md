@@ -48,6 +48,8 @@
 - Loading an invoice again keeps any of its lines that the new file lacks. Delete it first to lose them.
 - A file is refused if it has a key twice, an unknown code, or more decimal places than its column.
   An amount, a quantity or a unit cost may be up to a trillion, and only a cost can't be negative.
+- A code, or an invoice's or a rebate's number, can't have any kind of space at either end, or a
+  control character. Nor can it be `.` or `..`, or have one as a part beside `/`, `\` or `;`.
 - A report with a figure of over 90 trillion gets 422 `too_large`.
 - A region, a category or a product that's in use can't be deleted.
 - A manager has one region. To change it, or a role, delete the account and add another. A new

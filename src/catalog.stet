@@ -46,6 +46,7 @@ fn load_regions(analyst: Analyst, edit tx: Tx, request: http.Request, body: http
   claim if succeeds { upload.is_written_whole<access.Regions, Region>(body) }
 
   regions = upload.rows<Region>(request, body)
+  upload.refuse_odd_codes(regions, region => region.code)
   upload.refuse_repeats(regions, region => region.code)
   loaded = tx.insert_all(
     access.regions_to_load(analyst),
@@ -88,6 +89,7 @@ fn load_categories(
   }
 
   categories = upload.rows<Category>(request, body)
+  upload.refuse_odd_codes(categories, category => category.code)
   upload.refuse_repeats(categories, category => category.code)
   loaded = tx.insert_all(
     access.categories_to_load(analyst),
@@ -119,6 +121,7 @@ fn load_products(analyst: Analyst, edit tx: Tx, request: http.Request, body: htt
   claim if succeeds { upload.is_written_whole<access.Products, Product>(body) }
 
   products = upload.rows<Product>(request, body)
+  upload.refuse_odd_codes(products, product => product.code)
   upload.refuse_repeats(products, product => product.code)
   require_known(edit tx, :category, products.map(product => product.category))
   loaded = tx.insert_all(

@@ -81,6 +81,7 @@ fn load_invoice_lines(
   }
 
   lines = upload.rows<InvoiceLine>(request, body)
+  upload.refuse_odd_codes(lines, line => line.invoice)
   upload.refuse_repeats(lines, line => "line {line.line} of invoice {line.invoice}")
   catalog.require_known(edit tx, :region, lines.map(line => line.region))
   catalog.require_known(edit tx, :product, lines.map(line => line.product))
@@ -142,6 +143,7 @@ fn load_rebates(analyst: Analyst, edit tx: Tx, request: http.Request, body: http
   }
 
   rebates = upload.rows<Rebate>(request, body)
+  upload.refuse_odd_codes(rebates, rebate => rebate.rebate)
   upload.refuse_repeats(rebates, rebate => "rebate {rebate.rebate}")
   catalog.require_known(edit tx, :region, rebates.map(rebate => rebate.region))
   catalog.require_known(edit tx, :product, rebates.map(rebate => rebate.product))

@@ -4,6 +4,7 @@ import csv { Csv }
 import error
 import json { Json }
 import sql { Row }
+import unicode
 import server/db { Tx }
 import server/http
 import server/owned
@@ -39,6 +40,25 @@ pub fn rows<T: Csv + Json + Owned>(request: http.Request, body: http.Body) -> Li
     match e {
       csv.ParseError(malformed) => fail malformed.error()
       csv.RecordError(misfit) => fail misfit.error()
+    }
+  }
+}
+
+const path_separators = ascii_set("/\\;")
+
+// Refuses a code that hides a space, or that the server wouldn't take in a DELETE's path. This
+// isn't part of `Code`, since rows that are already stored have to stay readable.
+pub fn refuse_odd_codes<T>(rows: [T], code_of: fn(T) -> Text) {
+  for row in rows {
+    code = code_of(row)
+    if code != unicode.trim(code)
+        or code.chars.any(char => char.is_unsafe_to_print())
+        or code.split_in(path_separators).any(piece => piece is "." | "..") {
+      fail refusal.naming(
+        error.bad_request(code: "odd_code"),
+        `the code "{name}" has a space at one end, a control character, or a part that's . or ..`,
+        code,
+      )
     }
   }
 }
