@@ -12,6 +12,20 @@
   still right. Load quantities in comparable units.
 - **Are rebates an effect of their own?** The spec doesn't list one, so they lower the price. Each
   belongs to one product, region and day. One for a whole customer has to be shared out first.
+- **Should a late rebate or return go back to the sale that it's for?** It counts on its own date.
+  If little else sold then, it sets the price: 1 unit at 10.00 with a rebate of 500.00, and then
+  1,000 units at 10.00, show a price effect of 500,000.00, which volume mostly cancels. And a product
+  whose returns match its sales counts as not sold. For now, date a rebate in the period it's for.
+- **Do invoice numbers start again each year, or in each region?** It's assumed that they don't. If
+  they do, this year's line silently replaces last year's, and deleting a number deletes its lines in
+  every region. Refusing a change of year would stop the first, and also the correction of a date.
+- **Should each line's cost be rounded?** It is, so that days and regions add up to the cent. But
+  10,000 single units at 0.0149 then cost 100.00 and not 149.00. Rounding a day's total would be
+  closer, and would change the profits that have been reported.
+- **Should a CSV file with an unknown column be refused,** as JSON is? The column is ignored, so that
+  an export loads as it is. So is a `currency` column, and a file of products loads as regions.
+- **How many products can one report have?** About 200,000 fit in a request's memory, and 250,000 get
+  507 whatever the category. `memory` in the reports' options would raise that.
 
 ## Rules that must always hold
 1. The effects add up to the change in profit, to the cent, for the company, a region, a category

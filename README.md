@@ -68,10 +68,10 @@ region or the company. An effect is positive if it raised the profit.
 | price | q1 × (p1 − p0) |
 | cost | q1 × (c0 − c1) |
 
-Any other product's whole change is `launched` if it sold in the current period, and otherwise
-`dropped`. A category is the sum of its products. Each region is explained by itself, so what's
-launched there may be volume and mix for the company. `between_regions_cents` holds that difference,
-and adds up to zero.
+A product sold in a period if its quantity there, net of returns, is above zero. If it didn't sell in
+both, its whole change is `launched` if it sold in the current one, and otherwise `dropped`. A
+category is the sum of its products. Each region is explained by itself, so what's launched there may
+be volume and mix for the company. `between_regions_cents` holds that difference, and adds up to zero.
 
 ## Loading
 Analysts POST a `text/csv` file with a header row, or a JSON array, of up to 8 MiB. It's saved whole or
@@ -94,7 +94,7 @@ Admins can do what analysts can, and have `GET /accounts`, `POST /accounts` (wit
 `analyst` or `admin`), `POST /accounts/ID/token` and `DELETE /accounts/ID`.
 
 On four cores, 200,000 lines load in about 6 s. Comparing two years with 2 million lines and 100,000
-products takes 1 s for one of 20 regions, 9 s for the company, and 27 s for the table of regions.
+products takes 1 s for one of 20 regions, 9 s for the company, and 30 to 50 s for the table of regions.
 
 ## What's proved
 The proofs of a report start from the rows that SQL returns, which are each product's totals for a
@@ -114,7 +114,7 @@ every report that's given, and don't say that one always is.
 
 **Drilling down.** These hold for sales, rebates, cost, profit, the change and each effect.
 - A level lists just the categories and products that are directly in it, each once, and its total
-  is their sum.
+  is their sum. A product with no line or rebate in either period isn't listed.
 - A category's row is the sum of all the products below it, at any depth. It equals the total that
   you get by drilling into it, and the total in its `/causes`.
 - The total at the top is the sum of all the products.
@@ -139,7 +139,7 @@ The compiler also checks that the app's only writes are in the handlers listed i
 
 ## What's checked as it runs
 - The database refuses any commit that leaves a loop of categories, two rows with one key, or a row
-  whose region, category or product doesn't exist.
+  whose region, category or product doesn't exist. It also refuses a token for the first admin.
 - `/bridge/regions` checks on every call that the regions' sales, rebates and cost add up to the
   total's. Given that, their effects are proved to add up too, with `between_regions_cents`.
 - Every report checks that the tree has no loop, and both `/bridge` routes that each product's
@@ -152,6 +152,8 @@ The compiler also checks that the app's only writes are in the handlers listed i
   nothing. Every kind of file is refused and sent again, and invoice lines are also tried with
   crashes and overlapping callers.
 - Roles, and that no reply or refusal tells a manager about another region's figures.
+- That every route refuses a deleted account or a replaced token, even as its body arrives.
+- That any code which loads can be deleted.
 - Reading periods and files, writing JSON, and that ordinary figures are never refused as too large.
 
 test/model.py compares every report with a plain model in exact fractions.
