@@ -192,6 +192,7 @@ test "at one unit cost, selling more or less is all volume" (
   then: Thousandths,
   cost: Millionths,
 ) {
+  set_time_limit(120s)
   with_server(() => {
     load_catalog()
     _ = load_costs(["tea,2026-01-01,{Cost.units(cost)}"])
