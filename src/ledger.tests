@@ -1,6 +1,7 @@
 import keys
+import tasks
 import server/scenarios { TestClient }
-import ./scenes { add_manager, admin, load_catalog, load_costs, load_lines, with_server }
+import ./scenes { add_manager, admin, load_catalog, load_costs, load_lines, verdict, with_server }
 
 with scenarios
 with keys.Keys, KeyChecks = scenes.fake_keys()
@@ -114,5 +115,69 @@ test "an invoice number can't hide a space, or be one that couldn't be deleted" 
     invoice = each("A/1\u{a0}", ".", "A\t1")
     expect load_lines(["{invoice},1,2026-01-31,north,tea,1.5,3.00"]).status() == 400
     expect count_lines(admin()) == 1
+  })
+}
+
+// ## One region and one year for each number
+
+test "this year's invoice doesn't erase last year's" {
+  with_server(() => {
+    load_catalog()
+    _ = load_costs(["tea,2025-01-01,4"])
+    _ = load_lines(["1001,1,2025-01-10,north,tea,100,1000"])
+    refused =
+      load_lines(["1002,1,2026-01-11,north,tea,1,11", "1001,1,2026-01-12,north,tea,100,1100"])
+    expect verdict(refused) == "409 other_year"
+    expect refused.text_at("error") == "invoice 1001 would be in more than one calendar year"
+    expect count_lines(admin()) == 1 and count_lines(admin(), "period=2025") == 1
+
+    expect load_lines(["2026-1001,1,2026-01-12,north,tea,100,1100"]).status() == 200
+    report = admin().get("/bridge?base=2025&current=2026")
+    expect report.int_at("total.base_cents.profit") == 600_00
+    expect report.int_at("total.current_cents.profit") == 700_00
+    expect report.json_at("total.effects_cents")
+      == `{"price":10000,"cost":0,"volume":0,"mix":0,"launched":0,"dropped":0}`
+  })
+}
+
+test "an invoice can't span two years in one file, or in two that are sent at once" {
+  with_server(() => {
+    load_catalog()
+    lines = ["7,1,2025-12-31,north,tea,1,10", "7,2,2026-01-01,north,tea,1,10"]
+    as_json = [
+      `{"invoice":"7","line":1,"date":"2025-12-31","region":"north","product":"tea","quantity":1,"amount":10}`,
+      `{"invoice":"7","line":2,"date":"2026-01-01","region":"north","product":"tea","quantity":1,"amount":10}`,
+    ]
+    expect verdict(load_lines(lines)) == "409 other_year"
+    expect verdict(admin().post("/invoice-lines", "[{as_json.join(",")}]")) == "409 other_year"
+    expect count_lines(admin()) == 0
+
+    verdicts = tasks.map_index(2, at => verdict(load_lines([lines[at]])))
+    expect verdicts.sorted() == ["200", "409 other_year"]
+    expect count_lines(admin()) == 1
+  })
+}
+
+test "a date can be corrected within its year, and moved to another after a delete" {
+  with_server(() => {
+    load_catalog()
+    _ = load_lines(["8,1,2025-01-01,north,tea,1,10"])
+    expect load_lines(["8,1,2025-12-31,north,tea,1,10"]).status() == 200
+    expect count_lines(admin()) == 1 and count_lines(admin(), "period=2025-12") == 1
+    expect verdict(load_lines(["8,1,2026-01-01,north,tea,1,10"])) == "409 other_year"
+    expect admin().delete("/invoices/8").status() == 204
+    expect load_lines(["8,1,2026-01-01,north,tea,1,10"]).status() == 200
+  })
+}
+
+test "this year's rebate doesn't erase last year's, and an invoice may have its number" {
+  with_server(() => {
+    load_catalog()
+    _ = scenes.load_rebates(["R1,2025-03-31,north,tea,50"])
+    refused = scenes.load_rebates(["R1,2026-03-31,north,tea,70"])
+    expect verdict(refused) == "409 other_year"
+    expect refused.text_at("error") == "rebate R1 would be in more than one calendar year"
+    expect admin().get("/bridge?base=2025&current=2026").int_at("total.base_cents.rebates") == 50_00
+    expect load_lines(["R1,1,2026-03-31,south,tea,1,10"]).status() == 200
   })
 }

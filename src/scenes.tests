@@ -60,6 +60,12 @@ pub fn load_rebates(rows: [Str]) -> Reply {
 
 pub fn load_costs(rows: [Str]) -> Reply { load("/unit-costs", "product,valid_from,cost", rows) }
 
+// A reply's status, and its code if it has one, as in "409 other_year".
+pub fn verdict(reply: Reply) -> Text {
+  code = json.parse(reply.body).at("code").opt_text() else return "{reply.status()}"
+  "{reply.status()} {code}"
+}
+
 // drink: cola, and hot: coffee and tea. food: jam.
 pub fn load_catalog() {
   expect load("/regions", "code,name", ["north,North", "south,South"]).status() == 200
