@@ -1,6 +1,9 @@
 import keys
 import tasks
 import server/scenarios { TestClient }
+import server/test_db
+import ./database
+import ./main
 import ./scenes { add_manager, admin, load_catalog, load_costs, load_lines, verdict, with_server }
 
 with scenarios
@@ -179,5 +182,51 @@ test "this year's rebate doesn't erase last year's, and an invoice may have its 
     expect refused.text_at("error") == "rebate R1 would be in more than one calendar year"
     expect admin().get("/bridge?base=2025&current=2026").int_at("total.base_cents.rebates") == 50_00
     expect load_lines(["R1,1,2026-03-31,south,tea,1,10"]).status() == 200
+  })
+}
+
+test "an invoice takes no new line from another region or year" {
+  with_server(() => {
+    load_catalog()
+    _ = load_lines(["1001,1,2025-01-10,north,tea,100,1000"])
+    refused = load_lines(["1001,2,2025-01-10,south,tea,1,10"])
+    expect verdict(refused) == "409 other_region"
+    expect refused.text_at("error") == "invoice 1001 would be in more than one region"
+    expect verdict(load_lines(["1001,2,2026-01-10,north,tea,1,10"])) == "409 other_year"
+    expect verdict(load_lines(["1001,2,2026-01-10,south,tea,1,10"])) == "409 other_region"
+    expect load_lines(["1001,2,2025-02-01,north,tea,1,10"]).status() == 200
+  })
+}
+
+// Starts on what an earlier version could store: invoice 8 is in two years, and invoice 9 in two
+// regions as well.
+fn with_split_invoices(scene: fn()) {
+  inserts: Sql = """
+    insert into region values ('north', 'North'), ('south', 'South');
+    insert into category values ('drink', 'Drink', null);
+    insert into product values ('tea', 'Tea', 'drink');
+    insert into unit_cost values ('tea', '2025-01-01', 4);
+    insert into invoice_line values
+      ('8', 1, '2023-12-31', 'north', 'tea', 1, 10), ('8', 2, '2024-01-01', 'north', 'tea', 1, 10),
+      ('9', 1, '2025-01-01', 'north', 'tea', 1, 10), ('9', 2, '2026-01-01', 'south', 'tea', 1, 10);
+    insert into rebate values ('8', '2024-01-01', 'south', 'tea', 10)
+    """
+  test_db.run(main.main, database.Migrations.steps[..12], inserts: [inserts], scene)
+}
+
+test "a number that's already in several regions or years is kept, and refused until it's deleted" {
+  with_split_invoices(() => {
+    expect count_lines(admin()) == 4
+    report = admin().get("/bridge/regions?base=2025&current=2026")
+    expect report.int_at("total.base_cents.profit") == 6_00
+    expect report.int_at("regions.0.effects_cents.dropped") == -6_00
+    expect report.int_at("regions.1.effects_cents.launched") == 6_00
+
+    expect load_lines(["10,1,2025-01-01,north,tea,1,10"]).status() == 200
+    expect verdict(load_lines(["8,1,2023-12-31,north,tea,1,10"])) == "409 other_year"
+    expect verdict(load_lines(["9,1,2025-01-01,north,tea,1,10"])) == "409 other_region"
+    expect admin().delete("/invoices/9").status() == 204
+    expect count_lines(admin()) == 3
+    expect load_lines(["9,1,2025-01-01,north,tea,1,10"]).status() == 200
   })
 }
