@@ -230,3 +230,146 @@ test "a number that's already in several regions or years is kept, and refused u
     expect load_lines(["9,1,2025-01-01,north,tea,1,10"]).status() == 200
   })
 }
+
+// ## A plain model of the numbers
+
+// There are few of each, so that drawn rows often meet.
+type Document = invoice | rebate
+type SomeNumber = Int where 6 <= it <= 9
+type SomeLine = Int where 1 <= it <= 2
+type SomeRegion = north | south
+
+table SomeDay   | date: Str {
+  first_of_2024 | "2024-01-01"
+  last_of_2024  | "2024-12-31"
+  first_of_2025 | "2025-01-01"
+}
+
+data Drawn { number: SomeNumber, line: SomeLine, day: SomeDay, region: SomeRegion, amount: u8 }
+type DrawnFile = List<Drawn> where it.size <= 3
+type Step = send(Document, DrawnFile) | delete(Document, SomeNumber)
+type Steps = List<Step> where it.size <= 8
+
+fn Document.send(self, file: [Drawn]) -> scenarios.Reply {
+  rows = file
+    .map(row => match self {
+      :invoice => "{row.number},{row.line},{row.day.date},{row.region},tea,1,{row.amount}"
+      :rebate => "{row.number},{row.day.date},{row.region},tea,{row.amount}"
+    })
+    .join("\n")
+
+  if self is :invoice { load_lines([rows]) } else { scenes.load_rebates([rows]) }
+}
+
+data Kept { document: Document, number: Text, line: Int?, date: Text, region: Text, cents: Int }
+
+fn Document.kept(self, row: Drawn) -> Kept {
+  Kept {
+    document: self,
+    number: "{row.number}",
+    line: if self is :invoice { row.line } else { none },
+    date: row.day.date,
+    region: row.region.name,
+    cents: Int(row.amount) * 100,
+  }
+}
+
+fn all_kept() -> Set<Kept> {
+  var kept = Set<Kept>()
+  for line in json.decode<List<InvoiceLine>>(admin().get("/invoice-lines").json_at("items")) {
+    kept.add(Kept {
+      document: :invoice,
+      number: line.invoice,
+      line: line.line,
+      date: "{line.date}",
+      region: line.region,
+      cents: line.amount.units,
+    })
+  }
+
+  for rebate in json.decode<List<Rebate>>(admin().get("/rebates").json_at("items")) {
+    kept.add(Kept {
+      document: :rebate,
+      number: rebate.rebate,
+      line: none,
+      date: "{rebate.date}",
+      region: rebate.region,
+      cents: rebate.amount.units,
+    })
+  }
+
+  kept
+}
+
+fn Kept.has_number_of(self, other: Kept) -> Bool {
+  @document == other.document and @number == other.number
+}
+
+// The numbers in `file` that have a row in `stored` or in `file` which differs from theirs.
+fn clashing(file: [Kept], stored: Set<Kept>, differ: fn(Kept, Kept) -> Bool) -> List<Text> {
+  rows = stored.keys() + file
+  file
+    .filter(row => rows.any(other => row.has_number_of(other) and differ(row, other)))
+    .map(row => row.number)
+}
+
+// Returns the verdict on a file, and the numbers that the reply may name.
+fn model_load(edit stored: Set<Kept>, file: [Kept]) -> (Text, List<Text>) {
+  if Set.of(file.map(row => (row.number, row.line))).size < file.size {
+    return ("400 repeated", [])
+  }
+
+  by_region = clashing(file, stored, (one, other) => one.region != other.region)
+  if not by_region.is_empty() { return ("409 other_region", by_region) }
+  by_year = clashing(file, stored, (one, other) => one.date[..4] != other.date[..4])
+  if not by_year.is_empty() { return ("409 other_year", by_year) }
+
+  stored.retain(kept => not file.any(row => row.has_number_of(kept) and row.line == kept.line))
+  stored.extend(file)
+  ("200", [])
+}
+
+test "no load changes or adds to a number of another region or year, and any other loads" (
+  steps: Steps,
+) {
+  set_time_limit(120s)
+  with_split_invoices(() => {
+    var stored = all_kept()
+    for step in steps {
+      match step {
+        :send(document, file) => {
+          (expected, numbers) = model_load(edit stored, file.map(row => document.kept(row)))
+          reply = document.send(file)
+          expect verdict(reply) == expected
+          if reply.status() == 409 {
+            expect numbers.any(number => reply.text_at("error").starts_with("{document} {number} "))
+          }
+        }
+        :delete(document, number) => {
+          _ = admin().delete("/{document}s/{number}")
+          stored.retain(kept => kept.document != document or kept.number != "{number}")
+        }
+      }
+
+      expect all_kept() == stored
+    }
+  })
+}
+
+test "of files sent at once with one number, just those of one region and year load" {
+  document = each(Document.all)
+  with_server(() => {
+    load_catalog()
+    rows = [
+      Drawn { number: 7, line: 1, day: :last_of_2024, region: :north, amount: 1 },
+      Drawn { number: 7, line: 2, day: :last_of_2024, region: :south, amount: 2 },
+      Drawn { number: 7, line: 2, day: :first_of_2025, region: :north, amount: 3 },
+      Drawn { number: 7, line: 1, day: :first_of_2025, region: :south, amount: 4 },
+    ]
+    statuses = tasks.map_index(rows.size, at => document.send([rows[at]]).status())
+    expect statuses.sorted() == [200, 409, 409, 409]
+    for at, status in statuses {
+      if status == 200 { expect all_kept() == Set.of([document.kept(rows[at])]) }
+    }
+  })
+}
