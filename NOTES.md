@@ -16,9 +16,6 @@
   If little else sold then, it sets the price: 1 unit at 10.00 with a rebate of 500.00, and then
   1,000 units at 10.00, show a price effect of 500,000.00, which volume mostly cancels. And a product
   whose returns match its sales counts as not sold. For now, date a rebate in the period it's for.
-- **Do invoice numbers start again each year, or in each region?** It's assumed that they don't. If
-  they do, this year's line silently replaces last year's, and deleting a number deletes its lines in
-  every region. Refusing a change of year would stop the first, and also the correction of a date.
 - **Should each line's cost be rounded?** It is, so that days and regions add up to the cent. But
   10,000 single units at 0.0149 then cost 100.00 and not 149.00. Rounding a day's total would be
   closer, and would change the profits that have been reported.
@@ -35,8 +32,9 @@
 3. A product that was sold in only one period is launched or dropped, and never has a price effect.
 4. A period compared with itself gives all zeros.
 5. A regional manager sees only their own region's figures, and changes nothing.
-6. A file is loaded whole or not at all, and loading it again counts nothing twice.
+6. A file is loaded whole or not at all, and sending an accepted file again changes nothing.
 7. A sale whose cost is unknown is never reported as pure profit.
+8. No load changes or adds to an invoice or a rebate of another region or calendar year.
 
 ## Other rules
 - There's one company and one currency, and a product costs the same in every region.
@@ -57,8 +55,6 @@
 - Causes are ranked by size, up or down. Volume is one cause, and the other effects are one for each
   product. Ties go by product code, with volume last, and within a product price comes before cost,
   and cost before mix. A cause of zero isn't listed.
-- Invoice and rebate numbers have to be unique across regions and years. A row whose key is stored
-  for another region gets 409, so delete it first to move it.
 - Loading an invoice again keeps any of its lines that the new file lacks. Delete it first to lose them.
 - A file is refused if it has a key twice, an unknown code, or more decimal places than its column.
   An amount, a quantity or a unit cost may be up to a trillion, and only a cost can't be negative.

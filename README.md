@@ -11,7 +11,8 @@ Postgres 14 or later has to be installed.
     stet run        # serves http://127.0.0.1:8080, on a development database
 
 `stet release` builds a program in out/ that uses the database in DATABASE_URL. HOST and PORT say
-where it listens, and HOSTS lists the names that it answers to.
+where it listens, and HOSTS lists the names that it answers to. Stop any older build before you start
+this one, since invoices that it loads or deletes after the migration aren't tracked.
 
 In another shell with the same ADMIN_TOKEN, load two months:
 
@@ -86,6 +87,16 @@ not at all, and a row replaces the stored one that has its key, shown here in bo
 | `/invoice-lines` | **invoice**, **line**, date, region, product, quantity (3 places), amount (2 places, for the whole line) | `/invoices/INVOICE` |
 | `/rebates` | **rebate**, date, region, product, amount | `/rebates/REBATE` |
 
+An invoice number, with all of its lines, belongs to one region and one calendar year. So does a
+rebate number, and the two are numbered separately. If your numbers start again each year or in each
+region, put the year or the region in front, as in `2026-1001`. **A number that's reused within one
+region and calendar year is taken as a correction,** and replaces the row that has its key.
+- A file that would give a number a second region gets 409 `other_region`. Otherwise, one that would
+  give it a second year gets 409 `other_year`. The reply names such a number. Any 400 comes first.
+- A date can be corrected within its year. To move a number, delete it first.
+- A number that an earlier version stored in several regions or years is still listed and reported.
+  Loading it gets 409 until it's deleted, which removes all of its lines.
+
 A list gives up to 1,000 `items`, and a `next` to send as `after`. Invoice lines and rebates can be
 filtered by `region`, `product` and `period`, and unit costs by `product`. Managers can list the
 first three, and their own region's lines and rebates.
@@ -130,6 +141,9 @@ every report that's given, and don't say that one always is.
 **Loading and access**
 - A load only succeeds if it passed all the rows that it read from the file to a single insert. For
   invoice lines and rebates, the database also has to report as many rows written.
+- The search for a clash finds one just when a number has two regions or years among the rows that
+  it's given. It puts regions first, and names a number that clashes in that way. Giving it the
+  right rows, and keeping a file off the stored numbers, are only tested.
 - A load of categories only succeeds if the tree that it then reads back has no loop. That check
   always ends, and refuses no tree that's sound.
 - A caller whose account has a region is never given another one, or the company, to read.
@@ -151,6 +165,8 @@ The compiler also checks that the app's only writes are in the handlers listed i
 - That a load which is refused or cut short saves nothing, and that sending a file again changes
   nothing. Every kind of file is refused and sent again, and invoice lines are also tried with
   crashes and overlapping callers.
+- That no load changes or adds to a number of another region or year. That's compared with a plain
+  model, and tried with files sent at once, beside a delete, and on an earlier version's data.
 - Roles, and that no reply or refusal tells a manager about another region's figures.
 - That every route refuses a deleted account or a replaced token, even as its body arrives.
 - That any code which loads can be deleted.

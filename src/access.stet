@@ -190,6 +190,13 @@ pub fn invoice_lines_to_load(_: Analyst) -> sql.Writable<InvoiceLines, sql.Every
   InvoiceLines.rows()
 }
 
+pub type InvoiceNumbers {}
+InvoiceNumbers is tables.Shared { name = "invoice_number" }
+
+pub fn invoice_numbers(_: Analyst) -> sql.Writable<InvoiceNumbers, sql.Everyone> {
+  InvoiceNumbers.rows()
+}
+
 pub type Rebates {}
 
 Rebates is tables.Shared {

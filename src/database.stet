@@ -122,5 +122,19 @@ pub Migrations is db.Schema {
           add constraint first_admin_has_no_stored_token check (id <> 1 or token_hash is null)
         """,
     ),
+    // The region and year of each invoice that has lines. A null stands for several, and matches no
+    // load. An older build wouldn't keep this table up to date, so it must not start.
+    db.step(
+      "create_invoice_number",
+      """
+        create table invoice_number (number text primary key, region text, year bigint);
+        insert into invoice_number
+        select invoice,
+          case when min(region) = max(region) then min(region) end,
+          case when extract(year from min(date)) = extract(year from max(date))
+            then extract(year from min(date)) end
+        from invoice_line group by invoice
+        """,
+    ).block_rollback(),
   ]
 }

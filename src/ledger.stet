@@ -1,6 +1,5 @@
 // What was sold, what was given back as rebates, and what it cost.
 import csv { Csv }
-import error
 import json { Json }
 import sql { Row }
 import time { Date }
@@ -9,6 +8,7 @@ import server/http { WithSlashes }
 import server/verbs { Verbs }
 import ./access { Analyst, Login, Reader }
 import ./catalog
+import ./numbering { Use }
 import ./period { Period }
 import ./upload { Code, Loaded, Paging }
 
@@ -90,27 +90,43 @@ fn load_invoice_lines(
     set date = excluded.date, product = excluded.product, quantity = excluded.quantity,
       amount = excluded.amount
     where invoice_line.region = excluded.region
+      and extract(year from invoice_line.date) = extract(year from excluded.date)
     """)
 
-  all_loaded(loaded, lines.size)
+  uses = lines.map(line => Use { number: line.invoice, region: line.region, year: line.date.year })
+  if loaded == lines.size and hold_invoice_numbers(analyst, edit tx, uses) {
+    return Loaded { loaded }
+  }
+
+  stored = tx.all<Use>("""
+    select distinct invoice as number, region, extract(year from date)::int as year
+    from {access.invoice_lines_to_load(analyst)}
+    where invoice = any({uses.map(use => use.number)})
+    """)
+  fail numbering.conflict("invoice", stored + uses)
+}
+
+// Records each number's region and year, or returns false if one has another. Reading the stored
+// lines would tell that too, but then unrelated loads conflict with each other, and some get 503.
+fn hold_invoice_numbers(analyst: Analyst, edit tx: Tx, uses: [Use]) -> Bool {
+  if numbering.find_clash(uses) is not none { return false }
+
+  // They're sorted to avoid deadlocks. A row that matches is updated, so that it's counted, and so
+  // that a DELETE of its invoice can't overlap with this load.
+  numbers = Set.of(uses).keys().sorted_by(use => use.number[..])
+  held = tx.insert_all(access.invoice_numbers(analyst), numbers, """
+    (number) do update set year = excluded.year
+    where invoice_number.region = excluded.region and invoice_number.year = excluded.year
+    """)
+
+  held == numbers.size
 }
 
 fn delete_invoice(analyst: Analyst, edit tx: Tx, invoice: WithSlashes) {
   tx.must_change(
     "delete from {access.invoice_lines_to_load(analyst)} where invoice = {invoice.text}"
   )
-}
-
-// If two regions happen to use the same number, one's figures mustn't replace the other's.
-fn all_loaded(loaded: Int, sent: Int) -> Loaded {
-  if loaded != sent {
-    fail error.conflict(
-      "{sent - loaded} of the rows are already loaded for another region",
-      code: "other_region",
-    )
-  }
-
-  Loaded { loaded }
+  tx.execute("delete from {access.invoice_numbers(analyst)} where number = {invoice.text}")
 }
 
 // ## Rebates
@@ -151,9 +167,18 @@ fn load_rebates(analyst: Analyst, edit tx: Tx, request: http.Request, body: http
     (rebate) do update
     set date = excluded.date, product = excluded.product, amount = excluded.amount
     where rebate.region = excluded.region
+      and extract(year from rebate.date) = extract(year from excluded.date)
     """)
 
-  all_loaded(loaded, rebates.size)
+  if loaded == rebates.size { return Loaded { loaded } }
+
+  uses = rebates.map(row => Use { number: row.rebate, region: row.region, year: row.date.year })
+  stored = tx.all<Use>("""
+    select rebate as number, region, extract(year from date)::int as year
+    from {access.rebates_to_load(analyst)}
+    where rebate = any({uses.map(use => use.number)})
+    """)
+  fail numbering.conflict("rebate", stored + uses)
 }
 
 fn delete_rebate(analyst: Analyst, edit tx: Tx, rebate: WithSlashes) {

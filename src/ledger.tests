@@ -198,8 +198,29 @@ test "an invoice takes no new line from another region or year" {
   })
 }
 
-// Starts on what an earlier version could store: invoice 8 is in two years, and invoice 9 in two
-// regions as well.
+test "a bad row is reported before a clash, and any clash of regions before one of years" {
+  with_server(() => {
+    load_catalog()
+    _ = load_lines(["A,1,2025-01-10,north,tea,1,10", "B,1,2025-01-10,north,tea,1,10"])
+    clashes = "A,1,2026-01-10,north,tea,1,10\nB,2,2025-01-10,south,tea,1,10"
+    expect load_lines([clashes]).text_at("error") == "invoice B would be in more than one region"
+    for bad in [
+      "A,1,2026-01-10,south,tea,1,10",
+      "A,2,2025-01-10,west,tea,1,10",
+      "A,2,2025-01-10,north,ham,1,10",
+      "A,2,0000-01-10,north,tea,1,10",
+      "..,1,2025-01-10,north,tea,1,10",
+    ] {
+      expect load_lines([clashes, bad]).status() == 400
+    }
+
+    _ = scenes.load_rebates(["R,2025-01-10,north,tea,1"])
+    expect scenes.load_rebates(["R,0000-01-10,south,tea,1"]).status() == 400
+  })
+}
+
+// Starts on what an earlier version could store: invoice 7 is sound, 8 is in two years, and 9 is in
+// two regions as well.
 fn with_split_invoices(scene: fn()) {
   inserts: Sql = """
     insert into region values ('north', 'North'), ('south', 'South');
@@ -207,6 +228,7 @@ fn with_split_invoices(scene: fn()) {
     insert into product values ('tea', 'Tea', 'drink');
     insert into unit_cost values ('tea', '2025-01-01', 4);
     insert into invoice_line values
+      ('7', 1, '2024-01-01', 'north', 'tea', 1, 10), ('7', 3, '2024-12-31', 'north', 'tea', 1, 10),
       ('8', 1, '2023-12-31', 'north', 'tea', 1, 10), ('8', 2, '2024-01-01', 'north', 'tea', 1, 10),
       ('9', 1, '2025-01-01', 'north', 'tea', 1, 10), ('9', 2, '2026-01-01', 'south', 'tea', 1, 10);
     insert into rebate values ('8', '2024-01-01', 'south', 'tea', 10)
@@ -216,7 +238,7 @@ fn with_split_invoices(scene: fn()) {
 
 test "a number that's already in several regions or years is kept, and refused until it's deleted" {
   with_split_invoices(() => {
-    expect count_lines(admin()) == 4
+    expect count_lines(admin()) == 6
     report = admin().get("/bridge/regions?base=2025&current=2026")
     expect report.int_at("total.base_cents.profit") == 6_00
     expect report.int_at("regions.0.effects_cents.dropped") == -6_00
@@ -226,8 +248,35 @@ test "a number that's already in several regions or years is kept, and refused u
     expect verdict(load_lines(["8,1,2023-12-31,north,tea,1,10"])) == "409 other_year"
     expect verdict(load_lines(["9,1,2025-01-01,north,tea,1,10"])) == "409 other_region"
     expect admin().delete("/invoices/9").status() == 204
-    expect count_lines(admin()) == 3
+    expect count_lines(admin()) == 5
     expect load_lines(["9,1,2025-01-01,north,tea,1,10"]).status() == 200
+  })
+}
+
+test "an invoice from before the upgrade keeps to its region and year" {
+  with_split_invoices(() => {
+    expect verdict(load_lines(["7,2,2024-06-01,south,tea,1,10"])) == "409 other_region"
+    expect verdict(load_lines(["7,2,2025-06-01,north,tea,1,10"])) == "409 other_year"
+    expect load_lines(["7,2,2024-06-01,north,tea,1,10"]).status() == 200
+  })
+}
+
+test "a line that's loaded while its invoice is deleted either goes too, or holds the number" {
+  set_time_limit(120s)
+  with_server(() => {
+    load_catalog()
+    _ = load_lines(["A,1,2025-01-10,north,tea,1,10"])
+    statuses = simulate(only: [], () => tasks.map_index(2, at => {
+      if at == 0 {
+        load_lines(["A,2,2025-01-10,north,tea,1,10"]).status()
+      } else {
+        admin().delete("/invoices/A").status()
+      }
+    }))
+
+    expect statuses == [200, 204]
+    expected = if count_lines(admin()) == 0 { "200" } else { "409 other_region" }
+    expect verdict(load_lines(["A,3,2025-01-10,south,tea,1,10"])) == expected
   })
 }
 

@@ -77,11 +77,11 @@ pub fn refuse_repeats<T>(rows: [T], key_of: fn(T) -> Text) {
 }
 
 // Whether the calls so far read `body` as a file, and wrote all of its rows to `Table` in the only
-// insert that they made.
+// insert that they made there.
 pub spec fn is_written_whole<Table: sql.Named, T: Csv + Json + Owned + Row>(
   body: http.Body,
 ) -> Bool {
-  Tx.insert_all.calls.size == 1 and any rows<T>(_, sent) returned file {
+  Tx.insert_all<Table, sql.Everyone, T>.calls.size == 1 and any rows<T>(_, sent) returned file {
     identical(sent, body)
       and any Tx.insert_all<Table, sql.Everyone, T>(_, _, written, _) returned _ {
         identical(written, file)
