@@ -35,3 +35,61 @@ test "a file of products doesn't load as regions, even if it has no rows" {
       == `[{"code":"north","name":"North"},{"code":"south","name":"South"}]`
   })
 }
+
+table Route     | path: Str        | header: Str                                        | row: Str {
+  regions       | "/regions"       | "code,name"                                        | "x,X"
+  categories    | "/categories"    | "code,name,parent"                                 | "x,X,hot"
+  products      | "/products"      | "code,name,category"                               | "x,X,hot"
+  unit_costs    | "/unit-costs"    | "product,valid_from,cost"                          | "tea,2026-01-01,1"
+  invoice_lines | "/invoice-lines" | "invoice,line,date,region,product,quantity,amount" | "X,1,2026-01-01,north,tea,1,1"
+  rebates       | "/rebates"       | "rebate,date,region,product,amount"                | "X,2026-01-01,north,tea,1"
+}
+
+// Some of these are a route's own, and others only look like one, or like each other.
+table Heading    | spelling: Str {
+  note           | "note"
+  notes          | "notes"
+  capital_note   | "Note"
+  amount         | "amount"
+  capital_amount | "Amount"
+  category       | "category"
+  parent         | "parent"
+  empty          | ""
+}
+
+type Spares = List<(Heading, u8)> where it.size <= 3
+type Headings = List<Heading> where it.size <= 5
+
+test "every load skips just the columns that it's told to, and those with no name" (
+  spares: Spares,
+  ignored: Headings,
+) {
+  set_time_limit(120s)
+  with_server(() => {
+    load_catalog()
+    skipped: List<Text> = ignored.map(heading => "{heading.spelling}")
+    for route in Route.all {
+      own: List<Text> = route.header.split(',').map(name => "{name}")
+      var header = copy own, row: List<Text> = route.row.split(',').map(cell => "{cell}")
+      for (heading, place) in spares {
+        if header.has(heading.spelling) { continue }
+        at = Int(place) % (header.size + 1)
+        header.insert(at, heading.spelling)
+        row.insert(at, "spare")
+      }
+
+      before = admin().get(route.path).body
+      reply = load("{route.path}?ignore={skipped.join(",")}", header.join(","), [row.join(",")])
+      unknown = header.filter(name => name != "" and not own.has(name) and not skipped.has(name))
+      if own.any(name => skipped.has(name)) {
+        expect verdict(reply) == "400 own_column"
+      } else if unknown is [leftmost, ..] {
+        expect_unknown(reply, leftmost)
+      } else {
+        expect reply.body == `{"loaded":1}`
+      }
+
+      expect (admin().get(route.path).body == before) == (reply.status() == 400)
+    }
+  })
+}
