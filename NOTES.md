@@ -19,8 +19,6 @@
 - **Should each line's cost be rounded?** It is, so that days and regions add up to the cent. But
   10,000 single units at 0.0149 then cost 100.00 and not 149.00. Rounding a day's total would be
   closer, and would change the profits that have been reported.
-- **Should a CSV file with an unknown column be refused,** as JSON is? The column is ignored, so that
-  an export loads as it is. So is a `currency` column, and a file of products loads as regions.
 - **How many products can one report have?** About 200,000 fit in a request's memory, and 250,000 get
   507 whatever the category. `memory` in the reports' options would raise that.
 
@@ -35,6 +33,7 @@
 6. A file is loaded whole or not at all, and sending an accepted file again changes nothing.
 7. A sale whose cost is unknown is never reported as pure profit.
 8. No load changes or adds to an invoice or a rebate of another region or calendar year.
+9. No named column is skipped unless I asked for that.
 
 ## Other rules
 - There's one company and one currency, and a product costs the same in every region.
@@ -58,6 +57,8 @@
 - Loading an invoice again keeps any of its lines that the new file lacks. Delete it first to lose them.
 - A file is refused if it has a key twice, an unknown code, or more decimal places than its column.
   An amount, a quantity or a unit cost may be up to a trillion, and only a cost can't be negative.
+- Spaces and tabs around a name in a CSV header aren't part of it. A name in `ignore` is taken as
+  it's written, and `ignore` may be given more than once. `own_column` applies to JSON too.
 - A code, or an invoice's or a rebate's number, can't have any kind of space at either end, or a
   control character. Nor can it be `.` or `..`, or have one as a part beside `/`, `\` or `;`.
 - A report with a figure of over 90 trillion gets 422 `too_large`.

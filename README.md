@@ -87,6 +87,12 @@ not at all, and a row replaces the stored one that has its key, shown here in bo
 | `/invoice-lines` | **invoice**, **line**, date, region, product, quantity (3 places), amount (2 places, for the whole line) | `/invoices/INVOICE` |
 | `/rebates` | **rebate**, date, region, product, amount | `/rebates/REBATE` |
 
+A CSV column that the route doesn't know gets 400 `unknown_column`, which names the leftmost. To skip
+an export's spare columns, name them, as in `POST /invoice-lines?ignore=customer,salesperson`. Names
+match exactly, including case. Naming one that the file lacks is harmless, and naming one of the
+route's own gets 400 `own_column`. A column with no name is skipped. JSON refuses an unknown field,
+whatever `ignore` says.
+
 An invoice number, with all of its lines, belongs to one region and one calendar year. So does a
 rebate number, and the two are numbered separately. If your numbers start again each year or in each
 region, put the year or the region in front, as in `2026-1001`. **A number that's reused within one
@@ -167,6 +173,7 @@ The compiler also checks that the app's only writes are in the handlers listed i
   crashes and overlapping callers.
 - That no load changes or adds to a number of another region or year. That's compared with a plain
   model, and tried with files sent at once, beside a delete, and on an earlier version's data.
+- That no named column is skipped unless `ignore` names it.
 - Roles, and that no reply or refusal tells a manager about another region's figures.
 - That every route refuses a deleted account or a replaced token, even as its body arrives.
 - That any code which loads can be deleted.

@@ -9,7 +9,7 @@ import server/verbs { Verbs }
 import ./access { Analyst, Login, Member, Reader }
 import ./refusal
 import ./tree { Category, Tree, Unrooted }
-import ./upload { Code, Loaded, Name, Paging }
+import ./upload { Code, Loaded, Name, Paging, SpareColumns }
 
 pub fn add_routes(edit router: http.Router<Login>) {
   router.query("GET /regions", list_regions)
@@ -42,10 +42,16 @@ pub fn regions_of(edit tx: Tx, reader: Reader) -> List<Region> {
   tx.all<Region>("select * from {rows} order by code")
 }
 
-fn load_regions(analyst: Analyst, edit tx: Tx, request: http.Request, body: http.Body) -> Loaded {
+fn load_regions(
+  analyst: Analyst,
+  edit tx: Tx,
+  request: http.Request,
+  body: http.Body,
+  spare: SpareColumns,
+) -> Loaded {
   claim if succeeds { upload.is_written_whole<access.Regions, Region>(body) }
 
-  regions = upload.rows<Region>(request, body)
+  regions = upload.rows<Region>(request, body, spare)
   upload.refuse_odd_codes(regions, region => region.code)
   upload.refuse_repeats(regions, region => region.code)
   loaded = tx.insert_all(
@@ -82,13 +88,14 @@ fn load_categories(
   edit tx: Tx,
   request: http.Request,
   body: http.Body,
+  spare: SpareColumns,
 ) -> Loaded {
   claim if succeeds { upload.is_written_whole<access.Categories, Category>(body) }
   claim if succeeds {
     after Tx.insert_all returned _ { read_tree returned _ }
   }
 
-  categories = upload.rows<Category>(request, body)
+  categories = upload.rows<Category>(request, body, spare)
   upload.refuse_odd_codes(categories, category => category.code)
   upload.refuse_repeats(categories, category => category.code)
   loaded = tx.insert_all(
@@ -117,10 +124,16 @@ fn list_products(_: Member, edit tx: Tx, paging: Paging) -> Page<Product> {
   tx.page<Product>(access.products(), "code", paging.page())
 }
 
-fn load_products(analyst: Analyst, edit tx: Tx, request: http.Request, body: http.Body) -> Loaded {
+fn load_products(
+  analyst: Analyst,
+  edit tx: Tx,
+  request: http.Request,
+  body: http.Body,
+  spare: SpareColumns,
+) -> Loaded {
   claim if succeeds { upload.is_written_whole<access.Products, Product>(body) }
 
-  products = upload.rows<Product>(request, body)
+  products = upload.rows<Product>(request, body, spare)
   upload.refuse_odd_codes(products, product => product.code)
   upload.refuse_repeats(products, product => product.code)
   require_known(edit tx, :category, products.map(product => product.category))

@@ -10,7 +10,7 @@ import ./access { Analyst, Login, Reader }
 import ./catalog
 import ./numbering { Use }
 import ./period { Period }
-import ./upload { Code, Loaded, Paging }
+import ./upload { Code, Loaded, Paging, SpareColumns }
 
 pub fn add_routes(edit router: http.Router<Login>) {
   router.query("GET /invoice-lines", list_invoice_lines)
@@ -69,6 +69,7 @@ fn load_invoice_lines(
   edit tx: Tx,
   request: http.Request,
   body: http.Body,
+  spare: SpareColumns,
 ) -> Loaded {
   claim if succeeds {
     upload.is_written_whole<access.InvoiceLines, InvoiceLine>(body)
@@ -80,7 +81,7 @@ fn load_invoice_lines(
     ) returned count { count == file.size }
   }
 
-  lines = upload.rows<InvoiceLine>(request, body)
+  lines = upload.rows<InvoiceLine>(request, body, spare)
   upload.refuse_odd_codes(lines, line => line.invoice)
   upload.refuse_repeats(lines, line => "line {line.line} of invoice {line.invoice}")
   catalog.require_known(edit tx, :region, lines.map(line => line.region))
@@ -150,7 +151,13 @@ fn list_rebates(reader: Reader, edit tx: Tx, filter: Filter, paging: Paging) -> 
   tx.page<Rebate>(rows, "rebate", paging.page())
 }
 
-fn load_rebates(analyst: Analyst, edit tx: Tx, request: http.Request, body: http.Body) -> Loaded {
+fn load_rebates(
+  analyst: Analyst,
+  edit tx: Tx,
+  request: http.Request,
+  body: http.Body,
+  spare: SpareColumns,
+) -> Loaded {
   claim if succeeds { upload.is_written_whole<access.Rebates, Rebate>(body) }
   claim if succeeds {
     any Tx.insert_all<access.Rebates, sql.Everyone, Rebate>(_, _, file, _) returned count {
@@ -158,7 +165,7 @@ fn load_rebates(analyst: Analyst, edit tx: Tx, request: http.Request, body: http
     }
   }
 
-  rebates = upload.rows<Rebate>(request, body)
+  rebates = upload.rows<Rebate>(request, body, spare)
   upload.refuse_odd_codes(rebates, rebate => rebate.rebate)
   upload.refuse_repeats(rebates, rebate => "rebate {rebate.rebate}")
   catalog.require_known(edit tx, :region, rebates.map(rebate => rebate.region))
@@ -207,10 +214,11 @@ fn load_unit_costs(
   edit tx: Tx,
   request: http.Request,
   body: http.Body,
+  spare: SpareColumns,
 ) -> Loaded {
   claim if succeeds { upload.is_written_whole<access.UnitCosts, UnitCost>(body) }
 
-  costs = upload.rows<UnitCost>(request, body)
+  costs = upload.rows<UnitCost>(request, body, spare)
   upload.refuse_repeats(costs, cost => "the cost of {cost.product} from {cost.valid_from}")
   catalog.require_known(edit tx, :product, costs.map(cost => cost.product))
   loaded = tx.insert_all(

@@ -27,8 +27,26 @@ pub type Paging = owned.Wanted<1000>
 pub data Loaded { loaded: Int }
 pub Loaded is Json
 
+// The CSV columns to skip, as in `?ignore=customer,salesperson`.
+pub data SpareColumns { ignore: List<Text> = [] }
+pub SpareColumns is http.Query
+
 // The body is a CSV file with a header row if its content type says so, and otherwise a JSON array.
-pub fn rows<T: Csv + Json + Owned>(request: http.Request, body: http.Body) -> List<T> {
+pub fn rows<T: Csv + Json + Owned>(
+  request: http.Request,
+  body: http.Body,
+  spare: SpareColumns,
+) -> List<T> {
+  own = csv.column_names<T>()
+  ignored: List<Text> = spare.ignore.flat_map(names => names.split(',').map(name => "{name}"))
+  if ignored.first_where(name => own.has(name)) is some(name) {
+    fail refusal.naming(
+      error.bad_request(code: "own_column"),
+      `the column "{name}" is part of this load, so it can't be ignored`,
+      name,
+    )
+  }
+
   if request.media_type() != "text/csv" {
     return json.decode_strict<List<T>>(body.bytes) catch e {
       fail json.Error { ..e, from_request: true }
@@ -36,10 +54,30 @@ pub fn rows<T: Csv + Json + Owned>(request: http.Request, body: http.Body) -> Li
   }
 
   text = body.bytes.utf8() else fail error.bad_request("the file isn't UTF-8")
+  refuse_unknown_columns(text, Set.of(own + ignored))
   csv.decode<T>(text, ',', csv.RecordOptions { trim_cells: true }) catch e {
     match e {
       csv.ParseError(malformed) => fail malformed.error()
       csv.RecordError(misfit) => fail misfit.error()
+    }
+  }
+}
+
+// What `trim_cells` takes off the ends of a column's name.
+const padding = ascii_set(" \t")
+
+// `csv.decode` would skip them without a word. It still skips a column that has no name.
+fn refuse_unknown_columns(text: Str, known: Set<Text>) {
+  var header = csv.reader(text, ',')
+  _ = header.next() catch malformed { fail malformed.error() }
+  for cell in header.row {
+    name = cell.trim_chars(padding)
+    if not name.is_empty() and not known.has(name) {
+      fail refusal.naming(
+        error.bad_request(code: "unknown_column"),
+        `the column "{name}" is unknown, and isn't named in ?ignore=`,
+        name,
+      )
     }
   }
 }
@@ -81,7 +119,7 @@ pub fn refuse_repeats<T>(rows: [T], key_of: fn(T) -> Text) {
 pub spec fn is_written_whole<Table: sql.Named, T: Csv + Json + Owned + Row>(
   body: http.Body,
 ) -> Bool {
-  Tx.insert_all<Table, sql.Everyone, T>.calls.size == 1 and any rows<T>(_, sent) returned file {
+  Tx.insert_all<Table, sql.Everyone, T>.calls.size == 1 and any rows<T>(_, sent, _) returned file {
     identical(sent, body)
       and any Tx.insert_all<Table, sql.Everyone, T>(_, _, written, _) returned _ {
         identical(written, file)

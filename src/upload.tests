@@ -36,6 +36,32 @@ test "a file of products doesn't load as regions, even if it has no rows" {
   })
 }
 
+test "a header is checked as it's read, with its padding, quotes and unnamed columns" {
+  with_server(() => {
+    for header in ["\u{feff}code,name,,", "\n code,\tname , ,", `"code","name","",`] {
+      expect load("/regions", header, ["n,North,a,b"]).status() == 200
+    }
+
+    expect_unknown(load("/regions", "\u{feff}\ncode,,name, \tnote ", []), "note")
+    expect_unknown(load("/regions", "code,name,name\u{a0}", []), "name\u{a0}")
+    expect_unknown(load("/regions", "code,Name", []), "Name")
+    expect load("/regions?ignore=sold+by", "code,name, sold by", ["n,North,Al"]).status() == 200
+    expect load("/regions", ",,\ncode,name,note", ["n,North,a"]).status() == 400
+    expect load("/regions", `code,"name`, []).status() == 400
+    expect load("/regions", "", []).status() == 400
+  })
+}
+
+test "JSON refuses an unknown field, whatever is ignored" {
+  with_server(() => {
+    region = `[{"code":"n","name":"North"}]`
+    with_note = `[{"code":"n","name":"North","note":"a"}]`
+    expect admin().post("/regions?ignore=note", with_note).status() == 400
+    expect verdict(admin().post("/regions?ignore=name", region)) == "400 own_column"
+    expect admin().post("/regions?ignore=note", region).status() == 200
+  })
+}
+
 table Route     | path: Str        | header: Str                                        | row: Str {
   regions       | "/regions"       | "code,name"                                        | "x,X"
   categories    | "/categories"    | "code,name,parent"                                 | "x,X,hot"
