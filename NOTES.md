@@ -1,26 +1,9 @@
 # Notes
 
 ## Open questions about the spec
-- **Is "launched" judged for a region or for the company?** It's judged for whatever the report
-  covers. A product that reaches a new region is launched in that region's report, and not in the
-  company's. So the regions' changes in profit add up to the company's, but a single effect only
-  does so with the `between_regions` row, whose own effects add up to zero.
-- **Where does a product go that was sold in neither period,** but has a late rebate or a return?
-  The spec has no effect for it, so its change counts as dropped.
-- **Can units of different products be added?** Volume assumes so. If one product is counted in
-  grams and another in pallets, the split between volume and mix means little, though their sum is
-  still right. Load quantities in comparable units.
-- **Are rebates an effect of their own?** The spec doesn't list one, so they lower the price. Each
-  belongs to one product, region and day. One for a whole customer has to be shared out first.
-- **Should a late rebate or return go back to the sale that it's for?** It counts on its own date.
-  If little else sold then, it sets the price: 1 unit at 10.00 with a rebate of 500.00, and then
-  1,000 units at 10.00, show a price effect of 500,000.00, which volume mostly cancels. And a product
-  whose returns match its sales counts as not sold. For now, date a rebate in the period it's for.
-- **Should each line's cost be rounded?** It is, so that days and regions add up to the cent. But
-  10,000 single units at 0.0149 then cost 100.00 and not 149.00. Rounding a day's total would be
-  closer, and would change the profits that have been reported.
-- **How many products can one report have?** About 200,000 fit in a request's memory, and 250,000 get
-  507 whatever the category. `memory` in the reports' options would raise that.
+- **Should `ignore` skip a column whose name is repeated, or has a comma?** It can't. A header that
+  repeats a name gets 400, and a comma always separates the names in `ignore`. So such a column has
+  to be renamed or removed in the file.
 
 ## Rules that must always hold
 1. The effects add up to the change in profit, to the cent, for the company, a region, a category
@@ -39,8 +22,15 @@
 - There's one company and one currency, and a product costs the same in every region.
 - A product is sold in a period if its quantity there, net of returns, is above zero. A return is a
   line with a negative quantity, and a credit note may have a quantity of zero.
+- Launched is judged for whatever the report covers. A product that reaches a new region is launched
+  in that region's report, and not in the company's.
+- A product that sold in neither period, but has a late rebate or a return, counts as dropped.
+- Quantities of different products are added as loaded, so load them in comparable units.
+- Rebates lower the price, and aren't an effect of their own. Each has one product, region and day.
+- A late rebate or a return counts on its own date. If little else sold then, it sets the price.
 - A line costs its quantity times the unit cost in force on its date, rounded to a cent, with a half
-  going away from zero. That includes a return.
+  going away from zero. That includes a return. Each line is rounded as a ledger posts it, so
+  10,000 single units at 0.0149 cost 100.00.
 - The effects use the unit costs as they were loaded. What rounding the lines did to a product's
   profit, up to half a cent for each, is in volume. If the overall quantity didn't change it's in
   mix, and if the product's own didn't, it's in cost.

@@ -112,6 +112,7 @@ Admins can do what analysts can, and have `GET /accounts`, `POST /accounts` (wit
 
 On four cores, 200,000 lines load in about 6 s. Comparing two years with 2 million lines and 100,000
 products takes 1 s for one of 20 regions, 9 s for the company, and 30 to 50 s for the table of regions.
+A report can have about 200,000 products, whatever its category. One with 250,000 gets 507.
 
 ## What's proved
 The proofs of a report start from the rows that SQL returns, which are each product's totals for a
