@@ -37,6 +37,8 @@ fn find_split(uses: [Use], difference: Difference) -> Text? {
   for at, use in uses {
     invariant every number, first in first_at { 0 <= first < at and uses[first].number == number }
     invariant every done in uses[..at] { first_at.has(done.number) }
+
+    // Earlier uses of a number all agree, so it's enough to compare with the first.
     invariant agree(uses[..at], difference)
 
     first = uses[first_at.get_or_insert(use.number, at)]
