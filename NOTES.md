@@ -1,9 +1,7 @@
 # Notes
 
 ## Open questions about the spec
-- **Should `ignore` skip a column whose name is repeated, or has a comma?** It can't. A header that
-  repeats a name gets 400, and a comma always separates the names in `ignore`. So such a column has
-  to be renamed or removed in the file.
+None.
 
 ## Rules that must always hold
 1. The effects add up to the change in profit, to the cent, for the company, a region, a category
@@ -15,8 +13,12 @@
 5. A regional manager sees only their own region's figures, and changes nothing.
 6. A file is loaded whole or not at all, and sending an accepted file again changes nothing.
 7. A sale whose cost is unknown is never reported as pure profit.
-8. No load changes or adds to an invoice or a rebate of another region or calendar year.
+8. No load changes or adds to an invoice, a rebate or an agreement of another region or calendar year.
 9. No named column is skipped unless I asked for that.
+10. An agreement's shares add up to its amount, to the cent. However I cut its period into reports,
+    no cent is lost or counted twice.
+11. A share falls only on a covered product and day with sales above zero, and each split is within
+    a cent of its exact proportion.
 
 ## Other rules
 - There's one company and one currency, and a product costs the same in every region.
@@ -28,6 +30,18 @@
 - Quantities of different products are added as loaded, so load them in comparable units.
 - Rebates lower the price, and aren't an effect of their own. Each has one product, region and day.
 - A late rebate or a return counts on its own date. If little else sold then, it sets the price.
+- An agreement covers its region's lines in its period, for its product or for all that are below its
+  category in today's tree. Its number's year is the one in which its period starts.
+- Its amount is split among the products whose sales are above zero, in proportion, and each part
+  among that product's days in the same way. Sales are the lines' net amounts, before any rebate.
+- A split rounds down, and the leftover cents go to the largest remainders. Ties go by product code,
+  or to the earlier day. A negative amount is split as if positive, then negated.
+- A share counts as a rebate for its product, region and day. It follows what's stored now, and
+  doesn't depend on other agreements, or on a report's periods or category.
+- While an agreement covers no product with sales above zero, its shares get 409
+  `unshared_agreement`. So do reports on its region or the company, whatever their category, if
+  either period overlaps its own. The reply names the first 100 by number. `missing_cost` in either
+  period comes before that, and `too_large` after.
 - A line costs its quantity times the unit cost in force on its date, rounded to a cent, with a half
   going away from zero. That includes a return. Each line is rounded as a ledger posts it, so
   10,000 single units at 0.0149 cost 100.00.
@@ -49,8 +63,10 @@
   An amount, a quantity or a unit cost may be up to a trillion, and only a cost can't be negative.
 - Spaces and tabs around a name in a CSV header aren't part of it. A name in `ignore` is taken as
   it's written, and `ignore` may be given more than once. `own_column` applies to JSON too.
-- A code, or an invoice's or a rebate's number, can't have any kind of space at either end, or a
-  control character. Nor can it be `.` or `..`, or have one as a part beside `/`, `\` or `;`.
+- A column whose name is repeated or has a comma can't be ignored. It must be renamed or removed.
+- A code, or the number of an invoice, a rebate or an agreement, can't have any kind of space at
+  either end, or a control character. Nor can it be `.` or `..`, or have one as a part beside `/`,
+  `\` or `;`.
 - A report with a figure of over 90 trillion gets 422 `too_large`.
 - A region, a category or a product that's in use can't be deleted.
 - A manager has one region. To change it, or a role, delete the account and add another. A new
