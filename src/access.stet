@@ -211,6 +211,22 @@ pub fn rebates(reader: Reader) -> sql.Rows<Rebates> {
 
 pub fn rebates_to_load(_: Analyst) -> sql.Writable<Rebates, sql.Everyone> { Rebates.rows() }
 
+pub type Agreements {}
+
+Agreements is tables.Shared {
+  name = "agreement"
+  fixed = ["region"]
+}
+
+pub fn agreements(reader: Reader) -> sql.Rows<Agreements> {
+  all = Agreements.rows().read_only()
+  if reader.region is some(region) { all.where("region = {region}") } else { all }
+}
+
+pub fn agreements_to_load(_: Analyst) -> sql.Writable<Agreements, sql.Everyone> {
+  Agreements.rows()
+}
+
 // A product costs the same in every region.
 pub type UnitCosts {}
 UnitCosts is tables.Shared { name = "unit_cost" }

@@ -136,5 +136,23 @@ pub Migrations is db.Schema {
         from invoice_line group by invoice
         """,
     ).block_rollback(),
+    // A period is stored as it's listed, as in 2026-01-01..2026-03-31.
+    db.step(
+      "create_agreement",
+      """
+        create table agreement (
+          agreement text primary key,
+          region text not null references region,
+          category text references category,
+          product text references product,
+          period text not null,
+          amount numeric(15, 2) not null,
+          first_day date not null generated always as (make_date(
+            substr(period, 1, 4)::int, substr(period, 6, 2)::int, substr(period, 9, 2)::int)) stored,
+          last_day date not null generated always as (make_date(
+            substr(period, 13, 4)::int, substr(period, 18, 2)::int, substr(period, 21)::int)) stored,
+          constraint has_category_or_product check ((category is null) <> (product is null)))
+        """,
+    ),
   ]
 }

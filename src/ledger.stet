@@ -1,5 +1,6 @@
 // What was sold, what was given back as rebates, and what it cost.
 import csv { Csv }
+import error
 import json { Json }
 import sql { Row }
 import time { Date }
@@ -10,20 +11,24 @@ import ./access { Analyst, Login, Reader }
 import ./catalog
 import ./numbering { Use }
 import ./period { Period }
+import ./refusal
 import ./upload { Code, Loaded, Paging, SpareColumns }
 
 pub fn add_routes(edit router: http.Router<Login>) {
   router.query("GET /invoice-lines", list_invoice_lines)
   router.query("GET /rebates", list_rebates)
+  router.query("GET /agreements", list_agreements)
   router.query("GET /unit-costs", list_unit_costs)
   router.with(upload.limits, loads => {
     loads.change("POST /invoice-lines", load_invoice_lines)
     loads.change("POST /rebates", load_rebates)
+    loads.change("POST /agreements", load_agreements)
     loads.change("POST /unit-costs", load_unit_costs)
   })
 
   router.change("DELETE /invoices/:invoice*", delete_invoice)
   router.change("DELETE /rebates/:rebate*", delete_rebate)
+  router.change("DELETE /agreements/:agreement*", delete_agreement)
   router.change("DELETE /unit-costs/:product*/:valid_from", delete_unit_cost)
 }
 
@@ -190,6 +195,95 @@ fn load_rebates(
 
 fn delete_rebate(analyst: Analyst, edit tx: Tx, rebate: WithSlashes) {
   tx.must_change("delete from {access.rebates_to_load(analyst)} where rebate = {rebate.text}")
+}
+
+// ## Agreements
+
+// One rebate for a period's sales of either a category or a product.
+pub data Agreement {
+  agreement: Code,
+  region: Code,
+  category: Code?,
+  product: Code?,
+  period: Period,
+  amount: Amount,
+}
+
+pub Agreement is Csv, Json, Row
+
+data InPeriod is http.Query { period: Period? = none }
+
+fn list_agreements(
+  reader: Reader,
+  edit tx: Tx,
+  filter: InPeriod,
+  paging: Paging,
+) -> Page<Agreement> {
+  var rows = access.agreements(reader)
+  if filter.period is some(period) { rows = overlapping(rows, period) }
+  tx.page<Agreement>(rows, "agreement", paging.page())
+}
+
+fn overlapping(rows: sql.Rows<access.Agreements>, period: Period) -> sql.Rows<access.Agreements> {
+  rows.where("first_day <= {period.last} and last_day >= {period.first}")
+}
+
+fn load_agreements(
+  analyst: Analyst,
+  edit tx: Tx,
+  request: http.Request,
+  body: http.Body,
+  spare: SpareColumns,
+) -> Loaded {
+  claim if succeeds { upload.is_written_whole<access.Agreements, Agreement>(body) }
+  claim if succeeds {
+    any Tx.insert_all<access.Agreements, sql.Everyone, Agreement>(_, _, file, _) returned count {
+      count == file.size
+    }
+  }
+
+  agreements = upload.rows<Agreement>(request, body, spare)
+  upload.refuse_odd_codes(agreements, row => row.agreement)
+  upload.refuse_repeats(agreements, row => "agreement {row.agreement}")
+  if agreements.first_where(row => (row.category is none) == (row.product is none)) is some(bad) {
+    fail refusal.naming(
+      error.bad_request(code: "category_or_product"),
+      `agreement {name} must have either a category or a product, and not both`,
+      bad.agreement,
+    )
+  }
+
+  catalog.require_known(edit tx, :region, agreements.map(row => row.region))
+  catalog.require_known(edit tx, :category, agreements.filter_map(row => row.category))
+  catalog.require_known(edit tx, :product, agreements.filter_map(row => row.product))
+  loaded = tx.insert_all(access.agreements_to_load(analyst), agreements, """
+    (agreement) do update
+    set category = excluded.category, product = excluded.product, period = excluded.period,
+      amount = excluded.amount
+    where agreement.region = excluded.region
+      and extract(year from agreement.first_day) = extract(year from excluded.first_day)
+    """)
+
+  if loaded == agreements.size { return Loaded { loaded } }
+
+  uses = agreements.map(row => Use {
+    number: row.agreement,
+    region: row.region,
+    year: row.period.first.year,
+  })
+
+  stored = tx.all<Use>("""
+    select agreement as number, region, extract(year from first_day)::int as year
+    from {access.agreements_to_load(analyst)}
+    where agreement = any({uses.map(use => use.number)})
+    """)
+  fail numbering.conflict("agreement", stored + uses)
+}
+
+fn delete_agreement(analyst: Analyst, edit tx: Tx, agreement: WithSlashes) {
+  tx.must_change(
+    "delete from {access.agreements_to_load(analyst)} where agreement = {agreement.text}"
+  )
 }
 
 // ## Unit costs

@@ -422,3 +422,95 @@ test "of files sent at once with one number, just those of one region and year l
     }
   })
 }
+
+// ## Agreements
+
+fn agreement_numbers(query: Str = "") -> List<Text> {
+  json.decode<List<Agreement>>(admin().get("/agreements?{query}").json_at("items"))
+    .map(row => row.agreement)
+}
+
+test "a file with a bad agreement stores none, and gets 400 before any 409" {
+  with_server(() => {
+    load_catalog()
+    _ = scenes.load_agreements(["A,north,hot,,2026-Q1,50"])
+    for bad in [
+      "C,north,hot,tea,2026-Q1,50",
+      "C,north,,,2026-Q1,50",
+      "C,north,cold,,2026-Q1,50",
+      "C,north,,ham,2026-Q1,50",
+      "C,west,hot,,2026-Q1,50",
+      "C,north,hot,,2026-13,50",
+      "C,north,hot,,0000,50",
+      "C,north,hot,,2026-02-01..2026-01-31,50",
+      "C,north,hot,,2026-Q1,0.001",
+      "C,north,hot,,2026-Q1,-1000000000000.01",
+    ] {
+      expect scenes.load_agreements(["B,north,hot,,2026-Q1,50", bad]).status() == 400
+      expect scenes.load_agreements(["A,south,hot,,2026-Q1,50", bad]).status() == 400
+    }
+
+    expect agreement_numbers() == ["A"]
+  })
+}
+
+test "an agreement keeps to its region and the year that it starts in, and has its own numbers" {
+  with_server(() => {
+    load_catalog()
+    _ = load_lines(["A8,1,2020-01-01,south,tea,1,1"])
+    _ = scenes.load_rebates(["A8,2020-01-01,south,tea,1"])
+    expect scenes.load_agreements(["A8,north,hot,,2026-Q1,50"]).status() == 200
+    expect verdict(scenes.load_agreements(["A8,south,hot,,2026-Q1,50"])) == "409 other_region"
+    expect verdict(scenes.load_agreements(["A8,south,hot,,2027-Q1,50"])) == "409 other_region"
+    expect verdict(scenes.load_agreements(["A8,north,hot,,2027-Q1,50"])) == "409 other_year"
+    expect scenes.load_agreements(["A8,north,hot,,2025-12-31..2026-03-31,50"]).text_at("error")
+      == "agreement A8 would be in more than one calendar year"
+
+    expect scenes.load_agreements(["A8,north,hot,,2026-12-01..2027-02-28,50"]).status() == 200
+    expect agreement_numbers("period=2027") == ["A8"]
+    expect agreement_numbers("period=2026-Q1") == []
+  })
+}
+
+test "of agreements sent at once with one number, just one region and year loads" {
+  with_server(() => {
+    load_catalog()
+    rows = ["A,north,,tea,2025,1", "A,south,,tea,2025,2", "A,north,,tea,2026,3"]
+    statuses = tasks.map_index(rows.size, at => scenes.load_agreements([rows[at]]).status())
+    expect statuses.sorted() == [200, 409, 409]
+    for at, status in statuses {
+      expect (admin().get("/agreements").json_at("items.0.amount") == "{at + 1}.00")
+        == (status == 200)
+    }
+  })
+}
+
+test "agreements are listed by region, and by any overlap with a period" {
+  with_server(() => {
+    load_catalog()
+    _ = scenes.load_agreements([
+      "B,south,hot,,2026-Q2,1", "A,north,,tea,2026-Q1,1", "C,north,,tea,0001-01-01..9999-12-31,1",
+    ])
+    expect agreement_numbers("region=north") == ["A", "C"]
+    expect agreement_numbers("period=2026-03-31..2026-04-01") == ["A", "B", "C"]
+    expect agreement_numbers("period=2026-03") == ["A", "C"]
+    expect agreement_numbers("period=2026-04") == ["B", "C"]
+    expect agreement_numbers("period=2026-04&region=south") == ["B"]
+  })
+}
+
+test "whatever an agreement names can't be deleted until it is" {
+  with_server(() => {
+    load_catalog()
+    _ = scenes.load("/categories", "code,name,parent", ["gifts,Gifts,"])
+    _ = scenes.load_agreements(["A8,north,gifts,,2026-Q1,50", "A9,north,,jam,2026-Q1,50"])
+    named = ["/categories/gifts", "/products/jam", "/regions/north"]
+    for path in named { expect admin().delete(path).status() == 409 }
+    for number in ["A8", "A9"] {
+      expect admin().delete("/agreements/{number}").status() == 204
+    }
+
+    expect admin().delete("/agreements/A8").status() == 404
+    for path in named { expect admin().delete(path).status() == 204 }
+  })
+}

@@ -23,12 +23,14 @@ claim never uses Db.write except [
   catalog.load_products,
   ledger.load_invoice_lines,
   ledger.load_rebates,
+  ledger.load_agreements,
   ledger.load_unit_costs,
   catalog.delete_region,
   catalog.delete_category,
   catalog.delete_product,
   ledger.delete_invoice,
   ledger.delete_rebate,
+  ledger.delete_agreement,
   ledger.delete_unit_cost,
   accounts.add_account,
   accounts.delete_account,

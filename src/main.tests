@@ -9,8 +9,8 @@ import server/test_db
 import server/two_worlds
 import ./database
 import ./scenes {
-  add_analyst, add_manager, admin, load, load_costs, load_lines, load_rebates, load_two_months,
-  post_csv, with_server,
+  add_analyst, add_manager, admin, load, load_agreements, load_costs, load_lines, load_rebates,
+  load_two_months, post_csv, with_server,
 }
 
 with scenarios
@@ -19,7 +19,8 @@ with Keys, KeyChecks = scenes.fake_keys()
 const months: Str = "base=2026-01&current=2026-02"
 
 const uploads: List<Text> = [
-  "/regions", "/categories", "/products", "/invoice-lines", "/rebates", "/unit-costs",
+  "/regions", "/categories", "/products", "/invoice-lines", "/rebates", "/agreements",
+  "/unit-costs",
 ]
 
 test "a manager can't load or delete anything, or list the costs or the accounts" {
@@ -32,7 +33,7 @@ test "a manager can't load or delete anything, or list the costs or the accounts
 
     for path in [
       "/regions/south", "/categories/food", "/products/jam", "/invoices/N1", "/rebates/R1",
-      "/unit-costs/tea/2026-01-01", "/accounts/2",
+      "/agreements/A1", "/unit-costs/tea/2026-01-01", "/accounts/2",
     ] {
       expect mo.delete(path).status() == 403
     }
@@ -45,7 +46,7 @@ test "nothing that happens in another region changes what a manager sees" {
   with_server(() => {
     load_two_months()
     mo = add_manager("mo", "north")
-    paths = ["/bridge", "/bridge/regions", "/causes", "/invoice-lines", "/rebates"]
+    paths = ["/bridge", "/bridge/regions", "/causes", "/invoice-lines", "/rebates", "/agreements"]
     seen = paths.map(path => mo.get("{path}?{months}").body)
 
     // The first of these has no cost.
@@ -53,6 +54,9 @@ test "nothing that happens in another region changes what a manager sees" {
         .status()
       == 200
     expect load_rebates(["R2,2026-01-02,south,tea,77"]).status() == 200
+
+    // The second of these has nothing to share over.
+    expect load_agreements(["A1,south,drink,,2026,9", "A2,south,,coffee,2026,9"]).status() == 200
     expect paths.map(path => mo.get("{path}?{months}").body) == seen
     for path in paths {
       expect mo.get("{path}?{months}&region=south").status() == 403
@@ -158,6 +162,12 @@ const samples: List<Upload> = [
     changed: `{"rebate":"X","date":"2026-02-05","region":"north","product":"jam","amount":4.00}`,
     other: `{"rebate":"Y","date":"2026-01-05","region":"north","product":"tea","amount":3.00}`,
   },
+  Upload {
+    path: "/agreements",
+    first: `{"agreement":"X","region":"north","category":"hot","period":"2026-01-01..2026-03-31","amount":3.00}`,
+    changed: `{"agreement":"X","region":"north","product":"jam","period":"2026-02-01..2027-01-31","amount":-4.00}`,
+    other: `{"agreement":"Y","region":"north","category":"hot","period":"2026-01-01..2026-03-31","amount":3.00}`,
+  },
 ]
 
 test "each kind of file is saved whole or not at all, and sending it again changes nothing" {
@@ -235,6 +245,7 @@ test "any code that loads can be deleted, and has no space at either end" {
 test "a file that's refused after its rows were written leaves none of them" {
   with_server(() => {
     load_two_months()
+    _ = load_agreements(["A1,north,,tea,2026,1"])
     before = uploads.map(path => admin().get(path).body)
     refusals = [
       load("/categories", "code,name,parent", ["new,New,", "drink,Renamed,hot"]),
@@ -244,9 +255,10 @@ test "a file that's refused after its rows were written leaves none of them" {
         "S1,1,2026-01-01,north,tea,1,1",
       ]),
       load_rebates(["X,2026-01-01,north,tea,1", "R1,2026-01-01,south,tea,1"]),
+      load_agreements(["X,north,,tea,2026,1", "A1,south,,tea,2026,1"]),
     ]
     expect refusals.map(reply => reply.text_at("code"))
-      == ["loop", "unknown", "other_region", "other_region"]
+      == ["loop", "unknown", "other_region", "other_region", "other_region"]
     expect uploads.map(path => admin().get(path).body) == before
   })
 }
@@ -268,6 +280,7 @@ fn set_up_region(name: Str) -> Customer {
   _ = load_costs(["tea,2026-01-01,1"])
   _ = load_lines(["{name},1,2026-01-01,{name},tea,2,9", "{name},2,2026-02-01,{name},tea,3,11"])
   _ = load_rebates(["{name}-1,2026-01-01,{name},tea,1", "{name}-2,2026-02-01,{name},tea,2"])
+  _ = load_agreements(["{name}-a,{name},drink,,2026-Q1,3", "{name}-b,{name},,tea,2026-Q1,4"])
 
   _ = add_analyst("{name}'s analyst")
   manager = add_manager(name, name)
@@ -275,7 +288,7 @@ fn set_up_region(name: Str) -> Customer {
     _ = manager.get("{path}?{months}&region={name}&category=drink")
   }
 
-  for path in ["/invoice-lines", "/rebates"] {
+  for path in ["/invoice-lines", "/rebates", "/agreements"] {
     _ = manager.get("{path}?period=2026&product=tea")
     _ = manager.get("{path}?after={manager.get("{path}?limit=1").text_at("next")}")
   }
@@ -283,7 +296,9 @@ fn set_up_region(name: Str) -> Customer {
   Customer {
     people: [manager],
     staff: [admin()],
-    staff_only: ["/accounts/*", "/unit-costs/*", "/invoices/*", "/rebates/:rebate*"],
+    staff_only: [
+      "/accounts/*", "/unit-costs/*", "/invoices/*", "/rebates/:rebate*", "/agreements/:agreement*",
+    ],
     refused: [(manager, "POST PUT PATCH DELETE /*")],
   }
 }

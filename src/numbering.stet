@@ -1,4 +1,4 @@
-// An invoice's or a rebate's number belongs to one region and one calendar year.
+// The number of an invoice, a rebate or an agreement belongs to one region and one calendar year.
 import error
 import sql { Row }
 import ./refusal
@@ -51,7 +51,7 @@ fn find_split(uses: [Use], difference: Difference) -> Text? {
   none
 }
 
-// The reply to a file that's known to clash. `document` is "invoice" or "rebate", and `uses` are
+// The reply to a file that's known to clash. `document` is a word such as "invoice", and `uses` are
 // the file's and the stored ones of its numbers.
 pub fn conflict(document: Str, uses: [Use]) -> error.Error {
   Clash { number, difference } = find_clash(uses) else panic("only a clash keeps a row out")

@@ -58,6 +58,10 @@ pub fn load_rebates(rows: [Str]) -> Reply {
   load("/rebates", "rebate,date,region,product,amount", rows)
 }
 
+pub fn load_agreements(rows: [Str]) -> Reply {
+  load("/agreements", "agreement,region,category,product,period,amount", rows)
+}
+
 pub fn load_costs(rows: [Str]) -> Reply { load("/unit-costs", "product,valid_from,cost", rows) }
 
 // A reply's status, and its code if it has one, as in "409 other_year".

@@ -13,8 +13,8 @@ import ./refusal
 // A file is one transaction, so it's saved whole or not at all.
 pub const limits = http.Options { max_body: 8 << 20, cpu: 2s, time_limit: 2m }
 
-// Names a region, a category, a product, an invoice or a rebate. A stray space would make a second
-// key that looks like the first.
+// Names a region, a category, a product, an invoice, a rebate or an agreement. A stray space would
+// make a second key that looks like the first.
 pub type Code = Text
   where 1 <= it.char_count() <= 100 and it == it.trim(),
     "must have 1 to 100 characters, with no space at either end"

@@ -69,6 +69,7 @@ table Route     | path: Str        | header: Str                                
   unit_costs    | "/unit-costs"    | "product,valid_from,cost"                          | "tea,2026-01-01,1"
   invoice_lines | "/invoice-lines" | "invoice,line,date,region,product,quantity,amount" | "X,1,2026-01-01,north,tea,1,1"
   rebates       | "/rebates"       | "rebate,date,region,product,amount"                | "X,2026-01-01,north,tea,1"
+  agreements    | "/agreements"    | "agreement,region,category,product,period,amount"  | "X,north,,tea,2026,1"
 }
 
 // Some of these are a route's own, and others only look like one, or like each other.
