@@ -129,10 +129,11 @@ fn sums_in(edit tx: Tx, reader: Reader, period: Period) -> List<Sums> {
 // Names many products at once, so that an analyst needn't find them one report at a time.
 fn missing_costs(sums: [Sums]) -> error.Error {
   missing = sums.filter_map(each => each.first_day_without_cost.map(day => "{each.code} on {day}"))
-  named = missing.first_items(100)
-  var list = named.join(", ")
-  if named.size < missing.size { list.add(", and {missing.size - named.size} more") }
-  refusal.naming(error.conflict(code: "missing_cost"), `there's no unit cost for {name}`, list)
+  refusal.naming_many(
+    error.conflict(code: "missing_cost"),
+    `there's no unit cost for {name}`,
+    missing,
+  )
 }
 
 fn Sums.idle_product(self) -> Product {

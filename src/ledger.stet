@@ -39,7 +39,8 @@ type Quantity = Thousandths where -1_000_000_000_000 <= it <= 1_000_000_000_000
 type Millionths = Decimal(6)
 type Cost = Millionths where 0 <= it <= 1_000_000_000_000
 
-data Filter is http.Query { product: Code? = none, period: Period? = none }
+pub data Filter { product: Code? = none, period: Period? = none }
+pub Filter is http.Query
 
 // ## Invoice lines
 

@@ -15,6 +15,7 @@ import ./database
 import ./ledger
 import ./refusal
 import ./reports
+import ./shares
 
 // Only these functions write to the database.
 claim never uses Db.write except [
@@ -46,6 +47,7 @@ fn add_routes(edit router: http.Router<Login>) {
   catalog.add_routes(edit router)
   ledger.add_routes(edit router)
   reports.add_routes(edit router)
+  shares.add_routes(edit router)
   router.health("/healthz", () => true)
 }
 

@@ -73,24 +73,27 @@ fn with_northern_sales(scene: fn()) {
     insert into product values ('tea', 'Tea', 'drink'), ('cola', 'Cola', 'drink');
     insert into unit_cost values ('tea', '2026-01-01', 1000);
     insert into invoice_line values
-      ('N', 1, '2026-01-01', 'north', 'tea', 2, 3000), ('N', 2, '2026-02-01', 'north', 'tea', 3, 4000)
+      ('N', 1, '2026-01-01', 'north', 'tea', 2, 3000), ('N', 2, '2026-02-01', 'north', 'tea', 3, 4000);
+    insert into agreement values ('N', 'north', 'drink', null, '2026-01-01..2026-01-31', 1000)
     """
   test_db.run(main, database.Migrations.steps, inserts: [inserts], scene)
 }
 
-// In one world the south has a sale with no cost, and a figure that's too large. Either would stop
-// a report that reached it.
+// In one world the south has a sale with no cost, a figure that's too large, and an agreement with
+// nothing to share over. Each would stop a report that reached it.
 test "no reply or refusal tells a manager about another region's sales" {
   set_time_limit(5m)
   two_worlds.run(with_northern_sales, worlds => {
     mo = add_manager("mo", "north")
     _ = worlds.secretly(owner: admin(), outsiders: [mo], () => {
+      _ = load_agreements(["S,south,,cola,2026-02,1"])
       load_lines(["S,1,2026-01-01,south,cola,1,1", "S,2,2026-02-01,south,tea,1000000000000,1"])
     })
 
     // These get 409 if the row is in use, which only an analyst may learn.
     for path in ["/regions/south", "/categories/drink", "/products/cola"] { _ = mo.delete(path) }
     for path in uploads { _ = mo.post(path, "[]") }
+    worlds.also_get(["N", "S"].map(number => "/shares?agreement={number}"))
     worlds.also_get(["/bridge", "/bridge/regions", "/causes"].map(path => "{path}?{months}"))
   })
 }
@@ -292,6 +295,9 @@ fn set_up_region(name: Str) -> Customer {
     _ = manager.get("{path}?period=2026&product=tea")
     _ = manager.get("{path}?after={manager.get("{path}?limit=1").text_at("next")}")
   }
+
+  traced = "/shares?agreement={name}-a&period=2026&product=tea"
+  _ = manager.get("{traced}&after={manager.get("{traced}&limit=1").text_at("next")}")
 
   Customer {
     people: [manager],

@@ -24,6 +24,8 @@ pub Period is Shown, FromText {
   }
 }
 
+pub fn Period.has(self, day: Date) -> Bool { @first <= day <= @last }
+
 fn between(first: Date, last: Date) -> Period? {
   if first <= last { Period { first, last } } else { none }
 }

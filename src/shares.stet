@@ -1,0 +1,101 @@
+// Works out agreements' shares from what's stored. No share is saved, so none can be out of date.
+import error
+import sql { Row }
+import time { Date }
+import server/db { Page, Tx }
+import server/http
+import server/verbs { Verbs }
+import ./access { Login, Reader }
+import ./catalog
+import ./ledger { Agreement, Filter }
+import ./refusal
+import ./sharing { Day, Share, Sold }
+import ./tree { Tree }
+import ./upload { Code, Paging }
+
+pub fn add_routes(edit router: http.Router<Login>) {
+  router.with(http.Options { cpu: 2s, time_limit: 2m }, slow => {
+    slow.query("GET /shares", list_shares)
+  })
+}
+
+data OfAgreement is http.Query { agreement: Code }
+
+fn list_shares(
+  reader: Reader,
+  edit tx: Tx,
+  wanted: OfAgreement,
+  filter: Filter,
+  paging: Paging,
+) -> Page<Share> {
+  agreement = error.found(tx.one<Agreement>("""
+    select agreement, region, category, product, period, amount from {access.agreements(reader)}
+    where agreement = {wanted.agreement}
+    """))
+
+  tree = catalog.saved_tree(edit tx)
+  sold = sales_under(edit tx, reader.narrowed_to(agreement.region), [agreement], tree)
+  parts = sharing.parts(agreement, sold, tree)
+  if parts.is_empty() { fail unshared([agreement.agreement]) }
+  page_of(edit tx, parts.flat_map(part => part.shares()), filter, paging)
+}
+
+// The database does the paging, so that `after` and `next` work just as they do in the other lists.
+fn page_of(edit tx: Tx, shares: [Share], filter: Filter, paging: Paging) -> Page<Share> {
+  var rows: sql.Rows<Share> = """
+    select product collate "C" as product, date, cents
+    from unnest(
+      {shares.map(share => share.product)}::text[],
+      {shares.map(share => share.date)}::date[],
+      {shares.map(share => share.cents)}::bigint[]) as share (product, date, cents)
+    where cents <> 0
+    """
+  if filter.product is some(product) { rows = rows.where("product = {product}") }
+  if filter.period is some(period) {
+    rows = rows.where("date between {period.first} and {period.last}")
+  }
+
+  tx.page<Share>(rows, "product, date", paging.page())
+}
+
+pub fn unshared(numbers: [Text]) -> error.Error {
+  refusal.naming_many(
+    error.conflict(code: "unshared_agreement"),
+    `there are no sales to share these agreements over: {name}`,
+    Set.of(numbers).keys().sorted(),
+  )
+}
+
+data DailySales is Row { code: Text, category: Text, dates: List<Date>, sales: List<i128> }
+
+// Returns at least the sales that these agreements cover, in the reader's region. The products are
+// sorted here, since ties go by a code's bytes, and the database may have another order.
+fn sales_under(edit tx: Tx, reader: Reader, agreements: [Agreement], tree: Tree) -> List<Sold> {
+  first = agreements.map(each => each.period.first).min()
+  last = agreements.map(each => each.period.last).max()
+  products = agreements.filter_map(each => each.product)
+  var categories = Set<Text>()
+  for each in agreements { categories.extend(sharing.covered_categories(each, tree)) }
+
+  rows = tx.all<DailySales>("""
+    with daily as (
+      select code, category, date, trunc(sum(amount) * 100) as sales
+      from {access.invoice_lines(reader)} join {access.products()} on code = invoice_line.product
+      where date between {first} and {last}
+        and (code = any({products}) or category in (select unnest({categories}::text[])))
+      group by code, category, date
+    )
+    select code, category, array_agg(date order by date) as dates,
+      array_agg(sales order by date) as sales
+    from daily group by code, category
+    """)
+
+  var sold = rows.map(row => Sold {
+    product: row.code,
+    category: row.category,
+    days: List.filled_by(row.dates.size, at => Day { date: row.dates[at], sales: row.sales[at] }),
+  })
+
+  sold.sort_by(each => each.product[..])
+  sold
+}
