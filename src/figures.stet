@@ -7,31 +7,53 @@ import ./access { Reader }
 import ./bridge { Profit, TooLarge, cents }
 import ./period { Period }
 import ./refusal
+import ./shares
+import ./sharing { Tally }
+import ./tree { Tree }
 import ./variance { Product, Trade }
 
 // Returns the products that have an invoice line or a rebate in either period, in order of code.
-pub fn products(edit tx: Tx, reader: Reader, base: Period, current: Period) -> List<Product> {
+pub fn products(
+  edit tx: Tx,
+  reader: Reader,
+  base: Period,
+  current: Period,
+  tree: Tree,
+) -> List<Product> {
   claim if succeeds { variance.is_in_order(result) }
   claim if succeeds and base == current {
     every product in result { product.base == product.current }
   }
 
-  // Each period's totals go on its own side.
+  // Each period's totals go on its own side, and leave out no agreement.
   claim if succeeds {
-    any sums_in(_, whose, period) returned sums {
-      whose == reader and period == base and is_side_of(sums, result, :base)
+    any totals_in(_, whose, period, _) returned totals {
+      whose == reader
+        and period == base
+        and totals.unshared.is_empty()
+        and is_side_of(totals.sums, result, :base)
     }
   }
 
   claim if succeeds {
-    any sums_in(_, whose, period) returned sums {
-      whose == reader and period == current and is_side_of(sums, result, :current)
+    any totals_in(_, whose, period, _) returned totals {
+      whose == reader
+        and period == current
+        and totals.unshared.is_empty()
+        and is_side_of(totals.sums, result, :current)
     }
   }
 
-  base_sums = sums_in(edit tx, reader, base)
-  if base == current { return side_by_side(base_sums, base_sums) }
-  side_by_side(base_sums, sums_in(edit tx, reader, current))
+  before = totals_in(edit tx, reader, base, tree)
+  if base == current {
+    shares.refuse_unshared(before.unshared)
+    return side_by_side(before.sums, before.sums)
+  }
+
+  // Both periods are read first, since a missing cost in either comes before this refusal.
+  after = totals_in(edit tx, reader, current, tree)
+  shares.refuse_unshared(before.unshared + after.unshared)
+  side_by_side(before.sums, after.sums)
 }
 
 fn side_by_side(base: [Sums], current: [Sums]) -> List<Product> {
@@ -88,6 +110,21 @@ data Sums is Row {
   cost: i128,
   cost_rounding: Int,
   first_day_without_cost: Date?,
+}
+
+// One period's sums, with shares among their rebates, and the agreements that couldn't be shared.
+data Totals { sums: List<Sums>, unshared: List<Text> }
+
+fn totals_in(edit tx: Tx, reader: Reader, period: Period, tree: Tree) -> Totals {
+  sums = sums_in(edit tx, reader, period)
+  tally = shares.tally_in(edit tx, reader, period, tree)
+  Totals { sums: with_shares(sums, tally), unshared: tally.unshared }
+}
+
+// A share only falls on a day with a line, so its product is already among the sums.
+fn with_shares(take sums: List<Sums>, tally: Tally) -> List<Sums> {
+  for edit each in sums { each.rebates += tally.cents_of(each.code) }
+  sums
 }
 
 // Each line's cost is rounded by itself, so that a profit is the sum of its regions' and its days'.

@@ -225,7 +225,10 @@ fn list_agreements(
   tx.page<Agreement>(rows, "agreement", paging.page())
 }
 
-fn overlapping(rows: sql.Rows<access.Agreements>, period: Period) -> sql.Rows<access.Agreements> {
+pub fn overlapping(
+  rows: sql.Rows<access.Agreements>,
+  period: Period,
+) -> sql.Rows<access.Agreements> {
   rows.where("first_day <= {period.last} and last_day >= {period.first}")
 }
 

@@ -47,9 +47,9 @@ fn too_large() -> error.Error {
 }
 
 // Every report starts from these rows.
-fn rows_for(edit tx: Tx, reader: Reader, scope: Scope) -> List<ProductRow> {
+fn rows_for(edit tx: Tx, reader: Reader, scope: Scope, tree: Tree) -> List<ProductRow> {
   claim if succeeds {
-    any figures.products(_, whose, base, current) returned products {
+    any figures.products(_, whose, base, current, _) returned products {
       whose == reader
         and base == scope.base
         and current == scope.current
@@ -60,7 +60,7 @@ fn rows_for(edit tx: Tx, reader: Reader, scope: Scope) -> List<ProductRow> {
   claim if succeeds { drill.is_in_order(result) }
   claim if succeeds and scope.base == scope.current { drill.are_unchanged(result) }
 
-  drill.product_rows(figures.products(edit tx, reader, scope.base, scope.current))
+  drill.product_rows(figures.products(edit tx, reader, scope.base, scope.current, tree))
 }
 
 data BridgeReport is Json { scope: Scope, level: Flat<Level> }
@@ -68,7 +68,7 @@ data BridgeReport is Json { scope: Scope, level: Flat<Level> }
 fn show_bridge(reader: Reader, edit tx: Tx, question: Question) -> BridgeReport {
   claim if succeeds { is_scope_of(result.scope, reader, question) }
   claim if succeeds {
-    any rows_for(_, whose, scope) returned rows {
+    any rows_for(_, whose, scope, _) returned rows {
       whose == reader and scope == result.scope and any catalog.saved_tree(_) returned tree {
         drill.is_level(result.level.value, rows, tree, question.category)
       }
@@ -88,7 +88,7 @@ fn show_bridge(reader: Reader, edit tx: Tx, question: Question) -> BridgeReport 
 fn level_for(edit tx: Tx, reader: Reader, scope: Scope, tree: Tree) -> Level {
   claim if succeeds and scope.base == scope.current { drill.is_unchanged_level(result) }
 
-  drill.level(rows_for(edit tx, reader, scope), tree, scope.category)
+  drill.level(rows_for(edit tx, reader, scope, tree), tree, scope.category)
 }
 
 data RegionRow is Json { code: Text, name: Text, bridge: Flat<Bridge> }
@@ -146,7 +146,7 @@ data CausesReport is Json { scope: Scope, total: Bridge, ranking: Flat<Ranking> 
 fn show_causes(reader: Reader, edit tx: Tx, question: Question, wanted: HowMany) -> CausesReport {
   claim if succeeds { is_scope_of(result.scope, reader, question) }
   claim if succeeds {
-    any rows_for(_, whose, scope) returned rows {
+    any rows_for(_, whose, scope, _) returned rows {
       whose == reader and scope == result.scope and any catalog.saved_tree(_) returned tree {
         drill.is_total(result.total, drill.below(rows, tree, question.category))
           and causes.are_biggest(
@@ -172,7 +172,7 @@ fn show_causes(reader: Reader, edit tx: Tx, question: Question, wanted: HowMany)
   scope = scope_of(edit tx, reader, question)
   tree = catalog.saved_tree(edit tx)
   {
-    rows = drill.below(rows_for(edit tx, reader, scope), tree, scope.category)
+    rows = drill.below(rows_for(edit tx, reader, scope, tree), tree, scope.category)
     total = drill.total_of(rows)
     CausesReport { scope, total, ranking: Flat(causes.rank(rows, wanted.limit)) }
   } catch TooLarge(_) {
@@ -191,7 +191,7 @@ spec fn is_scope_of(scope: Scope, reader: Reader, question: Question) -> Bool {
 
 // Whether `total` adds up the products in this category that were read for `region`.
 spec fn is_total_for(total: Bridge, region: Text?, wanted: Scope) -> Bool {
-  any rows_for(_, reader, scope) returned rows {
+  any rows_for(_, reader, scope, _) returned rows {
     reader.region == region and scope == wanted and any catalog.saved_tree(_) returned tree {
       drill.is_total(total, drill.rows_within(rows, tree, wanted.category))
     }

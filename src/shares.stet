@@ -8,8 +8,9 @@ import server/verbs { Verbs }
 import ./access { Login, Reader }
 import ./catalog
 import ./ledger { Agreement, Filter }
+import ./period { Period }
 import ./refusal
-import ./sharing { Day, Share, Sold }
+import ./sharing { Day, Share, Sold, Tally }
 import ./tree { Tree }
 import ./upload { Code, Paging }
 
@@ -18,6 +19,8 @@ pub fn add_routes(edit router: http.Router<Login>) {
     slow.query("GET /shares", list_shares)
   })
 }
+
+const columns: Sql = "agreement, region, category, product, period, amount"
 
 data OfAgreement is http.Query { agreement: Code }
 
@@ -29,14 +32,13 @@ fn list_shares(
   paging: Paging,
 ) -> Page<Share> {
   agreement = error.found(tx.one<Agreement>("""
-    select agreement, region, category, product, period, amount from {access.agreements(reader)}
-    where agreement = {wanted.agreement}
+    select {columns} from {access.agreements(reader)} where agreement = {wanted.agreement}
     """))
 
   tree = catalog.saved_tree(edit tx)
   sold = sales_under(edit tx, reader.narrowed_to(agreement.region), [agreement], tree)
   parts = sharing.parts(agreement, sold, tree)
-  if parts.is_empty() { fail unshared([agreement.agreement]) }
+  if parts.is_empty() { refuse_unshared([agreement.agreement]) }
   page_of(edit tx, parts.flat_map(part => part.shares()), filter, paging)
 }
 
@@ -58,8 +60,31 @@ fn page_of(edit tx: Tx, shares: [Share], filter: Filter, paging: Paging) -> Page
   tx.page<Share>(rows, "product, date", paging.page())
 }
 
-pub fn unshared(numbers: [Text]) -> error.Error {
-  refusal.naming_many(
+// This many agreements share one read of their sales. More would save reads, but the database ends
+// a transaction that's idle for 3 s while they're worked out.
+const batch_size = 100
+
+// Each agreement is shared over all of its own period, and then the shares in `period` are counted.
+pub fn tally_in(edit tx: Tx, reader: Reader, period: Period, tree: Tree) -> Tally {
+  agreements = tx.all<Agreement>("""
+    select {columns} from {ledger.overlapping(access.agreements(reader), period)}
+    order by region, first_day, last_day
+    """)
+
+  var tally = Tally()
+  for local in agreements.chunks_by(each => each.region[..]) {
+    for batch in local.chunks(batch_size) {
+      sold = sales_under(edit tx, reader.narrowed_to(batch[0].region), batch, tree)
+      for agreement in batch { tally.add(agreement, sold, tree, period) }
+    }
+  }
+
+  tally
+}
+
+pub fn refuse_unshared(numbers: [Text]) {
+  if numbers.is_empty() { return }
+  fail refusal.naming_many(
     error.conflict(code: "unshared_agreement"),
     `there are no sales to share these agreements over: {name}`,
     Set.of(numbers).keys().sorted(),

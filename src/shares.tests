@@ -1,6 +1,8 @@
 import json
 import keys
+import tasks
 import server/scenarios
+import ./bridge { Effects, no_effects }
 import ./scenes { add_manager, admin, load, load_agreements, load_costs, load_lines, verdict }
 
 with scenarios
@@ -159,5 +161,136 @@ test "a manager traces their own region's agreements, and another's number is un
     expect admin().delete("/agreements/A1").status() == 204
     gone = sam.get("/shares?agreement=A1")
     expect hidden.status() == 404 and gone.status() == 404 and hidden.body == gone.body
+  })
+}
+
+// ## Reports
+
+const reports: List<Text> = ["/bridge", "/bridge/regions", "/causes"]
+
+// Expects these rebates on each side, and these effects, in each of the north's reports.
+fn expect_total(base: Str, current: Str, rebates: (Int, Int), effects: Effects) {
+  for path in reports {
+    report = admin().get("{path}?base={base}&current={current}&region=north")
+    expect report.int_at("total.base_cents.rebates") == rebates.0
+    expect report.int_at("total.current_cents.rebates") == rebates.1
+    expect json.decode<Effects>(report.json_at("total.effects_cents")) == effects
+  }
+}
+
+test "with flat sales, an agreement only changes the price when it ends" {
+  with_shop(() => {
+    load_flat_tea()
+    expect_total("2026-02", "2026-03", (100_00, 100_00), no_effects)
+    expect_total("2026-03", "2026-04", (100_00, 0), Effects { ..no_effects, price: 100_00 })
+    expect_total("2026-Q1", "2026-Q1", (300_00, 300_00), no_effects)
+    expect admin().get("/rebates").int_at("items.size") == 0
+    expect admin().delete("/agreements/A1").status() == 204
+    expect_total("2026-Q1", "2026-Q1", (0, 0), no_effects)
+  })
+}
+
+test "a launched product's share is part of its launch" {
+  with_shop(() => {
+    load_agreement_before_its_sales()
+    expect_total("2026-01", "2026-02", (100_00, 300_00), Effects {
+      ..no_effects,
+      launched: 1600_00,
+    })
+  })
+}
+
+test "agreements that overlap or cross a year's end add to a plain rebate" {
+  with_shop(() => {
+    sell(100, "tea", "2025-12-10")
+    sell(300, "tea", "2026-01-10")
+    agree("A5,north,,tea,2025-12-01..2026-01-31,100")
+    agree("A6,north,hot,,2026-01,30")
+    _ = scenes.load_rebates(["A5,2026-01-31,north,tea,15"])
+    effects = Effects { ..no_effects, price: -45_00, volume: 1150_00 }
+    expect_total("2025", "2026", (25_00, 120_00), effects)
+    report = admin().get("/bridge?base=2025&current=2026")
+    expect report.int_at("total.base_cents.profit") == 575_00
+    expect report.int_at("total.current_cents.profit") == 1680_00
+  })
+}
+
+fn expect_verdicts(query: Str, expected: Str) {
+  for path in reports { expect verdict(admin().get("{path}?{query}")) == expected }
+}
+
+fn expect_unshared(query: Str, numbers: Str) {
+  for path in reports {
+    reply = admin().get("{path}?{query}")
+    expect verdict(reply) == "409 unshared_agreement"
+    expect reply.text_at("error") == "there are no sales to share these agreements over: {numbers}"
+  }
+}
+
+const months: Str = "base=2026-01&current=2026-02"
+
+test "an agreement with nothing to share over stops the reports that it overlaps" {
+  with_shop(() => {
+    sell(1, "tea", "2026-01-10", "south")
+    agree("A7,north,drink,,2026-Q1,100")
+    for scope in ["", "region=north", "category=food", "region=north&category=food"] {
+      expect_unshared("{months}&{scope}", "A7")
+    }
+
+    expect_unshared("base=2026-03-31..2026-04-30&current=2027", "A7")
+    expect_unshared("base=2024&current=2025-12-01..2026-01-01", "A7")
+    expect_unshared("base=2026&current=2026", "A7")
+    expect_verdicts("{months}&region=south", "200")
+    expect_verdicts("base=2026-04&current=2026-05&region=north", "200")
+
+    sell(100, "tea", "2026-03-05")
+    expect_total("2026-01", "2026-02", (0, 0), no_effects)
+    expect_total("2026-03", "2026-03", (100_00, 100_00), no_effects)
+    expect admin().delete("/invoices/north-tea-2026-03-05").status() == 204
+    expect_unshared(months, "A7")
+  })
+}
+
+test "a missing cost in either period comes before an unshared agreement" {
+  with_shop(() => {
+    sell(1, "cake", "2024-01-10", "south")
+    agree("A7,north,drink,,2026-Q1,100")
+    expect_verdicts("base=2024&current=2026", "409 missing_cost")
+    expect_verdicts("base=2026&current=2024", "409 missing_cost")
+  })
+}
+
+test "a refusal names the first 100 unshared agreements, from both periods and every region" {
+  with_shop(() => {
+    numbers = List.filled_by(102, at => "A{at.zero_pad(3)}")
+    terms = ["south,hot,,2026-02", "north,hot,,2026-01", "north,hot,,2026-Q1"]
+    agree(List.filled_by(102, at => "{numbers[at]},{terms[at % 3]},0").join("\n"))
+    expect_unshared(months, "{numbers[..100].join(", ")}, and 2 more")
+  })
+}
+
+test "shares that add up to too large a figure are refused" {
+  with_shop(() => {
+    sell(1, "tea", "2026-01-10")
+    agree(List.filled_by(91, at => "A{at},north,,tea,2026,1000000000000").join("\n"))
+    expect_verdicts(months, "422 too_large")
+  })
+}
+
+test "a report has all of an agreement, while its sales and the tree change" {
+  set_time_limit(120s)
+  with_shop(() => {
+    load_agreement_before_its_sales()
+    replies = simulate(only: [], () => tasks.map_index(4, at => match at {
+      0 => admin().get("/bridge/regions?{months}")
+      1 => load_lines(["X,1,2026-01-20,north,tea,700,7000"])
+      2 => load("/products", "code,name,category", ["cake,Cake,hot"])
+      else => admin().delete("/invoices/north-juice-2026-02-10")
+    }))
+
+    expect replies.map(reply => reply.status()) == [200, 200, 200, 204]
+    expect ["base", "current"].sum(side => replies[0].int_at("total.{side}_cents.rebates"))
+      == 400_00
+    expect traced("A2&product=tea") == ["tea 2026-01-20 28000"]
   })
 }

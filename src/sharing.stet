@@ -3,6 +3,7 @@ import json { Json }
 import sql { Row }
 import time { Date }
 import ./ledger { Agreement }
+import ./period { Period }
 import ./split
 import ./tree { Tree }
 
@@ -58,4 +59,26 @@ pub fn Part.shares(self) -> List<Share> {
     date: days[at].date,
     cents: amounts[at],
   })
+}
+
+// What the shares in `period` come to. Most parts are wholly in a report's period, and needn't be
+// split among their days.
+fn Part.cents_in(self, period: Period) -> Int {
+  if @days.all(day => period.has(day.date)) { return @cents }
+  @shares().filter(share => period.has(share.date)).sum(share => share.cents)
+}
+
+// Each product's shares in one period, and the agreements that had nothing to share over.
+pub type Tally { cents: Map<Text, i128> = Map(), pub readonly unshared: List<Text> = [] }
+
+pub fn Tally.new() -> Tally { Tally {} }
+
+pub fn Tally.cents_of(self, product: Text) -> i128 { @cents.get(product) else 0 }
+
+pub fn Tally.add(edit self, agreement: Agreement, sold: [Sold], tree: Tree, period: Period) {
+  found = parts(agreement, sold, tree)
+  if found.is_empty() { @unshared.push(agreement.agreement) }
+  for part in found {
+    @cents.get_or_insert(part.product, 0) += part.cents_in(period)
+  }
 }
