@@ -37,6 +37,9 @@ rebates = [
     for i in range(120)
 ]
 
+# Each loaded agreement's shares, as rows like a rebate's.
+shares = []
+
 
 def nearest(cents):
     return int(abs(cents) + Fraction(1, 2)) * (1 if cents >= 0 else -1)
@@ -57,7 +60,7 @@ def trade(product, region, period):
             sales += int(amount * 100)
             cost += nearest(Fraction(units) * Fraction(unit_cost) * 100)
             exact += Fraction(units) * Fraction(unit_cost) * 100
-    rebated = sum(int(amount * 100) for _, *entry, amount in rebates if counts(entry, product, region, period))
+    rebated = sum(int(amount * 100) for _, *entry, amount in rebates + shares if counts(entry, product, region, period))
     return quantity, {"sales": sales, "rebates": rebated, "cost": cost, "profit": sales - rebated - cost}, exact
 
 
@@ -93,6 +96,40 @@ def below(category):
     return [product for product, home in homes.items() if is_below(home)]
 
 
+def split(cents, sales):
+    """Splits cents among the keys whose sales are above zero."""
+    if cents < 0:
+        return {key: -part for key, part in split(-cents, sales).items()}
+    whole = sum(sold for sold in sales.values() if sold > 0)
+    exact = {key: cents * sold / whole for key, sold in sales.items() if sold > 0}
+    parts = {key: int(part) for key, part in exact.items()}
+    for key in sorted(exact, key=lambda key: (-(exact[key] % 1), key))[:cents - sum(parts.values())]:
+        parts[key] += 1
+    return parts
+
+
+def shares_of(agreement):
+    """Returns no rows if there's nothing to share over."""
+    number, region, category, product, period, amount = agreement
+    period = [date.fromisoformat(end) for end in period.split("..")]
+    daily = {covered: Counter() for covered in ([product] if product else below(category))}
+    for _, _, on, where, what, _, sold in lines:
+        if what in daily and counts((on, where, what), what, region, period):
+            daily[what][on] += Fraction(sold)
+    parts = split(int(amount * 100), {what: sum(days.values()) for what, days in daily.items()})
+    return [
+        (number, on, region, what, Decimal(cents) / 100)
+        for what, part in sorted(parts.items()) for on, cents in sorted(split(part, daily[what]).items())
+    ]
+
+
+def draw_agreement(number, region):
+    category, product = rng.choice([(rng.choice(list(parents)), ""), ("", rng.choice(list(homes)))])
+    first, last = sorted(day(rng.randrange(60)) for _ in range(2))
+    amount = rng.choice([decimal(-1, 1, 2), decimal(-100, 900, 2)])
+    return number, region, category, product, f"{first}..{last}", amount
+
+
 def check(bridge, explained, products):
     def total(name):
         return sum(explained[product][name] for product in products)
@@ -104,7 +141,7 @@ def check(bridge, explained, products):
 
 
 def has_entries(product, region, periods):
-    entries = [line[2:5] for line in lines] + [rebate[1:4] for rebate in rebates]
+    entries = [line[2:5] for line in lines] + [rebate[1:4] for rebate in rebates + shares]
     return any(counts(entry, product, region, period) for entry in entries for period in periods)
 
 
@@ -151,15 +188,8 @@ def check_regions(query, by_region, products):
         assert parts + report["between_regions_cents"][name] == whole, report
 
 
-with service.running():
-    service.load("regions", [(code, code) for code in REGIONS])
-    service.load("categories", [(code, code, parent) for code, parent in parents.items()])
-    service.load("products", [(code, code.upper(), home) for code, home in homes.items()])
-    service.load("unit-costs", costs)
-    service.load("invoice-lines", lines)
-    service.load("rebates", rebates)
-
-    for days in [(0, 30, 31, 59), (3, 8, 40, 47), (50, 59, 0, 4), (0, 40, 20, 59), (9, 9, 10, 10), (5, 25, 5, 25)]:
+def check_reports(comparisons):
+    for days in comparisons:
         base, current = (day(days[0]), day(days[1])), (day(days[2]), day(days[3]))
         by_region = {region: explain(region, base, current) for region in [""] + REGIONS}
         listed = {region: [p for p in homes if has_entries(p, region, [base, current])] for region in by_region}
@@ -169,3 +199,70 @@ with service.running():
             for region, explained in by_region.items():
                 check_level(f"{query}&region={region}", explained, category, listed[region])
                 check_causes(f"{query}&region={region}", explained, below(category))
+
+
+def traced(number):
+    items, after = [], ""
+    while after is not None:
+        page = service.get(f"/shares?agreement={number}&limit=50&after={after}")
+        items, after = items + page["items"], page.get("next")
+    return items
+
+
+def check_shares(agreements):
+    """Deletes those with nothing to share over, since they would stop the reports."""
+    shares.clear()
+    for agreement in list(agreements):
+        number, expected = agreement[0], shares_of(agreement)
+        shares.extend(expected)
+        if expected:
+            assert traced(number) == [
+                {"product": what, "date": str(on), "cents": amount * 100} for _, on, _, what, amount in expected if amount
+            ], agreement
+        else:
+            assert service.call(f"/shares?agreement={number}")[0] == 409, agreement
+            assert service.call(f"/agreements/{number}", method="DELETE")[0] == 204
+            agreements.remove(agreement)
+
+
+def check_no_cent_is_lost(agreements):
+    """This doesn't use the model, so it can't share a mistake with it."""
+    cuts = [0] + sorted(rng.sample(range(1, 60), 8)) + [60]
+    periods = [f"{day(start)}..{day(end - 1)}" for start, end in zip(cuts, cuts[1:])]
+    reports = [service.get(f"/bridge?base={period}&current=2026") for period in periods]
+    loaded = sum(row[-1] for row in rebates + agreements) * 100
+    assert sum(report["total"]["base_cents"]["rebates"] for report in reports) == loaded
+    assert all(report["total"]["current_cents"]["rebates"] == loaded for report in reports)
+
+
+with service.running():
+    service.load("regions", [(code, code) for code in REGIONS])
+    service.load("categories", [(code, code, parent) for code, parent in parents.items()])
+    service.load("products", [(code, code.upper(), home) for code, home in homes.items()])
+    service.load("unit-costs", costs)
+    service.load("invoice-lines", lines)
+    service.load("rebates", rebates)
+
+    comparisons = [(0, 30, 31, 59), (3, 8, 40, 47), (50, 59, 0, 4), (0, 40, 20, 59), (9, 9, 10, 10), (5, 25, 5, 25)]
+    check_reports(comparisons)
+
+    # The north has more than the program works out in one batch.
+    agreements = [draw_agreement(f"a{i}", region) for i, region in enumerate(REGIONS * 15 + ["north"] * 120)]
+    service.load("agreements", agreements)
+    check_shares(agreements)
+    check_no_cent_is_lost(agreements)
+    check_reports(comparisons)
+
+    # Shares follow corrections and deletes of whatever they depend on.
+    for line in lines[:40]:
+        assert service.call(f"/invoices/{line[0]}", method="DELETE")[0] == 204
+    lines[:] = [line[:-1] + (rng.choice([-10, 0, 10, 10, 20]),) for line in lines[40:]]  # These often tie.
+    parents["c1"], homes["p3"] = "c0", "c1"
+    agreements[:30] = [draw_agreement(*agreement[:2]) for agreement in agreements[:30]]
+    service.load("agreements", agreements)
+    service.load("invoice-lines", lines)
+    service.load("categories", [("c1", "c1", "c0")])
+    service.load("products", [("p3", "P3", "c1")])
+    check_shares(agreements)
+    check_no_cent_is_lost(agreements)
+    check_reports(comparisons[:2])

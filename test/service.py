@@ -15,6 +15,7 @@ HEADERS = {
     "unit-costs": "product,valid_from,cost",
     "invoice-lines": "invoice,line,date,region,product,quantity,amount",
     "rebates": "rebate,date,region,product,amount",
+    "agreements": "agreement,region,category,product,period,amount",
 }
 
 
