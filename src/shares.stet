@@ -37,9 +37,9 @@ fn list_shares(
 
   tree = catalog.saved_tree(edit tx)
   sold = sales_under(edit tx, reader.narrowed_to(agreement.region), [agreement], tree)
-  parts = sharing.parts(agreement, sold, tree)
-  if parts.is_empty() { refuse_unshared([agreement.agreement]) }
-  page_of(edit tx, parts.flat_map(part => part.shares()), filter, paging)
+  earners = sharing.earners_of(agreement, sold, tree)
+  if earners.is_empty() { refuse_unshared([agreement.agreement]) }
+  page_of(edit tx, sharing.shares(agreement.amount.units, earners), filter, paging)
 }
 
 // The database does the paging, so that `after` and `next` work just as they do in the other lists.
@@ -60,26 +60,34 @@ fn page_of(edit tx: Tx, shares: [Share], filter: Filter, paging: Paging) -> Page
   tx.page<Share>(rows, "product, date", paging.page())
 }
 
-// This many agreements share one read of their sales. More would save reads, but the database ends
-// a transaction that's idle for 3 s while they're worked out.
-const batch_size = 100
-
 // Each agreement is shared over all of its own period, and then the shares in `period` are counted.
 pub fn tally_in(edit tx: Tx, reader: Reader, period: Period, tree: Tree) -> Tally {
   agreements = tx.all<Agreement>("""
     select {columns} from {ledger.overlapping(access.agreements(reader), period)}
-    order by region, first_day, last_day
+    order by region, first_day, last_day, category, product
     """)
 
-  var tally = Tally()
+  var tally = Tally(), last_ping = Clock.monotonic()
   for local in agreements.chunks_by(each => each.region[..]) {
-    for batch in local.chunks(batch_size) {
-      sold = sales_under(edit tx, reader.narrowed_to(batch[0].region), batch, tree)
-      for agreement in batch { tally.add(agreement, sold, tree, period) }
+    sold = sales_under(edit tx, reader.narrowed_to(local[0].region), local, tree)
+    for alike in local.chunks_by(each => (each.period, each.category, each.product)) {
+      earners = sharing.earners_of(alike[0], sold, tree)
+      for agreement in alike {
+        tally.add(agreement, earners, period)
+        keep_alive(edit tx, edit last_ping)
+      }
     }
   }
 
   tally
+}
+
+// The database ends a transaction that's idle for 3 s, and a large region's agreements can take
+// longer. Waiting for it also gives this core's other requests a turn.
+fn keep_alive(edit tx: Tx, edit last_ping: MonotonicTime) {
+  if Clock.monotonic() - last_ping < 50ms { return }
+  _ = tx.one<Int>("select 1")
+  last_ping = Clock.monotonic()
 }
 
 pub fn refuse_unshared(numbers: [Text]) {
@@ -95,19 +103,27 @@ data DailySales is Row { code: Text, category: Text, dates: List<Date>, sales: L
 
 // Returns at least the sales that these agreements cover, in the reader's region. The products are
 // sorted here, since ties go by a code's bytes, and the database may have another order.
-fn sales_under(edit tx: Tx, reader: Reader, agreements: [Agreement], tree: Tree) -> List<Sold> {
+fn sales_under(
+  edit tx: Tx,
+  reader: Reader,
+  agreements: [Agreement],
+  tree: Tree,
+) -> Map<Text, Sold> {
   first = agreements.map(each => each.period.first).min()
   last = agreements.map(each => each.period.last).max()
-  products = agreements.filter_map(each => each.product)
+  products = Set.of(agreements.filter_map(each => each.product))
   var categories = Set<Text>()
-  for each in agreements { categories.extend(sharing.covered_categories(each, tree)) }
+  for top in Set.of(agreements.filter_map(each => each.category)) {
+    categories.extend(tree.branch(top))
+  }
 
-  rows = tx.all<DailySales>("""
+  var rows = tx.all<DailySales>("""
     with daily as (
       select code, category, date, trunc(sum(amount) * 100) as sales
       from {access.invoice_lines(reader)} join {access.products()} on code = invoice_line.product
       where date between {first} and {last}
-        and (code = any({products}) or category in (select unnest({categories}::text[])))
+        and (code in (select unnest({products}::text[]))
+          or category in (select unnest({categories}::text[])))
       group by code, category, date
     )
     select code, category, array_agg(date order by date) as dates,
@@ -115,12 +131,18 @@ fn sales_under(edit tx: Tx, reader: Reader, agreements: [Agreement], tree: Tree)
     from daily group by code, category
     """)
 
-  var sold = rows.map(row => Sold {
-    product: row.code,
-    category: row.category,
-    days: List.filled_by(row.dates.size, at => Day { date: row.dates[at], sales: row.sales[at] }),
-  })
-
-  sold.sort_by(each => each.product[..])
-  sold
+  rows.sort_by(row => row.code[..])
+  Map.of(
+    rows,
+    row => (
+      row.code,
+      Sold {
+        category: row.category,
+        days: List.filled_by(row.dates.size, at => Day {
+          date: row.dates[at],
+          sales: row.sales[at],
+        }),
+      },
+    ),
+  )
 }

@@ -11,49 +11,53 @@ import ./tree { Tree }
 pub data Day { date: Date, sales: i128 }
 
 // One product's sales in one region, in order of date.
-pub data Sold { product: Text, category: Text, days: List<Day> }
+pub data Sold { category: Text, days: List<Day> }
 
-// One product's part of an agreement, and its days in that agreement's period.
-pub type Part { pub readonly product: Text, pub readonly cents: Int, pub readonly days: List<Day> }
+// A covered product whose sales are above zero, and its days in the agreement's period.
+pub type Earner {
+  pub readonly product: Text,
+  pub readonly sales: i128,
+  pub readonly days: List<Day>,
+}
+
+// `sold` is for the agreement's region, in order of product code.
+pub fn earners_of(agreement: Agreement, sold: Map<Text, Sold>, tree: Tree) -> List<Earner> {
+  var earners = List<Earner>()
+  for product in covered(agreement, sold, tree) {
+    days = sold[product].days.filter(day => agreement.period.has(day.date))
+    sales = days.sum(day => day.sales)
+    if sales > 0 { earners.push(Earner { product, sales, days }) }
+  }
+
+  earners
+}
+
+fn covered(agreement: Agreement, sold: Map<Text, Sold>, tree: Tree) -> List<Text> {
+  if agreement.category is some(top) {
+    categories = Set.of(tree.branch(top))
+    return sold.filter_map((code, each) => if categories.has(each.category) { code } else { none })
+  }
+
+  if agreement.product is some(code) and sold.has(code) { [code] } else { [] }
+}
 
 pub data Share { product: Text, date: Date, cents: Int }
 pub Share is Json, Row
 
-// `sold` is for the agreement's region, in order of code. The result is empty if there's nothing to
-// share over.
-pub fn parts(agreement: Agreement, sold: [Sold], tree: Tree) -> List<Part> {
-  var found = earners(agreement, sold, tree)
-  if found.is_empty() { return found }
-
-  amounts = split.by_weights(agreement.amount.units, found.map(part => sales_on(part.days)))
-  for at, cents in amounts { found[at].cents = cents }
-  found
-}
-
-// Returns a part of no cents for each covered product whose sales are above zero.
-fn earners(agreement: Agreement, sold: [Sold], tree: Tree) -> List<Part> {
-  categories = Set.of(covered_categories(agreement, tree))
-  var found = List<Part>()
-  for each in sold {
-    if agreement.product == each.product or categories.has(each.category) {
-      days = each.days.filter(day => agreement.period.has(day.date))
-      if sales_on(days) > 0 { found.push(Part { product: each.product, cents: 0, days }) }
-    }
-  }
-
-  found
-}
-
-pub fn covered_categories(agreement: Agreement, tree: Tree) -> List<Text> {
-  if agreement.category is some(top) { tree.branch(top) } else { [] }
-}
-
-fn sales_on(days: [Day]) -> i128 { days.sum(day => day.sales) }
-
 // Some of these may be zero.
-pub fn Part.shares(self) -> List<Share> {
+pub fn shares(amount: Int, earners: [Earner]) -> List<Share> {
+  var all = List<Share>()
+  for at, part in parts(amount, earners) { all.append(earners[at].shares_of(part)) }
+  all
+}
+
+fn parts(amount: Int, earners: [Earner]) -> List<Int> {
+  split.by_weights(amount, earners.map(earner => earner.sales))
+}
+
+fn Earner.shares_of(self, part: Int) -> List<Share> {
   days = @days.filter(day => day.sales > 0)
-  amounts = split.by_weights(@cents, days.map(day => day.sales))
+  amounts = split.by_weights(part, days.map(day => day.sales))
   List.filled_by(days.size, at => Share {
     product: @product,
     date: days[at].date,
@@ -61,11 +65,11 @@ pub fn Part.shares(self) -> List<Share> {
   })
 }
 
-// What the shares in `period` come to. Most parts are wholly in a report's period, and needn't be
-// split among their days.
-fn Part.cents_in(self, period: Period) -> Int {
-  if @days.all(day => period.has(day.date)) { return @cents }
-  @shares().filter(share => period.has(share.date)).sum(share => share.cents)
+// What the shares of `part` in `period` come to. Most parts are wholly in a report's period, and
+// needn't be split among their days.
+fn Earner.cents_in(self, part: Int, period: Period) -> Int {
+  if @days.all(day => period.has(day.date)) { return part }
+  @shares_of(part).sum(share => if period.has(share.date) { share.cents } else { 0 })
 }
 
 // Each product's shares in one period, and the agreements that had nothing to share over.
@@ -75,10 +79,9 @@ pub fn Tally.new() -> Tally { Tally {} }
 
 pub fn Tally.cents_of(self, product: Text) -> i128 { @cents.get(product) else 0 }
 
-pub fn Tally.add(edit self, agreement: Agreement, sold: [Sold], tree: Tree, period: Period) {
-  found = parts(agreement, sold, tree)
-  if found.is_empty() { @unshared.push(agreement.agreement) }
-  for part in found {
-    @cents.get_or_insert(part.product, 0) += part.cents_in(period)
+pub fn Tally.add(edit self, agreement: Agreement, earners: [Earner], period: Period) {
+  if earners.is_empty() { return @unshared.push(agreement.agreement) }
+  for at, part in parts(agreement.amount.units, earners) {
+    @cents.get_or_insert(earners[at].product, 0) += earners[at].cents_in(part, period)
   }
 }
