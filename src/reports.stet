@@ -127,8 +127,13 @@ fn show_regions(reader: Reader, edit tx: Tx, question: Question) -> RegionsRepor
   {
     total = level_for(edit tx, reader, scope, tree).total
     regions = catalog.regions_of(edit tx, reader).map(region => {
-      level = level_for(edit tx, reader.narrowed_to(region.code), scope, tree)
-      RegionRow { code: region.code, name: region.name, bridge: Flat(level.total) }
+      own = if reader.region == region.code {
+        total
+      } else {
+        level_for(edit tx, reader.narrowed_to(region.code), scope, tree).total
+      }
+
+      RegionRow { code: region.code, name: region.name, bridge: Flat(own) }
     })
 
     between_regions_cents = bridge.between(total, regions.map(row => row.bridge.value))
