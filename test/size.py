@@ -38,6 +38,16 @@ with service.running():
     causes = service.get(f"/causes?{PERIODS}&limit=100")["causes"]
     assert len(causes) == 100 and causes[0] == {"effect": "volume", "cents": 300_000_00}
 
+    # Each of these is shared over every product, at a cent for each unit.
+    service.load("agreements", [("N", "north", "all", "", "2026", 1000), ("S", "south", "all", "", "2026", -1500)])
+    total = service.get(f"/bridge?{PERIODS}&category=all")["total"]
+    assert (total["base_cents"]["rebates"], total["current_cents"]["rebates"]) == (1000_00, -1500_00)
+    assert service.get("/shares?agreement=S")["items"] == [
+        {"product": code, "date": "2026-02-15", "cents": -1 - int(code[1:]) % 2} for code in sorted(CODES)[:1000]
+    ]
+    for number in "NS":
+        assert service.call(f"/agreements/{number}", method="DELETE")[0] == 204
+
     # Checking for loops mustn't take a pass over the tree for each category, or for each level.
     chain = [(f"c{i}", "A level", f"c{i - 1}" if i else "") for i in range(20_000)]
     service.load("categories", [("all", "Everything", chain[-1][0])] + chain[::-1])
