@@ -116,6 +116,17 @@ data Sums is Row {
 data Totals { sums: List<Sums>, unshared: List<Text> }
 
 fn totals_in(edit tx: Tx, reader: Reader, period: Period, tree: Tree) -> Totals {
+  claim if succeeds {
+    any sums_in(_, whose, when) returned plain {
+      whose == reader and when == period and any shares.tally_in(_, same, then, _) returned shared {
+        same == reader
+          and then == period
+          and result.unshared == shared.unshared
+          and has_shares(result.sums, plain, shared)
+      }
+    }
+  }
+
   sums = sums_in(edit tx, reader, period)
   tally = shares.tally_in(edit tx, reader, period, tree)
   Totals { sums: with_shares(sums, tally), unshared: tally.unshared }
@@ -123,6 +134,8 @@ fn totals_in(edit tx: Tx, reader: Reader, period: Period, tree: Tree) -> Totals 
 
 // A share only falls on a day with a line, so its product is already among the sums.
 fn with_shares(take sums: List<Sums>, tally: Tally) -> List<Sums> {
+  claim has_shares(result, old sums, tally)
+
   for edit each in sums { each.rebates += tally.cents_of(each.code) }
   sums
 }
@@ -187,6 +200,14 @@ fn Sums.trade(self) -> Trade {
 }
 
 // ## What the claims mean
+
+// Whether `rows` are the `plain` ones, with each product's shares added to its rebates.
+spec fn has_shares(rows: [Sums], plain: [Sums], tally: Tally) -> Bool {
+  rows.size == plain.size and every at, row in rows {
+    row == Sums { ..plain[at], rebates: row.rebates }
+      and row.rebates == plain[at].rebates + tally.cents_of(row.code)
+  }
+}
 
 type Side = base | current
 

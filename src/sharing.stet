@@ -7,6 +7,8 @@ import ./period { Period }
 import ./split
 import ./tree { Tree }
 
+part proofs/sharing
+
 // `sales` is in cents, net of returns and credit notes.
 pub data Day { date: Date, sales: i128 }
 
@@ -19,9 +21,16 @@ pub type Earner {
   pub readonly sales: i128,
   pub readonly days: List<Day>,
 }
+  claim @sales > 0 and @sales == @days.sum(day => day.sales)
 
 // `sold` is for the agreement's region, in order of product code.
 pub fn earners_of(agreement: Agreement, sold: Map<Text, Sold>, tree: Tree) -> List<Earner> {
+  claim every earner in result { earner.days == days_under(agreement, sold, earner.product) }
+  claim result.map(earner => earner.product)
+    == sold.keys()
+      .filter(product => is_covered(product, agreement, sold, tree))
+      .filter(product => days_under(agreement, sold, product).sum(day => day.sales) > 0)
+
   var earners = List<Earner>()
   for product in covered(agreement, sold, tree) {
     days = sold[product].days.filter(day => agreement.period.has(day.date))
@@ -33,9 +42,11 @@ pub fn earners_of(agreement: Agreement, sold: Map<Text, Sold>, tree: Tree) -> Li
 }
 
 fn covered(agreement: Agreement, sold: Map<Text, Sold>, tree: Tree) -> List<Text> {
+  claim result == sold.keys().filter(product => is_covered(product, agreement, sold, tree))
+
   if agreement.category is some(top) {
     categories = Set.of(tree.branch(top))
-    return sold.filter_map((code, each) => if categories.has(each.category) { code } else { none })
+    return sold.keys().filter(code => categories.has(sold[code].category))
   }
 
   if agreement.product is some(code) and sold.has(code) { [code] } else { [] }
@@ -46,16 +57,39 @@ pub Share is Json, Row
 
 // Some of these may be zero.
 pub fn shares(amount: Int, earners: [Earner]) -> List<Share> {
+  claim result.sum(share => share.cents) == amount
+  claim every share in result { earners.any(earner => is_earned(share, earner)) }
+
   var all = List<Share>()
-  for at, part in parts(amount, earners) { all.append(earners[at].shares_of(part)) }
+  amounts = parts(amount, earners)
+  for at, part in amounts {
+    invariant all.sum(share => share.cents) == amounts[..at].sum()
+    invariant every share in all { earners.any(earner => is_earned(share, earner)) }
+
+    all.append(earners[at].shares_of(part))
+  }
+
   all
 }
 
 fn parts(amount: Int, earners: [Earner]) -> List<Int> {
+  claim result.size == earners.size and result.sum() == amount
+  claim every at, part in result {
+    split.is_fair(part, amount, earners[at].sales, earners.sum(earner => earner.sales))
+  }
+
   split.by_weights(amount, earners.map(earner => earner.sales))
 }
 
 fn Earner.shares_of(self, part: Int) -> List<Share> {
+  spec good = @days.filter(day => day.sales > 0)
+  claim result.sum(share => share.cents) == part
+  claim every share in result { is_earned(share, self) }
+  claim result.size == good.size and every at, share in result {
+    share.date == good[at].date
+      and split.is_fair(share.cents, part, good[at].sales, good.sum(day => day.sales))
+  }
+
   days = @days.filter(day => day.sales > 0)
   amounts = split.by_weights(part, days.map(day => day.sales))
   List.filled_by(days.size, at => Share {
@@ -68,6 +102,14 @@ fn Earner.shares_of(self, part: Int) -> List<Share> {
 // What the shares of `part` in `period` come to. Most parts are wholly in a report's period, and
 // needn't be split among their days.
 fn Earner.cents_in(self, part: Int, period: Period) -> Int {
+  claim if @shares_of(part) returns listed {
+    every product: Text {
+      total_of(listed, product, period) == if product == @product { result } else { 0 }
+    }
+  } by {
+    if @shares_of(part) returns listed { own_shares(listed, self, period) }
+  }
+
   if @days.all(day => period.has(day.date)) { return part }
   @shares_of(part).sum(share => if period.has(share.date) { share.cents } else { 0 })
 }
@@ -80,8 +122,69 @@ pub fn Tally.new() -> Tally { Tally {} }
 pub fn Tally.cents_of(self, product: Text) -> i128 { @cents.get(product) else 0 }
 
 pub fn Tally.add(edit self, agreement: Agreement, earners: [Earner], period: Period) {
+  claim @unshared == old @unshared + if earners.is_empty() { [agreement.agreement] } else { [] }
+
+  // A report gains just the shares that are listed for its period.
+  claim if not earners.is_empty() and shares(agreement.amount.units, earners) returns listed {
+    every product: Text {
+      @cents_of(product) == (old self).cents_of(product) + total_of(listed, product, period)
+    }
+  }
+
   if earners.is_empty() { return @unshared.push(agreement.agreement) }
   for at, part in parts(agreement.amount.units, earners) {
+    invariant @unshared == old @unshared
+    invariant if shares.given(agreement.amount.units, earners).reaches(at) {
+      every product: Text {
+        @cents_of(product)
+          == (old self).cents_of(product)
+            + total_of(shares.given(agreement.amount.units, earners).after(at).all, product, period)
+      }
+    }
+
     @cents.get_or_insert(earners[at].product, 0) += earners[at].cents_in(part, period)
   }
+}
+
+// ## What the claims mean
+
+spec fn is_covered(
+  product: Text,
+  agreement: Agreement,
+  sold: Map<Text, Sold>,
+  categories: Tree,
+) -> Bool {
+  sold.get(product) is some(found)
+    and if agreement.category is some(top) {
+      tree.is_within(categories.categories, found.category, top)
+    } else {
+      agreement.product == product
+    }
+}
+
+spec fn days_under(agreement: Agreement, sold: Map<Text, Sold>, product: Text) -> [Day] {
+  found = sold.get(product) else return []
+  found.days.filter(day => agreement.period.first <= day.date <= agreement.period.last)
+}
+
+spec fn is_earned(share: Share, earner: Earner) -> Bool {
+  share.product == earner.product
+    and earner.days.any(day => day.date == share.date and day.sales > 0)
+}
+
+spec fn total_of(all: [Share], product: Text, period: Period) -> Int {
+  all.sum(share => if share.product == product and period.first <= share.date <= period.last {
+    share.cents
+  } else {
+    0
+  })
+}
+
+// Cutting a period in two loses no cent and counts none twice, and so neither does cutting it
+// again.
+pub proof fn cuts_add_up(all: [Share], product: Text, whole: Period, early: Period, late: Period) {
+  require early.first == whole.first and late.last == whole.last
+  require late.first.day_number() == early.last.day_number() + 1
+  claim total_of(all, product, early) + total_of(all, product, late)
+    == total_of(all, product, whole)
 }
