@@ -62,12 +62,7 @@ pub fn shares(amount: Int, earners: [Earner]) -> List<Share> {
 
   var all = List<Share>()
   amounts = parts(amount, earners)
-  for at, part in amounts {
-    invariant all.sum(share => share.cents) == amounts[..at].sum()
-    invariant every share in all { earners.any(earner => is_earned(share, earner)) }
-
-    all.append(earners[at].shares_of(part))
-  }
+  for at, part in amounts { all.append(earners[at].shares_of(part)) }
 
   all
 }

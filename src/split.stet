@@ -11,7 +11,6 @@ pub fn by_weights(amount: Int, weights: [i128]) -> List<Int> {
   claim is_by_remainders(result, amount, weights)
 
   shares = unsigned(amount.abs(), weights)
-  proof sum_scaled(shares, -1, share => share, share => -share)
   if amount < 0 { shares.map(share => -share) } else { shares }
 }
 
@@ -48,12 +47,7 @@ fn add_one_each(edit shares: List<Int>, chosen: [Int]) {
   claim shares.size == (old shares).size and shares.sum() == (old shares).sum() + chosen.size
   claim every at, share in shares { share == (old shares)[at] + Int(chosen.has(at)) }
 
-  for done, lucky in chosen {
-    invariant shares.size == (old shares).size and shares.sum() == (old shares).sum() + done
-    invariant every at, share in shares { share == (old shares)[at] + Int(chosen[..done].has(at)) }
-
-    shares[lucky] += 1
-  }
+  for lucky in chosen { shares[lucky] += 1 }
 }
 
 // ## What the claims mean

@@ -43,12 +43,9 @@ proof fn only_inexact_shares_go_up(remainders: [i128], order: [Int], leftover: I
   ranked = order.map(at => remainders.get(at) else 0)
   permutation_sum(order, range_list(0, order.size), at => remainders.get(at) else 0)
   prove range_list(0, order.size).map(at => remainders.get(at) else 0) == remainders
-  prove ranked.sum() == leftover * whole
   sum_bounds(ranked, each => each, 0, whole)
-  prove 0 <= leftover <= order.size
   if leftover > 0 and ranked[leftover - 1] == 0 {
     sum_bounds(ranked[..leftover - 1], each => each, 0, whole)
     sum_bounds(ranked[leftover - 1..], each => each, 0, 0)
-    prove ranked.sum() == ranked[..leftover - 1].sum() + ranked[leftover - 1..].sum()
   }
 }
