@@ -125,7 +125,7 @@ def shares_of(agreement):
 
 def draw_agreement(number, region):
     category, product = rng.choice([(rng.choice(list(parents)), ""), ("", rng.choice(list(homes)))])
-    first, last = sorted(day(rng.randrange(60)) for _ in range(2))
+    first, last = map(day, rng.choice([(10, 45), sorted(rng.choices(range(60), k=2))]))
     amount = rng.choice([decimal(-1, 1, 2), decimal(-100, 900, 2)])
     return number, region, category, product, f"{first}..{last}", amount
 
@@ -246,7 +246,7 @@ with service.running():
     comparisons = [(0, 30, 31, 59), (3, 8, 40, 47), (50, 59, 0, 4), (0, 40, 20, 59), (9, 9, 10, 10), (5, 25, 5, 25)]
     check_reports(comparisons)
 
-    # The north has more than the program works out in one batch.
+    # The north has enough that some cover just the same sales.
     agreements = [draw_agreement(f"a{i}", region) for i, region in enumerate(REGIONS * 15 + ["north"] * 120)]
     service.load("agreements", agreements)
     check_shares(agreements)
