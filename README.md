@@ -12,7 +12,8 @@ Postgres 14 or later has to be installed.
 
 `stet release` builds a program in out/ that uses the database in DATABASE_URL. HOST and PORT say
 where it listens, and HOSTS lists the names that it answers to. Stop any older build before you start
-this one, since invoices that it loads or deletes after the migration aren't tracked.
+this one, since invoices that it loads or deletes after the migration aren't tracked, and its reports
+leave out agreements.
 
 In another shell with the same ADMIN_TOKEN, load two months:
 
@@ -46,6 +47,17 @@ Sales rose by 860.00 and profit fell by 250.00, mostly because less of the blend
        {"effect": "mix", "product": "coffee", "name": "Coffee", "cents": -30000},
        {"effect": "price", "product": "tea", "name": "Tea", "cents": -16000}],
      "rest_cents": 21000}
+
+As the admin again, give 686.00 back on the quarter's hot drinks, and see where coffee's part falls:
+
+    unset TOKEN
+    load agreements agreement,region,category,product,period,amount A1,north,hot,,2026-Q1,686
+    api 'shares?agreement=A1&product=coffee'
+
+    {"items": [{"product": "coffee", "date": "2026-01-10", "cents": 10000},
+               {"product": "coffee", "date": "2026-02-10", "cents": 6600}]}
+
+With tea's part, January's rebates rise by 300.00 and February's by 386.00, in every report.
 
 ## Reports
 Each takes `base` and `current`, which are periods such as `2026`, `2026-Q1`, `2026-03` or
@@ -86,6 +98,7 @@ not at all, and a row replaces the stored one that has its key, shown here in bo
 | `/unit-costs` | **product**, **valid_from**, cost (6 places) | `/unit-costs/PRODUCT/DAY` |
 | `/invoice-lines` | **invoice**, **line**, date, region, product, quantity (3 places), amount (2 places, for the whole line) | `/invoices/INVOICE` |
 | `/rebates` | **rebate**, date, region, product, amount | `/rebates/REBATE` |
+| `/agreements` | **agreement**, region, category, product (fill just one of those two), period, amount | `/agreements/NUMBER` |
 
 A CSV column that the route doesn't know gets 400 `unknown_column`, which names the leftmost. To skip
 an export's spare columns, name them, as in `POST /invoice-lines?ignore=customer,salesperson`. Names
@@ -94,9 +107,10 @@ route's own gets 400 `own_column`. A column with no name is skipped. JSON refuse
 whatever `ignore` says.
 
 An invoice number, with all of its lines, belongs to one region and one calendar year. So does a
-rebate number, and the two are numbered separately. If your numbers start again each year or in each
-region, put the year or the region in front, as in `2026-1001`. **A number that's reused within one
-region and calendar year is taken as a correction,** and replaces the row that has its key.
+rebate number, and an agreement's, whose year is the one that its period starts in. The three are
+numbered separately. If your numbers start again each year or in each region, put the year or the
+region in front, as in `2026-1001`. **A number that's reused within one region and calendar year is
+taken as a correction,** and replaces the row that has its key.
 - A file that would give a number a second region gets 409 `other_region`. Otherwise, one that would
   give it a second year gets 409 `other_year`. The reply names such a number. Any 400 comes first.
 - A date can be corrected within its year. To move a number, delete it first.
@@ -104,8 +118,9 @@ region and calendar year is taken as a correction,** and replaces the row that h
   Loading it gets 409 until it's deleted, which removes all of its lines.
 
 A list gives up to 1,000 `items`, and a `next` to send as `after`. Invoice lines and rebates can be
-filtered by `region`, `product` and `period`, and unit costs by `product`. Managers can list the
-first three, and their own region's lines and rebates.
+filtered by `region`, `product` and `period`, agreements by `region` and `period` (any overlap), and
+unit costs by `product`. Managers can list the first three, and their own region's lines, rebates,
+agreements and shares.
 
 Admins can do what analysts can, and have `GET /accounts`, `POST /accounts` (with the role `manager`,
 `analyst` or `admin`), `POST /accounts/ID/token` and `DELETE /accounts/ID`.
@@ -114,10 +129,37 @@ On four cores, 200,000 lines load in about 6 s. Comparing two years with 2 milli
 products takes 1 s for one of 20 regions, 9 s for the company, and 30 to 50 s for the table of regions.
 A report can have about 200,000 products, whatever its category. One with 250,000 gets 507.
 
+## Agreements
+An agreement is one rebate for a region's sales in a period, of a product or of all that are below a
+category. The period is written as in a report, and may cross a year's end. The amount is split among
+the products in proportion to their net sales, and then among each one's days. NOTES.md has the
+rounding. Each share counts as a rebate in reports, though `GET /rebates` doesn't list it. Shares are
+worked out for each request, so a late invoice or a moved product changes them for the whole period.
+
+`GET /shares?agreement=NUMBER` lists those that aren't zero, by product and then date. It's paged, and
+can be filtered by `product` and `period`. An unknown number gets 404, as does another region's for a
+manager.
+
+An agreement loads even if no product that it covers has sales above zero. Until one does, its shares
+get 409 `unshared_agreement`, and so does any report on its region or the company that overlaps its
+period. So loading next quarter's agreement early stops this year's reports until its first sale.
+
+These are single runs of one year against another, on four cores, with 800,000 lines over two years,
+5,000 products and 12 regions of equal size. slow/agreements.py measures them.
+
+| Quarterly agreements | One region | The company | The table of regions |
+|-|-|-|-|
+| None | 0.4 s | 3 s | 7 s |
+| 1,000, each on a tenth of the products | 1 s | 10 s | 17 s |
+| 1,000, each on every product and partly in each year | 1 s | 11 s | 21 s |
+
+A region with over half of those lines, and all 1,000 agreements on every product, takes 6 s, or 15 s
+if they all cross the year's end.
+
 ## What's proved
 The proofs of a report start from the rows that SQL returns, which are each product's totals for a
-period and the list of categories. They end at the reply, before it's written as JSON. They cover
-every report that's given, and don't say that one always is.
+period, its daily sales under agreements, and the list of categories. They end at the reply, before
+it's written as JSON. They cover every report that's given, and don't say that one always is.
 
 **The effects**
 - The six effects add up to the change in profit, to the cent, in every total and every row.
@@ -145,9 +187,21 @@ every report that's given, and don't say that one always is.
   limit if there are no others.
 - They and `rest_cents` add up to the change.
 
+**Agreements**
+- An agreement is shared over just those products read for it that it covers, and whose sales in its
+  period are above zero. Each share falls on a day in that period with sales above zero.
+- Its shares add up to its amount, to the cent.
+- Each of the two splits is within a cent of its exact proportion. A split's leftover cents go to the
+  largest remainders, with ties to the earlier place. That the places are in order of code or date,
+  and that each part is then split over its own product's days, are only tested.
+- Counting an agreement in a period adds to each product just its shares that are dated in it. Those
+  of two adjoining periods add up to those of the whole. That a report counts each overlapping
+  agreement once, over the right sales, and has a row for each product with a share, is only tested.
+- No report is given if an agreement that it counted was marked as having nothing to share over.
+
 **Loading and access**
 - A load only succeeds if it passed all the rows that it read from the file to a single insert. For
-  invoice lines and rebates, the database also has to report as many rows written.
+  invoice lines, rebates and agreements, the database also has to report as many rows written.
 - The search for a clash finds one just when a number has two regions or years among the rows that
   it's given. It puts regions first, and names a number that clashes in that way. Giving it the
   right rows, and keeping a file off the stored numbers, are only tested.
@@ -160,7 +214,8 @@ The compiler also checks that the app's only writes are in the handlers listed i
 
 ## What's checked as it runs
 - The database refuses any commit that leaves a loop of categories, two rows with one key, or a row
-  whose region, category or product doesn't exist. It also refuses a token for the first admin.
+  whose region, category or product doesn't exist. It also refuses a token for the first admin, and
+  an agreement with both a category and a product, or neither.
 - `/bridge/regions` checks on every call that the regions' sales, rebates and cost add up to the
   total's. Given that, their effects are proved to add up too, with `between_regions_cents`.
 - Every report checks that the tree has no loop, and both `/bridge` routes that each product's
@@ -172,12 +227,14 @@ The compiler also checks that the app's only writes are in the handlers listed i
 - That a load which is refused or cut short saves nothing, and that sending a file again changes
   nothing. Every kind of file is refused and sent again, and invoice lines are also tried with
   crashes and overlapping callers.
-- That no load changes or adds to a number of another region or year. That's compared with a plain
-  model, and tried with files sent at once, beside a delete, and on an earlier version's data.
+- That no load changes or adds to a number of another region or year. For invoices and rebates that's
+  compared with a plain model, and tried with files sent at once, beside a delete, and on an earlier
+  version's data. Agreements are tried with examples, and with files sent at once.
+- That shares follow loads, corrections and deletes, and that `/shares` pages and filters them.
 - That no named column is skipped unless `ignore` names it.
 - Roles, and that no reply or refusal tells a manager about another region's figures.
 - That every route refuses a deleted account or a replaced token, even as its body arrives.
 - That any code which loads can be deleted.
 - Reading periods and files, writing JSON, and that ordinary figures are never refused as too large.
 
-test/model.py compares every report with a plain model in exact fractions.
+test/model.py compares every report, and every agreement's shares, with a plain model in exact fractions.
