@@ -1,7 +1,11 @@
 # Notes
 
 ## Open questions about the spec
-None.
+- May a manager see a company-wide agreement's amount? The ticket lists the agreement under every
+  region, and doesn't mention managers. But from the amount and their own part, a manager could work
+  out the other regions' rebates and sales, against rule 5. So for now it's listed to them without
+  `amount`. Their own part still moves with the others' sales, so a manager who learns the amount in
+  some other way can do that sum.
 
 ## Rules that must always hold
 1. The effects add up to the change in profit, to the cent, for the company, a region, a category
@@ -14,11 +18,12 @@ None.
 6. A file is loaded whole or not at all, and sending an accepted file again changes nothing.
 7. A sale whose cost is unknown is never reported as pure profit.
 8. No load changes or adds to an invoice, a rebate or an agreement of another region or calendar year.
+   For this, the whole company is a region of its own.
 9. No named column is skipped unless I asked for that.
-10. An agreement's shares add up to its amount, to the cent. However I cut its period into reports,
-    no cent is lost or counted twice.
+10. An agreement's shares, over all regions, add up to its amount, to the cent. However I cut its
+    period into reports, no cent is lost or counted twice.
 11. A share falls only on a covered product and day with sales above zero, and each split is within
-    a cent of its exact proportion.
+    a cent of its exact proportion. That includes each region's part of a company-wide agreement.
 
 ## Other rules
 - There's one company and one currency, and a product costs the same in every region.
@@ -34,14 +39,21 @@ None.
   category in today's tree. Its number's year is the one in which its period starts.
 - Its amount is split among the products whose sales are above zero, in proportion, and each part
   among that product's days in the same way. Sales are the lines' net amounts, before any rebate.
-- A split rounds down, and the leftover cents go to the largest remainders. Ties go by product code,
-  or to the earlier day. A negative amount is split as if positive, then negated.
+- An agreement with no region is company-wide, and is first split among the regions. A region's
+  weight is the total of the covered products whose sales there are above zero. Its part is then
+  shared as its own agreement for that amount would be.
+- A split rounds down, and the leftover cents go to the largest remainders. Ties go by region or
+  product code, or to the earlier day. A negative amount is split as if positive, then negated.
 - A share counts as a rebate for its product, region and day. It follows what's stored now, and
   doesn't depend on other agreements, or on a report's periods or category.
 - While an agreement covers no product with sales above zero, its shares get 409
   `unshared_agreement`. So do reports on its region or the company, whatever their category, if
   either period overlaps its own. The reply names the first 100 by number. `missing_cost` in either
   period comes before that, and `too_large` after.
+- A company-wide agreement is only unshared while no region has such sales, and only for the company
+  as a whole. A region without them gets its reports and an empty list of shares, whatever the others
+  sold, and whether a manager asks or an analyst gives `region`.
+- For an analyst, `region` only filters shares, so another region's agreement lists none.
 - A line costs its quantity times the unit cost in force on its date, rounded to a cent, with a half
   going away from zero. That includes a return. Each line is rounded as a ledger posts it, so
   10,000 single units at 0.0149 cost 100.00.
