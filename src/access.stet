@@ -68,7 +68,8 @@ pub Admin is verbs.Caller<Login> {
 }
 
 // A caller who may read figures, and the region that they're kept to. None means the whole company.
-pub check Reader { pub readonly region: Text? }
+// Anyone but a manager chose that region, and could have asked for the company.
+pub check Reader { pub readonly region: Text?, is_manager: Bool }
 
 data InRegion is http.Query { region: Text? = none }
 data Asked { query: InRegion }
@@ -81,22 +82,26 @@ pub Reader is verbs.Caller<Login> {
     claim if succeeds {
       any Tx.one<Assignment>(_, _) returned found {
         found is some(stored)
+          and result.is_manager == (stored.region is not none)
           and result.region
             == if stored.region is none { given.query.region } else { stored.region }
       }
     }
 
     account = live_account(edit tx, by)
-    Reader { region: region_to_show(account.region, given.query.region) }
+    Reader {
+      region: region_to_show(account.region, given.query.region),
+      is_manager: account.region is not none,
+    }
   }
 }
 
 // Fails for a region that this reader doesn't cover.
 pub fn Reader.narrowed_to(self, region: Str) -> Reader {
   claim succeeds == (@region is none or @region == region)
-  claim if succeeds { result.region == region }
+  claim if succeeds { result.region == region and result.is_manager == @is_manager }
 
-  Reader { region: region_to_show(@region, region) }
+  Reader { region: region_to_show(@region, region), is_manager: @is_manager }
 }
 
 fn region_to_show(own: Text?, asked: Text?) -> Text? {
@@ -221,6 +226,11 @@ Agreements is tables.Shared {
 pub fn agreements(reader: Reader) -> sql.Rows<Agreements> {
   all = Agreements.rows().read_only()
   if reader.region is some(region) { all.where("region = {region}") } else { all }
+}
+
+// An analyst's `?region=` only filters an agreement's shares, and doesn't hide its number.
+pub fn agreements_to_trace(reader: Reader) -> sql.Rows<Agreements> {
+  if reader.is_manager { agreements(reader) } else { Agreements.rows().read_only() }
 }
 
 pub fn agreements_to_load(_: Analyst) -> sql.Writable<Agreements, sql.Everyone> {

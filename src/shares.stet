@@ -1,5 +1,6 @@
 // Works out agreements' shares from what's stored. No share is saved, so none can be out of date.
 import error
+import json { Json }
 import sql { Row }
 import time { Date }
 import server/db { Page, Tx }
@@ -10,7 +11,7 @@ import ./catalog
 import ./ledger { Agreement, Filter }
 import ./period { Period }
 import ./refusal
-import ./sharing { Day, Share, Sold, Tally }
+import ./sharing { Day, Sold, Tally }
 import ./tree { Tree }
 import ./upload { Code, Paging }
 
@@ -23,6 +24,7 @@ pub fn add_routes(edit router: http.Router<Login>) {
 const columns: Sql = "agreement, region, category, product, period, amount"
 
 data OfAgreement is http.Query { agreement: Code }
+data Listed is Json, Row { region: Text, product: Text, date: Date, cents: Int }
 
 fn list_shares(
   reader: Reader,
@@ -30,26 +32,38 @@ fn list_shares(
   wanted: OfAgreement,
   filter: Filter,
   paging: Paging,
-) -> Page<Share> {
+) -> Page<Listed> {
   agreement = error.found(tx.one<Agreement>("""
-    select {columns} from {access.agreements(reader)} where agreement = {wanted.agreement}
+    select {columns} from {access.agreements_to_trace(reader)} where agreement = {wanted.agreement}
     """))
+
+  if reader.region is some(region) and region != agreement.region {
+    return page_of(edit tx, [], filter, paging)
+  }
 
   tree = catalog.saved_tree(edit tx)
   sold = sales_under(edit tx, reader.narrowed_to(agreement.region), [agreement], tree)
   earners = sharing.earners_of(agreement, sold, tree)
   if earners.is_empty() { refuse_unshared([agreement.agreement]) }
-  page_of(edit tx, sharing.shares(agreement.amount.units, earners), filter, paging)
+  shares = sharing.shares(agreement.amount.units, earners).map(share => Listed {
+    region: agreement.region,
+    product: share.product,
+    date: share.date,
+    cents: share.cents,
+  })
+
+  page_of(edit tx, shares, filter, paging)
 }
 
 // The database does the paging, so that `after` and `next` work just as they do in the other lists.
-fn page_of(edit tx: Tx, shares: [Share], filter: Filter, paging: Paging) -> Page<Share> {
-  var rows: sql.Rows<Share> = """
-    select product collate "C" as product, date, cents
+fn page_of(edit tx: Tx, shares: [Listed], filter: Filter, paging: Paging) -> Page<Listed> {
+  var rows: sql.Rows<Listed> = """
+    select region collate "C" as region, product collate "C" as product, date, cents
     from unnest(
+      {shares.map(share => share.region)}::text[],
       {shares.map(share => share.product)}::text[],
       {shares.map(share => share.date)}::date[],
-      {shares.map(share => share.cents)}::bigint[]) as share (product, date, cents)
+      {shares.map(share => share.cents)}::bigint[]) as share (region, product, date, cents)
     where cents <> 0
     """
   if filter.product is some(product) { rows = rows.where("product = {product}") }
@@ -57,7 +71,7 @@ fn page_of(edit tx: Tx, shares: [Share], filter: Filter, paging: Paging) -> Page
     rows = rows.where("date between {period.first} and {period.last}")
   }
 
-  tx.page<Share>(rows, "product, date", paging.page())
+  tx.page<Listed>(rows, "region, product, date", paging.page())
 }
 
 // Each agreement is shared over all of its own period, and then the shares in `period` are counted.

@@ -1,7 +1,7 @@
 import json
 import keys
 import tasks
-import server/scenarios
+import server/scenarios { TestClient }
 import ./bridge { Effects, no_effects }
 import ./scenes { add_manager, admin, load, load_agreements, load_costs, load_lines, verdict }
 
@@ -33,9 +33,17 @@ fn sell(units: Int, product: Str, date: Str, region: Str = "north") {
 
 fn agree(row: Str) { expect load_agreements([row]).status() == 200 }
 
+fn listed(client: TestClient, query: Str) -> List<Text> {
+  json.decode<List<Listed>>(client.get("/shares?agreement={query}").json_at("items"))
+    .map(share => "{share.region} {share.product} {share.date} {share.cents}")
+}
+
+// For one of the north's agreements. The region is left out.
 fn traced(query: Str) -> List<Text> {
-  json.decode<List<Share>>(admin().get("/shares?agreement={query}").json_at("items"))
-    .map(share => "{share.product} {share.date} {share.cents}")
+  listed(admin(), query).map(share => {
+    expect share.starts_with("north ")
+    "{share.trim_prefix("north ")}"
+  })
 }
 
 fn load_flat_tea() {
@@ -123,6 +131,15 @@ test "returns lower a product's part, and a filter doesn't change the shares" {
   })
 }
 
+test "for an analyst, a region only filters an agreement's shares" {
+  with_shop(() => {
+    load_flat_tea()
+    expect traced("A1&region=north") == traced("A1") and traced("A1").size == 3
+    expect traced("A1&region=south") == []
+    expect admin().get("/shares?agreement=A0&region=south").status() == 404
+  })
+}
+
 test "shares are paged like the other lists" {
   with_shop(() => {
     load_agreement_before_its_sales()
@@ -150,8 +167,9 @@ test "a manager traces their own region's agreements, and another's number is un
     (mo, sam) = (add_manager("mo", "north"), add_manager("sam", "south"))
     expect mo.get("/agreements").json_at("items")
       == `[{"agreement":"A1","region":"north","product":"tea","period":"2026-01-01..2026-03-31","amount":300.00}]`
-    items =
-      [1, 2, 3].map(month => "\{\"product\":\"tea\",\"date\":\"2026-0{month}-10\",\"cents\":10000}")
+    items = [1, 2, 3].map(
+      month => "\{\"region\":\"north\",\"product\":\"tea\",\"date\":\"2026-0{month}-10\",\"cents\":10000}"
+    )
     expect mo.get("/shares?agreement=A1").json_at("items") == "[{items.join(",")}]"
     expect mo.post("/agreements", "[]").status() == 403
     expect mo.delete("/agreements/A1").status() == 403

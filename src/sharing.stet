@@ -1,6 +1,4 @@
 // Shares an agreement over the sales that earned it: first among products, and then among days.
-import json { Json }
-import sql { Row }
 import time { Date }
 import ./ledger { Agreement }
 import ./period { Period }
@@ -53,7 +51,6 @@ fn covered(agreement: Agreement, sold: Map<Text, Sold>, tree: Tree) -> List<Text
 }
 
 pub data Share { product: Text, date: Date, cents: Int }
-pub Share is Json, Row
 
 // Some of these may be zero.
 pub fn shares(amount: Int, earners: [Earner]) -> List<Share> {

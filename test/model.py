@@ -217,7 +217,8 @@ def check_shares(agreements):
         shares.extend(expected)
         if expected:
             assert traced(number) == [
-                {"product": what, "date": str(on), "cents": amount * 100} for _, on, _, what, amount in expected if amount
+                {"region": where, "product": what, "date": str(on), "cents": amount * 100}
+                for _, on, where, what, amount in expected if amount
             ], agreement
         else:
             assert service.call(f"/shares?agreement={number}")[0] == 409, agreement
