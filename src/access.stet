@@ -223,9 +223,16 @@ Agreements is tables.Shared {
   fixed = ["region"]
 }
 
+// A company-wide agreement has no region, and applies to each. Show its amount by `shown_amount`.
 pub fn agreements(reader: Reader) -> sql.Rows<Agreements> {
   all = Agreements.rows().read_only()
-  if reader.region is some(region) { all.where("region = {region}") } else { all }
+  if reader.region is some(region) { all.where("region = {region} or region is null") } else { all }
+}
+
+// From a company-wide amount and their own part of it, a manager could work out the other regions'
+// rebates and sales. So to them it's null.
+pub fn shown_amount(reader: Reader) -> sql.Fragment<Agreements> {
+  "case when region is not null or not {reader.is_manager} then amount end"
 }
 
 // An analyst's `?region=` only filters an agreement's shares, and doesn't hide its number.

@@ -154,5 +154,8 @@ pub Migrations is db.Schema {
           constraint has_category_or_product check ((category is null) <> (product is null)))
         """,
     ),
+    // A null is the whole company. An older build would leave those out of a region's reports.
+    db.step("allow_company_agreement", "alter table agreement alter column region drop not null")
+      .block_rollback(),
   ]
 }

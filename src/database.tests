@@ -68,3 +68,17 @@ test "a token that was stored for the first admin ends, and the database refuses
     expect outcome([store]) != "saved"
   })
 }
+
+test "an agreement that was stored when each needed a region keeps it" {
+  stored: Sql = """
+    insert into region values ('north', 'North');
+    insert into category values ('hot', 'Hot', null);
+    insert into agreement values ('A', 'north', 'hot', null, '2026-01-01..2026-03-31', 5)
+    """
+  test_db.run(main.main, Migrations.steps[..14], inserts: [stored], () => {
+    expect scenes.verdict(scenes.load_agreements(["A,,hot,,2026,1"])) == "409 other_region"
+    expect scenes.load_agreements(["C,,hot,,2026,1"]).status() == 200
+    expect admin().get("/agreements").json_at("items.0")
+      == `{"agreement":"A","region":"north","category":"hot","period":"2026-01-01..2026-03-31","amount":5.00}`
+  })
+}

@@ -200,10 +200,11 @@ fn delete_rebate(analyst: Analyst, edit tx: Tx, rebate: WithSlashes) {
 
 // ## Agreements
 
-// One rebate for a period's sales of either a category or a product.
+// One rebate for a period's sales of either a category or a product. With no region, it covers the
+// whole company.
 pub data Agreement {
   agreement: Code,
-  region: Code,
+  region: Code?,
   category: Code?,
   product: Code?,
   period: Period,
@@ -212,6 +213,15 @@ pub data Agreement {
 
 pub Agreement is Csv, Json, Row
 
+data ListedAgreement is Json, Row {
+  agreement: Code,
+  region: Code?,
+  category: Code?,
+  product: Code?,
+  period: Period,
+  amount: Amount?,
+}
+
 data InPeriod is http.Query { period: Period? = none }
 
 fn list_agreements(
@@ -219,10 +229,15 @@ fn list_agreements(
   edit tx: Tx,
   filter: InPeriod,
   paging: Paging,
-) -> Page<Agreement> {
+) -> Page<ListedAgreement> {
   var rows = access.agreements(reader)
   if filter.period is some(period) { rows = overlapping(rows, period) }
-  tx.page<Agreement>(rows, "agreement", paging.page())
+  listed: sql.Rows<ListedAgreement> = """
+    select agreement, region, category, product, period, {access.shown_amount(reader)} as amount
+    from {rows}
+    """
+
+  tx.page<ListedAgreement>(listed, "agreement", paging.page())
 }
 
 pub fn overlapping(
@@ -257,14 +272,14 @@ fn load_agreements(
     )
   }
 
-  catalog.require_known(edit tx, :region, agreements.map(row => row.region))
+  catalog.require_known(edit tx, :region, agreements.filter_map(row => row.region))
   catalog.require_known(edit tx, :category, agreements.filter_map(row => row.category))
   catalog.require_known(edit tx, :product, agreements.filter_map(row => row.product))
   loaded = tx.insert_all(access.agreements_to_load(analyst), agreements, """
     (agreement) do update
     set category = excluded.category, product = excluded.product, period = excluded.period,
       amount = excluded.amount
-    where agreement.region = excluded.region
+    where agreement.region is not distinct from excluded.region
       and extract(year from agreement.first_day) = extract(year from excluded.first_day)
     """)
 

@@ -475,12 +475,63 @@ test "an agreement keeps to its region and the year that it starts in, and has i
 test "of agreements sent at once with one number, just one region and year loads" {
   with_server(() => {
     load_catalog()
-    rows = ["A,north,,tea,2025,1", "A,south,,tea,2025,2", "A,north,,tea,2026,3"]
+    rows = ["A,north,,tea,2025,1", "A,south,,tea,2025,2", "A,north,,tea,2026,3", "A,,,tea,2025,4"]
     statuses = tasks.map_index(rows.size, at => scenes.load_agreements([rows[at]]).status())
-    expect statuses.sorted() == [200, 409, 409]
+    expect statuses.sorted() == [200, 409, 409, 409]
     for at, status in statuses {
       expect (admin().get("/agreements").json_at("items.0.amount") == "{at + 1}.00")
         == (status == 200)
+    }
+  })
+}
+
+test "a company-wide agreement is listed under every region, and its number keeps to the company" {
+  with_server(() => {
+    load_catalog()
+    expect scenes.load_agreements(["C6,,,tea,2026-Q1,9", "A6,north,,tea,2026-Q1,10"]).status()
+      == 200
+    expect scenes.load_agreements(["C6,,,tea,2026-Q1,10"]).status() == 200
+    expect agreement_numbers() == ["A6", "C6"] and agreement_numbers("region=north") == ["A6", "C6"]
+    expect admin().get("/agreements?region=south").json_at("items")
+      == `[{"agreement":"C6","product":"tea","period":"2026-01-01..2026-03-31","amount":10.00}]`
+    expect agreement_numbers("region=north&period=2027") == []
+
+    before = admin().get("/agreements").body
+    expect verdict(scenes.load_agreements(["C6,north,,tea,2026-Q1,10"])) == "409 other_region"
+    expect verdict(scenes.load_agreements(["A6,,,tea,2026-Q1,10"])) == "409 other_region"
+    expect verdict(scenes.load_agreements(["A6,,,tea,2027-Q1,10"])) == "409 other_region"
+    expect verdict(scenes.load_agreements(["C6,,,tea,2027-Q1,10"])) == "409 other_year"
+    expect admin().get("/agreements").body == before
+
+    expect admin().delete("/agreements/C6").status() == 204
+    expect agreement_numbers() == ["A6"]
+  })
+}
+
+test "only an agreement may have no region, which JSON leaves out or gives as null" {
+  with_server(() => {
+    load_catalog()
+    expect scenes.load_rebates(["R,2026-01-10,,tea,1"]).status() == 400
+    expect load_lines(["N,1,2026-01-10,,tea,1,1"]).status() == 400
+    expect scenes.load_agreements(["C,,,,2026,1"]).status() == 400
+
+    terms = `"product":"tea","period":"2026","amount":1`
+    file = "[\{\"agreement\":\"C\",{terms}}, \{\"agreement\":\"D\",\"region\":null,{terms}}]"
+    expect admin().post("/agreements", file).status() == 200
+    expect agreement_numbers("region=south") == ["C", "D"]
+  })
+}
+
+test "a manager lists a company-wide agreement without its amount" {
+  with_server(() => {
+    load_catalog()
+    _ = scenes.load_agreements(["A,north,,tea,2026,1", "B,south,,tea,2026,2", "C,,hot,,2026,3"])
+    mo = scenes.add_manager("mo", "north")
+    for query in ["", "region=north", "period=2026-05"] {
+      page = mo.get("/agreements?{query}")
+      expect page.int_at("items.size") == 2 and page.json_at("items.0.amount") == "1.00"
+      expect page.json_at("items.1")
+        == `{"agreement":"C","category":"hot","period":"2026-01-01..2026-12-31"}`
     }
   })
 }

@@ -3,8 +3,9 @@ import error
 import sql { Row }
 import ./refusal
 
-// Where and when a row uses its number.
-pub data Use { number: Text, region: Text, year: Int }
+// Where and when a row uses its number. None is the whole company, which is a region of its own
+// here.
+pub data Use { number: Text, region: Text?, year: Int }
 pub Use is Row
 
 pub table Difference | code: error.Sentence | sentence: Literal {

@@ -37,20 +37,17 @@ fn list_shares(
     select {columns} from {access.agreements_to_trace(reader)} where agreement = {wanted.agreement}
     """))
 
-  if reader.region is some(region) and region != agreement.region {
+  region = agreement.region else return page_of(edit tx, [], filter, paging)
+  if reader.region is some(asked) and asked != region {
     return page_of(edit tx, [], filter, paging)
   }
 
   tree = catalog.saved_tree(edit tx)
-  sold = sales_under(edit tx, reader.narrowed_to(agreement.region), [agreement], tree)
+  sold = sales_under(edit tx, reader.narrowed_to(region), [agreement], tree)
   earners = sharing.earners_of(agreement, sold, tree)
   if earners.is_empty() { refuse_unshared([agreement.agreement]) }
-  shares = sharing.shares(agreement.amount.units, earners).map(share => Listed {
-    region: agreement.region,
-    product: share.product,
-    date: share.date,
-    cents: share.cents,
-  })
+  shares = sharing.shares(agreement.amount.units, earners)
+    .map(share => Listed { region, product: share.product, date: share.date, cents: share.cents })
 
   page_of(edit tx, shares, filter, paging)
 }
@@ -82,8 +79,9 @@ pub fn tally_in(edit tx: Tx, reader: Reader, period: Period, tree: Tree) -> Tall
     """)
 
   var tally = Tally(), last_ping = Clock.monotonic()
-  for local in agreements.chunks_by(each => each.region[..]) {
-    sold = sales_under(edit tx, reader.narrowed_to(local[0].region), local, tree)
+  for local in agreements.chunks_by(each => each.region) {
+    region = local[0].region else continue
+    sold = sales_under(edit tx, reader.narrowed_to(region), local, tree)
     for alike in local.chunks_by(each => (each.period, each.category, each.product)) {
       earners = sharing.earners_of(alike[0], sold, tree)
       for agreement in alike {
