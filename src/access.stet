@@ -191,6 +191,12 @@ pub fn invoice_lines(reader: Reader) -> sql.Rows<InvoiceLines> {
   if reader.region is some(region) { all.where("region = {region}") } else { all }
 }
 
+// A region's part of a company-wide agreement depends on every region's sales, whoever asks.
+// src/main.stet names the one function that may use this.
+pub fn invoice_lines_to_weigh(region: Str) -> sql.Rows<InvoiceLines> {
+  InvoiceLines.rows().read_only().where("region = {region}")
+}
+
 pub fn invoice_lines_to_load(_: Analyst) -> sql.Writable<InvoiceLines, sql.Everyone> {
   InvoiceLines.rows()
 }

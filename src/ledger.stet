@@ -32,7 +32,7 @@ pub fn add_routes(edit router: http.Router<Login>) {
   router.change("DELETE /unit-costs/:product*/:valid_from", delete_unit_cost)
 }
 
-type Money = Decimal(2)
+pub type Money = Decimal(2)
 type Amount = Money where -1_000_000_000_000 <= it <= 1_000_000_000_000
 type Thousandths = Decimal(3)
 type Quantity = Thousandths where -1_000_000_000_000 <= it <= 1_000_000_000_000
@@ -212,6 +212,13 @@ pub data Agreement {
 }
 
 pub Agreement is Csv, Json, Row
+
+// In any one region, agreements with the same terms cover the same sales.
+pub data Terms { period: Period, category: Code?, product: Code? }
+
+pub fn Agreement.terms(self) -> Terms {
+  Terms { period: @period, category: @category, product: @product }
+}
 
 data ListedAgreement is Json, Row {
   agreement: Code,

@@ -42,6 +42,9 @@ claim never uses Db.write except [
 // A category's parent can only be set by the load that checks for loops.
 claim never uses access.categories_to_load except [catalog.load_categories, catalog.delete_category]
 
+// A manager's request only reads other regions' sales to split a company-wide agreement.
+claim never uses access.invoice_lines_to_weigh except [shares.Weights.add]
+
 fn add_routes(edit router: http.Router<Login>) {
   accounts.add_routes(edit router)
   catalog.add_routes(edit router)

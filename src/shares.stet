@@ -8,10 +8,10 @@ import server/http
 import server/verbs { Verbs }
 import ./access { Login, Reader }
 import ./catalog
-import ./ledger { Agreement, Filter }
+import ./ledger { Agreement, Filter, Terms }
 import ./period { Period }
 import ./refusal
-import ./sharing { Day, Sold, Tally }
+import ./sharing { Day, Sold, Tally, Weight }
 import ./tree { Tree }
 import ./upload { Code, Paging }
 
@@ -37,19 +37,29 @@ fn list_shares(
     select {columns} from {access.agreements_to_trace(reader)} where agreement = {wanted.agreement}
     """))
 
-  region = agreement.region else return page_of(edit tx, [], filter, paging)
-  if reader.region is some(asked) and asked != region {
-    return page_of(edit tx, [], filter, paging)
+  tree = catalog.saved_tree(edit tx)
+  var weights = Weights {}
+  weights.add(edit tx, [agreement], tree)
+  if weights.is_unshared_for(reader, agreement) { refuse_unshared([agreement.agreement]) }
+
+  // One region's shares are held at a time, and only until the page is full.
+  var shares = List<Listed>()
+  for region in catalog.regions_of(edit tx, reader).map(region => region.code).sorted() {
+    own = weights.in_region(agreement, region) else continue
+    page = page_of(edit tx, shares + shares_in(edit tx, reader, region, own, tree), filter, paging)
+    if page.next is not none { return page }
+    shares = page.items
   }
 
-  tree = catalog.saved_tree(edit tx)
-  sold = sales_under(edit tx, reader.narrowed_to(region), [agreement], tree)
-  earners = sharing.earners_of(agreement, sold, tree)
-  if earners.is_empty() { refuse_unshared([agreement.agreement]) }
-  shares = sharing.shares(agreement.amount.units, earners)
-    .map(share => Listed { region, product: share.product, date: share.date, cents: share.cents })
-
   page_of(edit tx, shares, filter, paging)
+}
+
+fn shares_in(edit tx: Tx, reader: Reader, region: Str, own: Agreement, tree: Tree) -> List<Listed> {
+  sold = sales_under(edit tx, access.invoice_lines(reader.narrowed_to(region)), [own], tree)
+  earners = sharing.earners_of(own, sold, tree)
+  if earners.is_empty() { refuse_unshared([own.agreement]) }
+  sharing.shares(own.amount.units, earners)
+    .map(share => Listed { region, product: share.product, date: share.date, cents: share.cents })
 }
 
 // The database does the paging, so that `after` and `next` work just as they do in the other lists.
@@ -71,6 +81,44 @@ fn page_of(edit tx: Tx, shares: [Listed], filter: Filter, paging: Paging) -> Pag
   tx.page<Listed>(rows, "region, product, date", paging.page())
 }
 
+// What each region sold under the terms of some company-wide agreements. That's private to this
+// module, since a manager may only be given their own region's part.
+pub type Weights { by_terms: Map<Terms, List<Weight>> = Map() }
+
+// Weighs those that are company-wide. The regions are sorted here, since ties go by a code's bytes.
+pub fn Weights.add(edit self, edit tx: Tx, agreements: [Agreement], tree: Tree) {
+  var fresh = List<Agreement>(), last_ping = Clock.monotonic()
+  for agreement in agreements {
+    if agreement.region is not none or @by_terms.has(agreement.terms()) { continue }
+    @by_terms[agreement.terms()] = []
+    fresh.push(agreement)
+  }
+
+  if fresh.is_empty() { return }
+  for region in tx.all<Code>("select code from {access.regions()}").sorted() {
+    sold = sales_under(edit tx, access.invoice_lines_to_weigh(region), fresh, tree)
+    for agreement in fresh {
+      sales = sharing.earning_sales(agreement, sold, tree)
+      if sales > 0 { @by_terms[agreement.terms()].push(Weight { region, sales }) }
+      keep_alive(edit tx, edit last_ping)
+    }
+  }
+}
+
+// Returns what this region has to share of the agreement, if anything.
+fn Weights.in_region(self, agreement: Agreement, region: Code) -> Agreement? {
+  if agreement.region is none {
+    return sharing.part_in(region, agreement, @by_terms[agreement.terms()])
+  }
+
+  if agreement.region == region { agreement } else { none }
+}
+
+// No region is refused for a company-wide agreement. That would tell its manager what others sold.
+fn Weights.is_unshared_for(self, reader: Reader, agreement: Agreement) -> Bool {
+  reader.region is none and agreement.region is none and @by_terms[agreement.terms()].is_empty()
+}
+
 // Each agreement is shared over all of its own period, and then the shares in `period` are counted.
 pub fn tally_in(edit tx: Tx, reader: Reader, period: Period, tree: Tree) -> Tally {
   agreements = tx.all<Agreement>("""
@@ -81,8 +129,8 @@ pub fn tally_in(edit tx: Tx, reader: Reader, period: Period, tree: Tree) -> Tall
   var tally = Tally(), last_ping = Clock.monotonic()
   for local in agreements.chunks_by(each => each.region) {
     region = local[0].region else continue
-    sold = sales_under(edit tx, reader.narrowed_to(region), local, tree)
-    for alike in local.chunks_by(each => (each.period, each.category, each.product)) {
+    sold = sales_under(edit tx, access.invoice_lines(reader.narrowed_to(region)), local, tree)
+    for alike in local.chunks_by(each => each.terms()) {
       earners = sharing.earners_of(alike[0], sold, tree)
       for agreement in alike {
         tally.add(agreement, earners, period)
@@ -113,11 +161,11 @@ pub fn refuse_unshared(numbers: [Text]) {
 
 data DailySales is Row { code: Text, category: Text, dates: List<Date>, sales: List<i128> }
 
-// Returns at least the sales that these agreements cover, in the reader's region. The products are
-// sorted here, since ties go by a code's bytes, and the database may have another order.
+// Returns at least the sales that these agreements cover, among one region's lines. The products
+// are sorted here, since ties go by a code's bytes, and the database may have another order.
 fn sales_under(
   edit tx: Tx,
-  reader: Reader,
+  lines: sql.Rows<access.InvoiceLines>,
   agreements: [Agreement],
   tree: Tree,
 ) -> Map<Text, Sold> {
@@ -132,7 +180,7 @@ fn sales_under(
   var rows = tx.all<DailySales>("""
     with daily as (
       select code, category, date, trunc(sum(amount) * 100) as sales
-      from {access.invoice_lines(reader)} join {access.products()} on code = invoice_line.product
+      from {lines} join {access.products()} on code = invoice_line.product
       where date between {first} and {last}
         and (code in (select unnest({products}::text[]))
           or category in (select unnest({categories}::text[])))

@@ -312,3 +312,103 @@ test "a report has all of an agreement, while its sales and the tree change" {
     expect traced("A2&product=tea") == ["tea 2026-01-20 28000"]
   })
 }
+
+// ## Company-wide agreements
+
+fn load_drinks_in_both_regions() {
+  sell(100, "coffee", "2026-01-10")
+  sell(100, "coffee", "2026-02-10")
+  sell(100, "juice", "2026-02-10")
+  _ = load_lines(["S,1,2026-01-10,south,tea,200,2000", "S,2,2026-01-10,south,cake,500,5000"])
+  agree("C2,,drink,,2026-Q1,500")
+}
+
+test "a company-wide agreement is split among the regions by what's stored now" {
+  with_shop(() => {
+    load_drinks_in_both_regions()
+    all: List<Text> = [
+      "north coffee 2026-01-10 10000",
+      "north coffee 2026-02-10 10000",
+      "north juice 2026-02-10 10000",
+      "south tea 2026-01-10 20000",
+    ]
+    expect listed(admin(), "C2") == all
+    expect listed(admin(), "C2&region=south") == all[3..]
+    expect listed(admin(), "C2&period=2026-01") == [all[0], all[3]]
+
+    expect admin().delete("/invoices/S").status() == 204
+    expect traced("C2")
+      == ["coffee 2026-01-10 16667", "coffee 2026-02-10 16666", "juice 2026-02-10 16667"]
+  })
+}
+
+test "a page of shares may end in a region, or between two" {
+  with_shop(() => {
+    load_drinks_in_both_regions()
+    _ = load("/regions", "code,name", ["east,East", "west,West"])
+    all = listed(admin(), "C2")
+    for limit in 1..=3 {
+      next = admin().get("/shares?agreement=C2&limit={limit}").text_at("next")
+      expect listed(admin(), "C2&limit={limit}") == all[..limit]
+      expect listed(admin(), "C2&after={next}") == all[limit..]
+      expect listed(admin(), "C2&after={next}&limit=1") == [all[limit]]
+    }
+
+    expect not admin().get("/shares?agreement=C2&limit=4").body.contains("next")
+    expect admin().get("/shares?agreement=C2&region=east&after=junk").status() == 400
+  })
+}
+
+test "the regions are split first, and a tie goes by the bytes of their codes" {
+  with_shop(() => {
+    sell(2, "tea", "2026-01-10", "south")
+    for product in ["coffee", "tea"] { sell(1, product, "2026-01-10") }
+    for sign in ["", "-"] {
+      agree("C3,,hot,,2026-01,{sign}0.05")
+      expect listed(admin(), "C3") == [
+        "north coffee 2026-01-10 {sign}2",
+        "north tea 2026-01-10 {sign}1",
+        "south tea 2026-01-10 {sign}2",
+      ]
+    }
+
+    _ = load("/regions", "code,name", ["West,West"])
+    sell(2, "tea", "2026-01-10", "West")
+    agree("C3,,hot,,2026-01,0.02")
+    expect listed(admin(), "C3") == ["West tea 2026-01-10 1", "north coffee 2026-01-10 1"]
+  })
+}
+
+fn load_returned_coffee() {
+  sell(100, "tea", "2026-01-10")
+  sell(300, "tea", "2026-01-10", "south")
+  sell(-150, "coffee", "2026-01-20")
+  agree("C4,,hot,,2026-01,40")
+}
+
+test "a region's weight leaves out a product that's below zero there, and nets the others" {
+  with_shop(() => {
+    load_returned_coffee()
+    expect listed(admin(), "C4") == ["north tea 2026-01-10 1000", "south tea 2026-01-10 3000"]
+    sell(-200, "tea", "2026-01-31", "south")
+    sell(900, "tea", "2026-02-01", "south")
+    expect listed(admin(), "C4") == ["north tea 2026-01-10 2000", "south tea 2026-01-10 2000"]
+  })
+}
+
+test "a manager traces only their own part, and isn't told whether others have any" {
+  with_shop(() => {
+    (mo, sam) = (add_manager("mo", "north"), add_manager("sam", "south"))
+    agree("C,,drink,,2026-Q1,100")
+    before = mo.get("/shares?agreement=C")
+    expect before.status() == 200 and before.int_at("items.size") == 0
+    sell(300, "tea", "2026-01-10", "south")
+    expect mo.get("/shares?agreement=C").body == before.body
+
+    sell(100, "tea", "2026-01-10")
+    expect listed(mo, "C") == ["north tea 2026-01-10 2500"]
+    expect listed(sam, "C") == ["south tea 2026-01-10 7500"]
+    expect not mo.get("/shares?agreement=C&limit=1").body.contains("next")
+    expect mo.get("/shares?agreement=C&region=south").status() == 403
+  })
+}

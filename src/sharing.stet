@@ -1,9 +1,11 @@
-// Shares an agreement over the sales that earned it: first among products, and then among days.
+// Shares an agreement over the sales that earned it: among regions if it's company-wide, then among
+// products, and then among days.
 import time { Date }
-import ./ledger { Agreement }
+import ./ledger { Agreement, Money }
 import ./period { Period }
 import ./split
 import ./tree { Tree }
+import ./upload { Code }
 
 part proofs/sharing
 
@@ -48,6 +50,27 @@ fn covered(agreement: Agreement, sold: Map<Text, Sold>, tree: Tree) -> List<Text
   }
 
   if agreement.product is some(code) and sold.has(code) { [code] } else { [] }
+}
+
+// A region's sales under a company-wide agreement.
+pub data Weight { region: Code, sales: i128 } where sales > 0
+
+// What the region's earners sold. It doesn't list them, since every region is weighed for each
+// report.
+pub fn earning_sales(agreement: Agreement, sold: Map<Text, Sold>, tree: Tree) -> i128 {
+  covered(agreement, sold, tree).sum(product => {
+    sales =
+      sold[product].days.sum(day => if agreement.period.has(day.date) { day.sales } else { 0 })
+    max(sales, 0)
+  })
+}
+
+// The region's part of a company-wide agreement, as an agreement of its own. `weights` are in order
+// of region code.
+pub fn part_in(region: Code, agreement: Agreement, weights: [Weight]) -> Agreement? {
+  at = try weights.find_where(weight => weight.region == region)
+  cents = split.by_weights(agreement.amount.units, weights.map(weight => weight.sales))[at]
+  Agreement { ..agreement, region, amount: Money.units(cents) }
 }
 
 pub data Share { product: Text, date: Date, cents: Int }
