@@ -7,7 +7,7 @@ import ./access { Reader }
 import ./bridge { Profit, TooLarge, cents }
 import ./period { Period }
 import ./refusal
-import ./shares
+import ./shares { Weights }
 import ./sharing { Tally }
 import ./tree { Tree }
 import ./variance { Product, Trade }
@@ -19,6 +19,7 @@ pub fn products(
   base: Period,
   current: Period,
   tree: Tree,
+  weights: Weights,
 ) -> List<Product> {
   claim if succeeds { variance.is_in_order(result) }
   claim if succeeds and base == current {
@@ -27,7 +28,7 @@ pub fn products(
 
   // Each period's totals go on its own side, and leave out no agreement.
   claim if succeeds {
-    any totals_in(_, whose, period, _) returned totals {
+    any totals_in(_, whose, period, _, _) returned totals {
       whose == reader
         and period == base
         and totals.unshared.is_empty()
@@ -36,7 +37,7 @@ pub fn products(
   }
 
   claim if succeeds {
-    any totals_in(_, whose, period, _) returned totals {
+    any totals_in(_, whose, period, _, _) returned totals {
       whose == reader
         and period == current
         and totals.unshared.is_empty()
@@ -44,14 +45,14 @@ pub fn products(
     }
   }
 
-  before = totals_in(edit tx, reader, base, tree)
+  before = totals_in(edit tx, reader, base, tree, weights)
   if base == current {
     shares.refuse_unshared(before.unshared)
     return side_by_side(before.sums, before.sums)
   }
 
   // Both periods are read first, since a missing cost in either comes before this refusal.
-  after = totals_in(edit tx, reader, current, tree)
+  after = totals_in(edit tx, reader, current, tree, weights)
   shares.refuse_unshared(before.unshared + after.unshared)
   side_by_side(before.sums, after.sums)
 }
@@ -115,20 +116,22 @@ data Sums is Row {
 // One period's sums, with shares among their rebates, and the agreements that couldn't be shared.
 data Totals { sums: List<Sums>, unshared: List<Text> }
 
-fn totals_in(edit tx: Tx, reader: Reader, period: Period, tree: Tree) -> Totals {
+fn totals_in(edit tx: Tx, reader: Reader, period: Period, tree: Tree, weights: Weights) -> Totals {
   claim if succeeds {
     any sums_in(_, whose, when) returned plain {
-      whose == reader and when == period and any shares.tally_in(_, same, then, _) returned shared {
-        same == reader
-          and then == period
-          and result.unshared == shared.unshared
-          and has_shares(result.sums, plain, shared)
-      }
+      whose == reader
+        and when == period
+        and any shares.tally_in(_, same, then, _, _) returned shared {
+          same == reader
+            and then == period
+            and result.unshared == shared.unshared
+            and has_shares(result.sums, plain, shared)
+        }
     }
   }
 
   sums = sums_in(edit tx, reader, period)
-  tally = shares.tally_in(edit tx, reader, period, tree)
+  tally = shares.tally_in(edit tx, reader, period, tree, weights)
   Totals { sums: with_shares(sums, tally), unshared: tally.unshared }
 }
 

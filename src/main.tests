@@ -74,13 +74,15 @@ fn with_northern_sales(scene: fn()) {
     insert into unit_cost values ('tea', '2026-01-01', 1000);
     insert into invoice_line values
       ('N', 1, '2026-01-01', 'north', 'tea', 2, 3000), ('N', 2, '2026-02-01', 'north', 'tea', 3, 4000);
-    insert into agreement values ('N', 'north', 'drink', null, '2026-01-01..2026-01-31', 1000)
+    insert into agreement values ('N', 'north', 'drink', null, '2026-01-01..2026-01-31', 1000),
+      ('C', null, null, 'cola', '2026-01-01..2026-01-31', 1000)
     """
   test_db.run(main, database.Migrations.steps, inserts: [inserts], scene)
 }
 
 // In one world the south has a sale with no cost, a figure that's too large, and an agreement with
-// nothing to share over. Each would stop a report that reached it.
+// nothing to share over. Each would stop a report that reached it. Its sale of cola is also all
+// that the company-wide agreement has to share over.
 test "no reply or refusal tells a manager about another region's sales" {
   set_time_limit(5m)
   two_worlds.run(with_northern_sales, worlds => {
@@ -93,7 +95,7 @@ test "no reply or refusal tells a manager about another region's sales" {
     // These get 409 if the row is in use, which only an analyst may learn.
     for path in ["/regions/south", "/categories/drink", "/products/cola"] { _ = mo.delete(path) }
     for path in uploads { _ = mo.post(path, "[]") }
-    worlds.also_get(["N", "S"].map(number => "/shares?agreement={number}"))
+    worlds.also_get(["N", "S", "C"].map(number => "/shares?agreement={number}"))
     worlds.also_get(["/bridge", "/bridge/regions", "/causes"].map(path => "{path}?{months}"))
   })
 }

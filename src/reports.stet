@@ -12,6 +12,7 @@ import ./causes { Ranking }
 import ./drill { Level, ProductRow }
 import ./figures
 import ./period { Period }
+import ./shares { Weights }
 import ./tree { Tree }
 import ./upload { Code }
 
@@ -47,9 +48,15 @@ fn too_large() -> error.Error {
 }
 
 // Every report starts from these rows.
-fn rows_for(edit tx: Tx, reader: Reader, scope: Scope, tree: Tree) -> List<ProductRow> {
+fn rows_for(
+  edit tx: Tx,
+  reader: Reader,
+  scope: Scope,
+  tree: Tree,
+  weights: Weights,
+) -> List<ProductRow> {
   claim if succeeds {
-    any figures.products(_, whose, base, current, _) returned products {
+    any figures.products(_, whose, base, current, _, _) returned products {
       whose == reader
         and base == scope.base
         and current == scope.current
@@ -60,7 +67,7 @@ fn rows_for(edit tx: Tx, reader: Reader, scope: Scope, tree: Tree) -> List<Produ
   claim if succeeds { drill.is_in_order(result) }
   claim if succeeds and scope.base == scope.current { drill.are_unchanged(result) }
 
-  drill.product_rows(figures.products(edit tx, reader, scope.base, scope.current, tree))
+  drill.product_rows(figures.products(edit tx, reader, scope.base, scope.current, tree, weights))
 }
 
 data BridgeReport is Json { scope: Scope, level: Flat<Level> }
@@ -68,7 +75,7 @@ data BridgeReport is Json { scope: Scope, level: Flat<Level> }
 fn show_bridge(reader: Reader, edit tx: Tx, question: Question) -> BridgeReport {
   claim if succeeds { is_scope_of(result.scope, reader, question) }
   claim if succeeds {
-    any rows_for(_, whose, scope, _) returned rows {
+    any rows_for(_, whose, scope, _, _) returned rows {
       whose == reader and scope == result.scope and any catalog.saved_tree(_) returned tree {
         drill.is_level(result.level.value, rows, tree, question.category)
       }
@@ -81,14 +88,15 @@ fn show_bridge(reader: Reader, edit tx: Tx, question: Question) -> BridgeReport 
 
   scope = scope_of(edit tx, reader, question)
   tree = catalog.saved_tree(edit tx)
-  level = level_for(edit tx, reader, scope, tree) catch TooLarge(_) { fail too_large() }
+  weights = shares.weights_for(edit tx, reader, [scope.base, scope.current], tree)
+  level = level_for(edit tx, reader, scope, tree, weights) catch TooLarge(_) { fail too_large() }
   BridgeReport { scope, level: Flat(level) }
 }
 
-fn level_for(edit tx: Tx, reader: Reader, scope: Scope, tree: Tree) -> Level {
+fn level_for(edit tx: Tx, reader: Reader, scope: Scope, tree: Tree, weights: Weights) -> Level {
   claim if succeeds and scope.base == scope.current { drill.is_unchanged_level(result) }
 
-  drill.level(rows_for(edit tx, reader, scope, tree), tree, scope.category)
+  drill.level(rows_for(edit tx, reader, scope, tree, weights), tree, scope.category)
 }
 
 data RegionRow is Json { code: Text, name: Text, bridge: Flat<Bridge> }
@@ -124,13 +132,14 @@ fn show_regions(reader: Reader, edit tx: Tx, question: Question) -> RegionsRepor
 
   scope = scope_of(edit tx, reader, question)
   tree = catalog.saved_tree(edit tx)
+  weights = shares.weights_for(edit tx, reader, [scope.base, scope.current], tree)
   {
-    total = level_for(edit tx, reader, scope, tree).total
+    total = level_for(edit tx, reader, scope, tree, weights).total
     regions = catalog.regions_of(edit tx, reader).map(region => {
       own = if reader.region == region.code {
         total
       } else {
-        level_for(edit tx, reader.narrowed_to(region.code), scope, tree).total
+        level_for(edit tx, reader.narrowed_to(region.code), scope, tree, weights).total
       }
 
       RegionRow { code: region.code, name: region.name, bridge: Flat(own) }
@@ -151,7 +160,7 @@ data CausesReport is Json { scope: Scope, total: Bridge, ranking: Flat<Ranking> 
 fn show_causes(reader: Reader, edit tx: Tx, question: Question, wanted: HowMany) -> CausesReport {
   claim if succeeds { is_scope_of(result.scope, reader, question) }
   claim if succeeds {
-    any rows_for(_, whose, scope, _) returned rows {
+    any rows_for(_, whose, scope, _, _) returned rows {
       whose == reader and scope == result.scope and any catalog.saved_tree(_) returned tree {
         drill.is_total(result.total, drill.below(rows, tree, question.category))
           and causes.are_biggest(
@@ -176,8 +185,9 @@ fn show_causes(reader: Reader, edit tx: Tx, question: Question, wanted: HowMany)
 
   scope = scope_of(edit tx, reader, question)
   tree = catalog.saved_tree(edit tx)
+  weights = shares.weights_for(edit tx, reader, [scope.base, scope.current], tree)
   {
-    rows = drill.below(rows_for(edit tx, reader, scope, tree), tree, scope.category)
+    rows = drill.below(rows_for(edit tx, reader, scope, tree, weights), tree, scope.category)
     total = drill.total_of(rows)
     CausesReport { scope, total, ranking: Flat(causes.rank(rows, wanted.limit)) }
   } catch TooLarge(_) {
@@ -196,7 +206,7 @@ spec fn is_scope_of(scope: Scope, reader: Reader, question: Question) -> Bool {
 
 // Whether `total` adds up the products in this category that were read for `region`.
 spec fn is_total_for(total: Bridge, region: Text?, wanted: Scope) -> Bool {
-  any rows_for(_, reader, scope, _) returned rows {
+  any rows_for(_, reader, scope, _, _) returned rows {
     reader.region == region and scope == wanted and any catalog.saved_tree(_) returned tree {
       drill.is_total(total, drill.rows_within(rows, tree, wanted.category))
     }

@@ -119,17 +119,44 @@ fn Weights.is_unshared_for(self, reader: Reader, agreement: Agreement) -> Bool {
   reader.region is none and agreement.region is none and @by_terms[agreement.terms()].is_empty()
 }
 
-// Each agreement is shared over all of its own period, and then the shares in `period` are counted.
-pub fn tally_in(edit tx: Tx, reader: Reader, period: Period, tree: Tree) -> Tally {
-  agreements = tx.all<Agreement>("""
-    select {columns} from {ledger.overlapping(access.agreements(reader), period)}
-    order by region, first_day, last_day, category, product
-    """)
+// For the company-wide agreements that a report on these periods counts.
+pub fn weights_for(edit tx: Tx, reader: Reader, periods: [Period], tree: Tree) -> Weights {
+  var weights = Weights {}
+  for period in periods {
+    company_wide = access.agreements(reader).where("region is null")
+    weights.add(edit tx, overlapping(edit tx, company_wide, period), tree)
+  }
 
+  weights
+}
+
+// Those with the same terms are next to each other.
+fn overlapping(edit tx: Tx, rows: sql.Rows<access.Agreements>, period: Period) -> List<Agreement> {
+  tx.all<Agreement>("""
+    select {columns} from {ledger.overlapping(rows, period)}
+    order by first_day, last_day, category, product
+    """)
+}
+
+// Each agreement is shared over all of its own period, and then the shares in `period` are counted.
+pub fn tally_in(
+  edit tx: Tx,
+  reader: Reader,
+  period: Period,
+  tree: Tree,
+  weights: Weights,
+) -> Tally {
+  agreements = overlapping(edit tx, access.agreements(reader), period)
   var tally = Tally(), last_ping = Clock.monotonic()
-  for local in agreements.chunks_by(each => each.region) {
-    region = local[0].region else continue
-    sold = sales_under(edit tx, access.invoice_lines(reader.narrowed_to(region)), local, tree)
+  for agreement in agreements {
+    if weights.is_unshared_for(reader, agreement) { tally.add(agreement, [], period) }
+  }
+
+  for region in catalog.regions_of(edit tx, reader) {
+    local = agreements.filter_map(each => weights.in_region(each, region.code))
+    keep_alive(edit tx, edit last_ping)
+    if local.is_empty() { continue }
+    sold = sales_under(edit tx, access.invoice_lines(reader.narrowed_to(region.code)), local, tree)
     for alike in local.chunks_by(each => each.terms()) {
       earners = sharing.earners_of(alike[0], sold, tree)
       for agreement in alike {

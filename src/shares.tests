@@ -412,3 +412,109 @@ test "a manager traces only their own part, and isn't told whether others have a
     expect mo.get("/shares?agreement=C&region=south").status() == 403
   })
 }
+
+test "each region's reports count its part, and the company's count the whole" {
+  with_shop(() => {
+    for date in ["2026-01-10", "2026-02-10"] {
+      sell(300, "tea", date)
+      sell(100, "tea", date, "south")
+    }
+
+    agree("C1,,,tea,2026-02,200")
+    expect listed(admin(), "C1") == ["north tea 2026-02-10 15000", "south tea 2026-02-10 5000"]
+    table_of_regions = admin().get("/bridge/regions?{months}")
+    expect json.decode<Effects>(table_of_regions.json_at("between_regions_cents")) == no_effects
+    for (region, row, price) in [
+      ("north", "regions.0", -150_00),
+      ("south", "regions.1", -50_00),
+      ("", "total", -200_00),
+    ] {
+      effects = Effects { ..no_effects, price }
+      expect json.decode<Effects>(table_of_regions.json_at("{row}.effects_cents")) == effects
+      for path in reports {
+        report = admin().get("{path}?{months}&region={region}")
+        expect json.decode<Effects>(report.json_at("total.effects_cents")) == effects
+      }
+    }
+
+    mo = add_manager("mo", "north")
+    for path in reports {
+      expect mo.get("{path}?{months}").body == admin().get("{path}?{months}&region=north").body
+    }
+  })
+}
+
+// In the north, the south and the company.
+fn januarys_rebates() -> List<Int> {
+  ["north", "south", ""].map(region => {
+    admin().get("/bridge?{months}&region={region}").int_at("total.base_cents.rebates")
+  })
+}
+
+test "a region's part adds to its own agreements" {
+  with_shop(() => {
+    load_returned_coffee()
+    agree("A4,north,,tea,2026-01,5")
+    expect listed(admin(), "A4") == ["north tea 2026-01-10 500"]
+    expect januarys_rebates() == [15_00, 30_00, 45_00]
+  })
+}
+
+test "a company-wide agreement with nothing to share over stops only the company's reports" {
+  with_shop(() => {
+    sell(1, "cake", "2026-01-10")
+    agree("C5,,drink,,2026-Q1,100")
+    refusal = admin().get("/shares?agreement=C5")
+    expect verdict(refusal) == "409 unshared_agreement" and refusal.text_at("error").ends_with("C5")
+    expect_unshared(months, "C5")
+    expect_verdicts("base=2025&current=2026-Q2", "200")
+    expect_total("2026-01", "2026-02", (0, 0), Effects { ..no_effects, dropped: -6_00 })
+    expect_verdicts("{months}&region=south", "200")
+    expect traced("C5&region=north") == []
+
+    agree("A5,south,,tea,2026,1")
+    expect_unshared(months, "A5, C5")
+    expect_unshared("{months}&region=south", "A5")
+
+    sell(100, "tea", "2026-03-05", "south")
+    expect_verdicts(months, "200")
+    expect januarys_rebates() == [0, 0, 0]
+    expect listed(admin(), "C5") == ["south tea 2026-03-05 10000"]
+    expect traced("C5&region=north") == []
+  })
+}
+
+test "a company-wide agreement is unshared while there are no regions" {
+  with_shop(() => {
+    agree("C,,drink,,2026,1")
+    for region in ["north", "south"] { expect admin().delete("/regions/{region}").status() == 204 }
+    expect verdict(admin().get("/shares?agreement=C")) == "409 unshared_agreement"
+    expect_unshared(months, "C")
+  })
+}
+
+test "a missing cost in another region doesn't keep a region from its part" {
+  with_shop(() => {
+    sell(300, "tea", "2024-01-10", "south")
+    sell(100, "tea", "2026-01-10")
+    agree("C,,,tea,2024-01-01..2026-12-31,100")
+    expect_verdicts("base=2024&current=2026", "409 missing_cost")
+    expect_total("2024", "2026", (0, 25_00), Effects { ..no_effects, launched: 575_00 })
+  })
+}
+
+test "the table of regions has all of a company-wide agreement, while their sales change" {
+  set_time_limit(120s)
+  with_shop(() => {
+    load_drinks_in_both_regions()
+    replies = simulate(only: [], () => tasks.map_index(3, at => match at {
+      0 => admin().get("/bridge/regions?{months}")
+      1 => load_lines(["X,1,2026-01-20,north,tea,700,7000"])
+      else => admin().delete("/invoices/S")
+    }))
+
+    expect replies.map(reply => reply.status()) == [200, 200, 204]
+    expect ["base", "current"].sum(side => replies[0].int_at("total.{side}_cents.rebates"))
+      == 500_00
+  })
+}
