@@ -108,14 +108,26 @@ def split(cents, sales):
     return parts
 
 
-def shares_of(agreement):
-    """Returns no rows if there's nothing to share over."""
-    number, region, category, product, period, amount = agreement
+def daily_sales(region, category, product, period):
     period = [date.fromisoformat(end) for end in period.split("..")]
     daily = {covered: Counter() for covered in ([product] if product else below(category))}
     for _, _, on, where, what, _, sold in lines:
         if what in daily and counts((on, where, what), what, region, period):
             daily[what][on] += Fraction(sold)
+    return daily
+
+
+def shares_of(agreement):
+    """Returns no rows if there's nothing to share over."""
+    number, region, *terms, amount = agreement
+    if region == "":
+        totals = {where: [sum(days.values()) for days in daily_sales(where, *terms).values()] for where in REGIONS}
+        weights = {where: sum(sold for sold in totals[where] if sold > 0) for where in REGIONS}
+        return [
+            share for where, part in sorted(split(int(amount * 100), weights).items())
+            for share in shares_of((number, where, *terms, Decimal(part) / 100))
+        ]
+    daily = daily_sales(region, *terms)
     parts = split(int(amount * 100), {what: sum(days.values()) for what, days in daily.items()})
     return [
         (number, on, region, what, Decimal(cents) / 100)
@@ -201,10 +213,10 @@ def check_reports(comparisons):
                 check_causes(f"{query}&region={region}", explained, below(category))
 
 
-def traced(number):
+def traced(number, region):
     items, after = [], ""
     while after is not None:
-        page = service.get(f"/shares?agreement={number}&limit=50&after={after}")
+        page = service.get(f"/shares?agreement={number}&region={region}&limit=50&after={after}")
         items, after = items + page["items"], page.get("next")
     return items
 
@@ -216,10 +228,11 @@ def check_shares(agreements):
         number, expected = agreement[0], shares_of(agreement)
         shares.extend(expected)
         if expected:
-            assert traced(number) == [
-                {"region": where, "product": what, "date": str(on), "cents": amount * 100}
-                for _, on, where, what, amount in expected if amount
-            ], agreement
+            for region in ["", rng.choice(REGIONS)]:
+                assert traced(number, region) == [
+                    {"region": where, "product": what, "date": str(on), "cents": amount * 100}
+                    for _, on, where, what, amount in expected if amount and region in ("", where)
+                ], agreement
         else:
             assert service.call(f"/shares?agreement={number}")[0] == 409, agreement
             assert service.call(f"/agreements/{number}", method="DELETE")[0] == 204
@@ -234,6 +247,8 @@ def check_no_cent_is_lost(agreements):
     loaded = sum(row[-1] for row in rebates + agreements) * 100
     assert sum(report["total"]["base_cents"]["rebates"] for report in reports) == loaded
     assert all(report["total"]["current_cents"]["rebates"] == loaded for report in reports)
+    reports = [service.get(f"/bridge?base={period}&current=2026&region={region}") for period in periods for region in REGIONS]
+    assert sum(report["total"]["base_cents"]["rebates"] for report in reports) == loaded
 
 
 with service.running():
@@ -247,8 +262,9 @@ with service.running():
     comparisons = [(0, 30, 31, 59), (3, 8, 40, 47), (50, 59, 0, 4), (0, 40, 20, 59), (9, 9, 10, 10), (5, 25, 5, 25)]
     check_reports(comparisons)
 
-    # The north has enough that some cover just the same sales.
-    agreements = [draw_agreement(f"a{i}", region) for i, region in enumerate(REGIONS * 15 + ["north"] * 120)]
+    # The north and the whole company have enough that some cover just the same sales.
+    regions = (REGIONS + [""]) * 15 + ["north"] * 120 + [""] * 60
+    agreements = [draw_agreement(f"a{i}", region) for i, region in enumerate(regions)]
     service.load("agreements", agreements)
     check_shares(agreements)
     check_no_cent_is_lost(agreements)
