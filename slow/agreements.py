@@ -60,6 +60,21 @@ def check_reports(agreements):
         reports = list(pool.map(service.get, [f"/bridge?{YEARS}&region={region}" for region in REGIONS + [""] * 4]))
     assert sum(map(rebates, reports[:12])) == rebates(reports[-1])
 
+    trace_and_delete(agreements)
+
+
+def check_company_wide(agreements):
+    service.load("agreements", agreements)
+    region, seconds = timed(f"/bridge?{YEARS}&region=r0")
+    assert seconds < 7  # It reads every region's sales, and should take about five.
+    company, _ = timed(f"/bridge?{YEARS}")
+    table, _ = timed(f"/bridge/regions?{YEARS}")
+    assert rebates(company) == rebates(table) == sum(row[-1] * 100 for row in agreements)
+    assert rebates(region) == rebates({"total": table["regions"][0]})
+    trace_and_delete(agreements)
+
+
+def trace_and_delete(agreements):
     for number, *_ in agreements[:1]:
         timed(f"/shares?agreement={number}")
     for number, *_ in agreements:
@@ -80,6 +95,11 @@ with service.running():
     check_reports([(f"a{i}", REGIONS[i % 12], f"c{i // 96 % 10}", "", quarter(i), 7500 + i) for i in range(1_000)])
     print("Each covers every product, and is partly in each year")
     check_reports([(f"b{i}", REGIONS[i % 12], "all", "", across_new_year(i), 7500 + i) for i in range(1_000)])
+
+    print("Each is company-wide, and covers a tenth of the products")
+    check_company_wide([(f"d{i}", "", f"c{i // 96 % 10}", "", quarter(i), 7500 + i) for i in range(1_000)])
+    print("Each is company-wide, covers every product, and is partly in each year")
+    check_company_wide([(f"e{i}", "", "all", "", across_new_year(i), 7500 + i) for i in range(1_000)])
 
     print("One region has 200,000 more lines and all of those agreements, and eight people ask at once")
     service.load("invoice-lines", [line(number, ["r0"]) for number in range(800_000, 1_000_000)])

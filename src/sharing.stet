@@ -46,7 +46,11 @@ fn covered(agreement: Agreement, sold: Map<Text, Sold>, tree: Tree) -> List<Text
 
   if agreement.category is some(top) {
     categories = Set.of(tree.branch(top))
-    return sold.keys().filter(code => categories.has(sold[code].category))
+    return sold.filter_map((code, found) => if categories.has(found.category) {
+      code
+    } else {
+      none
+    })
   }
 
   if agreement.product is some(code) and sold.has(code) { [code] } else { [] }
