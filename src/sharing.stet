@@ -46,11 +46,12 @@ fn covered(agreement: Agreement, sold: Map<Text, Sold>, tree: Tree) -> List<Text
 
   if agreement.category is some(top) {
     categories = Set.of(tree.branch(top))
-    return sold.filter_map((code, found) => if categories.has(found.category) {
-      code
-    } else {
-      none
-    })
+    var codes = List<Text>()
+    for code, found in sold {
+      if categories.has(found.category) { codes.push(code) }
+    }
+
+    return codes
   }
 
   if agreement.product is some(code) and sold.has(code) { [code] } else { [] }
@@ -62,19 +63,43 @@ pub data Weight { region: Code, sales: i128 } where sales > 0
 // What the region's earners sold. It doesn't list them, since every region is weighed for each
 // report.
 pub fn earning_sales(agreement: Agreement, sold: Map<Text, Sold>, tree: Tree) -> i128 {
-  covered(agreement, sold, tree).sum(product => {
-    sales =
-      sold[product].days.sum(day => if agreement.period.has(day.date) { day.sales } else { 0 })
-    max(sales, 0)
-  })
+  claim result == sold.keys()
+    .filter(product => is_covered(product, agreement, sold, tree))
+    .sum(product => max(days_under(agreement, sold, product).sum(day => day.sales), 0))
+
+  covered(agreement, sold, tree).sum(product => max(sold[product].sales_in(agreement.period), 0))
+}
+
+fn Sold.sales_in(self, period: Period) -> i128 {
+  claim result == @days.filter(day => period.first <= day.date <= period.last).sum(day => day.sales)
+
+  @days.sum(day => if period.has(day.date) { day.sales } else { 0 })
 }
 
 // The region's part of a company-wide agreement, as an agreement of its own. `weights` are in order
 // of region code.
 pub fn part_in(region: Code, agreement: Agreement, weights: [Weight]) -> Agreement? {
+  claim (result is not none) == weights.any(weight => weight.region == region)
+  claim if result is some(own) { own == Agreement { ..agreement, region, amount: own.amount } }
+  claim if result is some(own) and region_parts(agreement.amount.units, weights) returns all {
+    weights.find_where(weight => weight.region == region) is some(at)
+      and own.amount.units == all[at]
+  }
+
   at = try weights.find_where(weight => weight.region == region)
-  cents = split.by_weights(agreement.amount.units, weights.map(weight => weight.sales))[at]
+  cents = region_parts(agreement.amount.units, weights)[at]
   Agreement { ..agreement, region, amount: Money.units(cents) }
+}
+
+fn region_parts(amount: Int, weights: [Weight]) -> List<Int> {
+  claim result.size == weights.size and result.sum() == amount
+  claim every at, part in result {
+    split.is_fair(part, amount, weights[at].sales, weights.sum(weight => weight.sales))
+  }
+
+  claim split.is_by_remainders(result, amount, weights.map(weight => weight.sales))
+
+  split.by_weights(amount, weights.map(weight => weight.sales))
 }
 
 pub data Share { product: Text, date: Date, cents: Int }
@@ -206,4 +231,21 @@ pub proof fn cuts_add_up(all: [Share], product: Text, whole: Period, early: Peri
   require late.first.day_number() == early.last.day_number() + 1
   claim total_of(all, product, early) + total_of(all, product, late)
     == total_of(all, product, whole)
+}
+
+// Each region is given its part by itself, and yet no cent is lost or counted twice among them.
+pub proof fn regions_add_up(agreement: Agreement, weights: [Weight], owns: [Agreement]) {
+  require not weights.is_empty() and weights.all_distinct(weight => weight.region)
+  require owns.size == weights.size
+    and every at, weight in weights { part_in(weight.region, agreement, weights) == owns[at] }
+
+  claim owns.sum(own => own.amount.units) == agreement.amount.units
+  claim every at, own in owns {
+    split.is_fair(
+      own.amount.units,
+      agreement.amount.units,
+      weights[at].sales,
+      weights.sum(weight => weight.sales),
+    )
+  }
 }
