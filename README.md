@@ -13,7 +13,7 @@ Postgres 14 or later has to be installed.
 `stet release` builds a program in out/ that uses the database in DATABASE_URL. HOST and PORT say
 where it listens, and HOSTS lists the names that it answers to. Stop any older build before you start
 this one, since invoices that it loads or deletes after the migration aren't tracked, and its reports
-leave out agreements.
+leave out agreements, or just the company-wide ones.
 
 In another shell with the same ADMIN_TOKEN, load two months:
 
@@ -54,8 +54,8 @@ As the admin again, give 686.00 back on the quarter's hot drinks, and see where 
     load agreements agreement,region,category,product,period,amount A1,north,hot,,2026-Q1,686
     api 'shares?agreement=A1&product=coffee'
 
-    {"items": [{"product": "coffee", "date": "2026-01-10", "cents": 10000},
-               {"product": "coffee", "date": "2026-02-10", "cents": 6600}]}
+    {"items": [{"region": "north", "product": "coffee", "date": "2026-01-10", "cents": 10000},
+               {"region": "north", "product": "coffee", "date": "2026-02-10", "cents": 6600}]}
 
 With tea's part, January's rebates rise by 300.00 and February's by 386.00, in every report.
 
@@ -98,7 +98,7 @@ not at all, and a row replaces the stored one that has its key, shown here in bo
 | `/unit-costs` | **product**, **valid_from**, cost (6 places) | `/unit-costs/PRODUCT/DAY` |
 | `/invoice-lines` | **invoice**, **line**, date, region, product, quantity (3 places), amount (2 places, for the whole line) | `/invoices/INVOICE` |
 | `/rebates` | **rebate**, date, region, product, amount | `/rebates/REBATE` |
-| `/agreements` | **agreement**, region, category, product (fill just one of those two), period, amount | `/agreements/NUMBER` |
+| `/agreements` | **agreement**, region (empty for the whole company), category, product (fill just one of those two), period, amount | `/agreements/NUMBER` |
 
 A CSV column that the route doesn't know gets 400 `unknown_column`, which names the leftmost. To skip
 an export's spare columns, name them, as in `POST /invoice-lines?ignore=customer,salesperson`. Names
@@ -113,6 +113,7 @@ region in front, as in `2026-1001`. **A number that's reused within one region a
 taken as a correction,** and replaces the row that has its key.
 - A file that would give a number a second region gets 409 `other_region`. Otherwise, one that would
   give it a second year gets 409 `other_year`. The reply names such a number. Any 400 comes first.
+- For an agreement, the whole company counts as a region of its own.
 - A date can be corrected within its year. To move a number, delete it first.
 - A number that an earlier version stored in several regions or years is still listed and reported.
   Loading it gets 409 until it's deleted, which removes all of its lines.
@@ -120,7 +121,8 @@ taken as a correction,** and replaces the row that has its key.
 A list gives up to 1,000 `items`, and a `next` to send as `after`. Invoice lines and rebates can be
 filtered by `region`, `product` and `period`, agreements by `region` and `period` (any overlap), and
 unit costs by `product`. Managers can list the first three, and their own region's lines, rebates,
-agreements and shares.
+agreements and shares. A company-wide agreement is listed under every region, with no `region` of its
+own. Managers see it without its `amount`, which would tell them the other regions' figures.
 
 Admins can do what analysts can, and have `GET /accounts`, `POST /accounts` (with the role `manager`,
 `analyst` or `admin`), `POST /accounts/ID/token` and `DELETE /accounts/ID`.
@@ -136,13 +138,20 @@ the products in proportion to their net sales, and then among each one's days. N
 rounding. Each share counts as a rebate in reports, though `GET /rebates` doesn't list it. Shares are
 worked out for each request, so a late invoice or a moved product changes them for the whole period.
 
-`GET /shares?agreement=NUMBER` lists those that aren't zero, by product and then date. It's paged, and
-can be filtered by `product` and `period`. An unknown number gets 404, as does another region's for a
-manager.
+Leave the region empty, and the agreement covers the whole company. Its amount is first split among the
+regions, by their sales of the covered products, counting only those whose sales there are above zero.
+Each region's part is then shared as its own agreement would be. So a late invoice in one region
+changes the others' parts too.
+
+`GET /shares?agreement=NUMBER` lists the shares that aren't zero, by region, product and date. It's
+paged, and can be filtered by `region`, `product` and `period`. An unknown number gets 404, as does
+another region's for a manager. Of a company-wide agreement, a manager gets their own region's shares.
 
 An agreement loads even if no product that it covers has sales above zero. Until one does, its shares
 get 409 `unshared_agreement`, and so does any report on its region or the company that overlaps its
 period. So loading next quarter's agreement early stops this year's reports until its first sale.
+A company-wide one only stops the company's reports and its shares for all regions, until any region
+has such a sale. A region that has none just gets no shares.
 
 These are single runs of one year against another, on four cores, with 800,000 lines over two years,
 5,000 products and 12 regions of equal size. slow/agreements.py measures them.
@@ -152,9 +161,13 @@ These are single runs of one year against another, on four cores, with 800,000 l
 | None | 0.4 s | 3 s | 7 s |
 | 1,000, each on a tenth of the products | 1 s | 10 s | 17 s |
 | 1,000, each on every product and partly in each year | 1 s | 11 s | 21 s |
+| 1,000 company-wide, each on a tenth of the products | 4 s | 12 s | 20 s |
+| 1,000 company-wide, each on every product and partly in each year | 5 s | 40 s | 80 s |
 
+Even one company-wide agreement makes a region's report read every region's sales under it.
 A region with over half of those lines, and all 1,000 agreements on every product, takes 6 s, or 15 s
-if they all cross the year's end.
+if they all cross the year's end. A period can overlap about 400,000 agreements of one region, and a
+report with 600,000 gets 507.
 
 ## What's proved
 The proofs of a report start from the rows that SQL returns, which are each product's totals for a
@@ -188,12 +201,18 @@ it's written as JSON. They cover every report that's given, and don't say that o
 - They and `rest_cents` add up to the change.
 
 **Agreements**
+- A region's weight under a company-wide agreement is the total of the covered products that were read
+  for it, and whose sales in the period are above zero.
+- Given a weight for each region that has one, the regions' parts add up to the amount, to the cent,
+  and each is within a cent of its exact proportion. Leftover cents go to the largest remainders. A
+  part is the same agreement, but for that region and amount, so the next rules hold for it. That
+  every region is weighed once, in order of code, and that each part is then shared, are only tested.
 - An agreement is shared over just those products read for it that it covers, and whose sales in its
   period are above zero. Each share falls on a day in that period with sales above zero.
 - Its shares add up to its amount, to the cent.
-- Each of the two splits is within a cent of its exact proportion. A split's leftover cents go to the
-  largest remainders, with ties to the earlier place. That the places are in order of code or date,
-  and that each part is then split over its own product's days, are only tested.
+- The splits among products and among days are each within a cent of their exact proportions. A split's
+  leftover cents go to the largest remainders, with ties to the earlier place. That the places are in
+  order of code or date, and that each part is then split over its own product's days, are only tested.
 - Counting an agreement in a period adds to each product just its shares that are dated in it. Those
   of two adjoining periods add up to those of the whole. That a report counts each overlapping
   agreement once, over the right sales, and has a row for each product with a share, is only tested.
@@ -207,10 +226,12 @@ it's written as JSON. They cover every report that's given, and don't say that o
   right rows, and keeping a file off the stored numbers, are only tested.
 - A load of categories only succeeds if the tree that it then reads back has no loop. That check
   always ends, and refuses no tree that's sound.
-- A caller whose account has a region is never given another one, or the company, to read.
+- A caller whose account has a region is never given another one, or the company, to report on or
+  list. Their request does read other regions' sales, to weigh a company-wide agreement.
 - No report uses a product that the query marked as lacking a cost. Marking them is only tested.
 
-The compiler also checks that the app's only writes are in the handlers listed in src/main.stet.
+The compiler also checks that the app's only writes are in the handlers listed in src/main.stet, and
+that only the function which weighs the regions uses `access.invoice_lines_to_weigh`.
 
 ## What's checked as it runs
 - The database refuses any commit that leaves a loop of categories, two rows with one key, or a row
@@ -232,7 +253,8 @@ The compiler also checks that the app's only writes are in the handlers listed i
   version's data. Agreements are tried with examples, and with files sent at once.
 - That shares follow loads, corrections and deletes, and that `/shares` pages and filters them.
 - That no named column is skipped unless `ignore` names it.
-- Roles, and that no reply or refusal tells a manager about another region's figures.
+- Roles, and that no reply or refusal tells a manager about another region's figures, except as those
+  move their own part of a company-wide agreement (see NOTES.md).
 - That every route refuses a deleted account or a replaced token, even as its body arrives.
 - That any code which loads can be deleted.
 - Reading periods and files, writing JSON, and that ordinary figures are never refused as too large.
