@@ -43,9 +43,18 @@ with service.running():
     total = service.get(f"/bridge?{PERIODS}&category=all")["total"]
     assert (total["base_cents"]["rebates"], total["current_cents"]["rebates"]) == (1000_00, -1500_00)
     assert service.get("/shares?agreement=S")["items"] == [
-        {"product": code, "date": "2026-02-15", "cents": -1 - int(code[1:]) % 2} for code in sorted(CODES)[:1000]
+        {"region": "south", "product": code, "date": "2026-02-15", "cents": -1 - int(code[1:]) % 2}
+        for code in sorted(CODES)[:1000]
     ]
-    for number in "NS":
+
+    # This is a thousandth of the company's sales, so the north's part is 1,000 and the south's 1,350.
+    service.load("agreements", [("C", "", "all", "", "2026", 2350)])
+    total = service.get(f"/bridge?{PERIODS}&category=all")["total"]
+    assert (total["base_cents"]["rebates"], total["current_cents"]["rebates"]) == (2000_00, -150_00)
+    assert service.get("/shares?agreement=C")["items"] == [
+        {"region": "north", "product": code, "date": "2026-01-15", "cents": 1} for code in sorted(CODES)[:1000]
+    ]
+    for number in "NSC":
         assert service.call(f"/agreements/{number}", method="DELETE")[0] == 204
 
     # Checking for loops mustn't take a pass over the tree for each category, or for each level.
