@@ -170,9 +170,9 @@ if they all cross the year's end. A period can overlap about 400,000 agreements 
 report with 600,000 gets 507.
 
 ## What's proved
-The proofs of a report start from the rows that SQL returns, which are each product's totals for a
-period, its daily sales under agreements, and the list of categories. They end at the reply, before
-it's written as JSON. They cover every report that's given, and don't say that one always is.
+A report's proofs start from each product's totals and the list of categories, as the SQL returns them,
+and end at the reply, before it's written as JSON. They hold for every report that you get. They don't
+say that you'll get one: a request may still be refused, or run out of time.
 
 **The effects**
 - The six effects add up to the change in profit, to the cent, in every total and every row.
@@ -187,11 +187,11 @@ it's written as JSON. They cover every report that's given, and don't say that o
 
 **Drilling down.** These hold for sales, rebates, cost, profit, the change and each effect.
 - A level lists just the categories and products that are directly in it, each once, and its total
-  is their sum. A product with no line or rebate in either period isn't listed.
+  is their sum. (The SQL leaves out a product with no line or rebate in either period.)
 - A category's row is the sum of all the products below it, at any depth. It equals the total that
   you get by drilling into it, and the total in its `/causes`.
 - The total at the top is the sum of all the products.
-- A region's row adds up the products that were read for that region.
+- A region's row is the sum of that region's products.
 
 **Causes**
 - Each listed cause is the effect that it names of the product that it names, or the whole volume.
@@ -200,38 +200,39 @@ it's written as JSON. They cover every report that's given, and don't say that o
   limit if there are no others.
 - They and `rest_cents` add up to the change.
 
-**Agreements**
-- A region's weight under a company-wide agreement is the total of the covered products that were read
-  for it, and whose sales in the period are above zero.
-- Given a weight for each region that has one, the regions' parts add up to the amount, to the cent,
-  and each is within a cent of its exact proportion. Leftover cents go to the largest remainders. A
-  part is the same agreement, but for that region and amount, so the next rules hold for it. That
-  every region is weighed once, in order of code, and that each part is then shared, are only tested.
-- An agreement is shared over just those products read for it that it covers, and whose sales in its
-  period are above zero. Each share falls on a day in that period with sales above zero.
-- Its shares add up to its amount, to the cent.
-- The splits among products and among days are each within a cent of their exact proportions. A split's
-  leftover cents go to the largest remainders, with ties to the earlier place. That the places are in
-  order of code or date, and that each part is then split over its own product's days, are only tested.
-- Counting an agreement in a period adds to each product just its shares that are dated in it. Those
-  of two adjoining periods add up to those of the whole. That a report counts each overlapping
-  agreement once, over the right sales, and has a row for each product with a share, is only tested.
-- No report is given if an agreement that it counted was marked as having nothing to share over.
+**Agreements.** Each step below is proved by itself, for the sales that it's given. The code that joins
+the steps is only tested: that each gets the right sales and amount, that no region or agreement is
+missed or counted twice, and that `/shares` lists the result. So it's only tested that the shares you
+see in a list or a report add up to the amount.
+- Under a company-wide agreement, a region's weight is its total sales of the covered products,
+  counting only those whose sales there are above zero.
+- The regions' parts add up to the amount, to the cent. Each keeps the agreement's products and period.
+- In a region, shares fall only on covered products whose sales in the period are above zero, and only
+  on days in that period with sales above zero.
+- A region's shares add up to its agreement's amount, or to its part of a company-wide one, to the cent.
+- Each split, among regions, products or days, is within a cent of its exact proportions.
+- Among regions, the leftover cents go to the largest remainders. Products and days use the same proved
+  function, but that they do is only tested. So is that ties go by code or to the earlier day.
+- Counting an agreement in a period adds to each product just its shares that are dated in it. Cutting
+  the period in two loses no cent, and counts none twice.
+- No report is given once it finds an agreement with nothing to share over.
 
 **Loading and access**
-- A load only succeeds if it passed all the rows that it read from the file to a single insert. For
-  invoice lines, rebates and agreements, the database also has to report as many rows written.
-- The search for a clash finds one just when a number has two regions or years among the rows that
-  it's given. It puts regions first, and names a number that clashes in that way. Giving it the
-  right rows, and keeping a file off the stored numbers, are only tested.
+- A load only succeeds if it sent the database every row that it read from the file. For invoice lines,
+  rebates and agreements, the database also has to confirm that it wrote that many.
+- The check behind `other_region` and `other_year` finds a clash just when a number has two regions or
+  years among the rows that it's given. It puts regions first, and names a number that clashes in that
+  way. That it's given the right rows, and that a load can't overwrite a stored number of another
+  region or year, are only tested.
 - A load of categories only succeeds if the tree that it then reads back has no loop. That check
   always ends, and refuses no tree that's sound.
-- A caller whose account has a region is never given another one, or the company, to report on or
-  list. Their request does read other regions' sales, to weigh a company-wide agreement.
-- No report uses a product that the query marked as lacking a cost. Marking them is only tested.
+- A manager's report or list is always set to their own region, never to another or to the company.
+  That the SQL then keeps to that region, and hides a company-wide agreement's amount, is only tested.
+- No report is given once the SQL finds a sale with no unit cost. Finding those is only tested.
 
-The compiler also checks that the app's only writes are in the handlers listed in src/main.stet, and
-that only the function which weighs the regions uses `access.invoice_lines_to_weigh`.
+The compiler also checks that the app's only writes are in the handlers listed in src/main.stet. A
+manager's request does read other regions' sales, to split a company-wide agreement, and the compiler
+checks that only the function which weighs the regions uses that access.
 
 ## What's checked as it runs
 - The database refuses any commit that leaves a loop of categories, two rows with one key, or a row
