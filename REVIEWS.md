@@ -57,3 +57,66 @@ single runs of the built program on four cores, and "the years" is `base=2025&cu
   README.md warns of it.
 - **Should `/shares` refuse a region that doesn't exist?** With `region=North` for `north`, an analyst gets
   200 and no shares, which looks like a region that earned nothing. A report gets 400 for the same slip.
+
+## 2027-01-07, at 0e6ab20
+I looked where the review above didn't, and found two more bugs. The code hasn't changed since, so its
+three still stand. I saw no panic, and no wrong arithmetic.
+
+### What I tried
+- One very large region, 1,000 small ones, 200,000 products with an agreement, 40,000 regional agreements,
+  and a new region and year that the database had no statistics for.
+- Full 8 MiB files of short rows, for every load but regions. Those of lines, rebates and agreements were
+  sent again with every number clashing.
+- Twenty large loads at once, and twenty managers or twelve analysts at once on 2 million lines.
+- Upgrading from the build before company-wide agreements. The reports, lists and shares that I compared
+  were the same, and the old build then refused to start.
+- Idempotency keys, uploads that break off, odd content types, JSON numbers, invisible characters in
+  codes, and dropping the database's connections.
+- Paging one row at a time over the longest codes, one list's `next` sent to another, and loading each
+  list back as JSON.
+
+### Bugs, worst first
+**1. In a large region, ordinary agreements make reports and `/shares` fail with 507.**
+- Input: README.md's 2 million lines and 100,000 products, spread at random over 2025 and 2026, but all
+  in one region, `north`. The products are in 1,000 categories under `all`. Load one agreement for each
+  July-to-June year: `F2024,north,all,,2024-07-01..2025-06-30,1000000`, and the same for 2025 and 2026.
+- Right: 200. README.md allows a period across a year's end, about 200,000 products and 400,000
+  agreements, and gives no limit on a region's lines. The ticket accepts a slower time for a lopsided
+  region, but not a refusal.
+- Seen, where each 507 says "ask for less at a time":
+
+  | Agreements on `all` | Request | Reply |
+  |-|-|-|
+  | None | `/bridge` for the years | 200 in 9 s |
+  | One for each calendar year | The same | 200 in 17 s |
+  | The three above | Each of the three reports for the years | **507** |
+  | One for `2025-01-01..2026-12-31` | `/bridge` for the years, or even for one day against the next | **507** |
+  | One for `2026` | Its `/shares`, even with `product=p7&period=2026-03&limit=1` | **507** |
+
+  In the last two rows, asking for less doesn't help. `/shares` worked with 1.4 million of those lines,
+  and failed from 1.6 million. It also fails with just 5,000 products that each sell daily for 200 days
+  of the agreement's year, and works for 160 days.
+
+**2. An invoice number can end in a zero-width space, and the invoice is then counted twice.**
+- Input: load the line `N1,1,2026-02-10,north,tea,100,1000`. Load it again with U+200B (zero width space)
+  after `N1`, as text that's pasted from a web page can have. Then load it with U+FEFF (zero width
+  no-break space, or a stray byte-order mark) before `N1`.
+- Right: 400 `odd_code` for the last two, as U+00A0 gets, and February's sales stay at 1,000.00. NOTES.md
+  says that a number "can't have any kind of space at either end".
+- Seen: 200 each time, and sales of 2,000.00 and then 3,000.00, from three numbers that look the same.
+
+### For the owner to decide
+All but the last follow from rules in README.md or NOTES.md. None gives a warning. Tea costs 4.00.
+- **Should a return be able to hide a price rise?** January sells 100 tea at 10.00, and takes back 150 of
+  December's. February sells 100 at 12.00. Tea is then `launched`, for 1,100.00, with no price effect,
+  though it was invoiced in both months.
+- **Should a rebate on a small net quantity set the price?** January sells 100 tea, takes back 99, and has
+  a rebate of 500.00. February sells 1,000, all at 10.00 as before. The profit rises by 6,494.00, and the
+  top causes are a price effect of 500,000.00 and a volume effect of -493,506.00.
+- **Should a column with no name be skipped when it has something in it?** If the header ends in a comma,
+  the row `T,1,2026-02-10,north,tea,100,1,250.00` loads with an amount of 1.00, where 1,250.00 was meant.
+- **Should a load say how many rows it replaced?** `1001,1,2026-02-10,north,cake,1,10` erases January's
+  line 1 of invoice 1001, for 1,000.00 of tea, and the reply is the usual `{"loaded":1}`. And if a
+  corrected invoice drops its first line and renumbers the second, that sale is counted twice.
+- **Should an unknown query parameter be refused?** An analyst's `/bridge` with `Region=north` or
+  `product=cake` gets 200 and the whole company's figures. Only `scope` shows that no filter was applied.
