@@ -1,11 +1,7 @@
 # Notes
 
 ## Open questions about the spec
-- May a manager see a company-wide agreement's amount? The ticket lists the agreement under every
-  region, and doesn't mention managers. But from the amount and their own part, a manager could work
-  out the other regions' rebates and sales, against rule 5. So for now it's listed to them without
-  `amount`. Their own part still moves with the others' sales, so a manager who learns the amount in
-  some other way can do that sum.
+None.
 
 ## Rules that must always hold
 1. The effects add up to the change in profit, to the cent, for the company, a region, a category
@@ -14,7 +10,8 @@
    counted twice.
 3. A product that was sold in only one period is launched or dropped, and never has a price effect.
 4. A period compared with itself gives all zeros.
-5. A regional manager sees only their own region's figures, and changes nothing.
+5. A regional manager sees only their own region's figures, and changes nothing. The one exception is
+   what they can work out from their own part of a company-wide agreement (see README.md).
 6. A file is loaded whole or not at all, and sending an accepted file again changes nothing.
 7. A sale whose cost is unknown is never reported as pure profit.
 8. No load changes or adds to an invoice, a rebate or an agreement of another region or calendar year.
@@ -34,7 +31,8 @@
 - A product that sold in neither period, but has a late rebate or a return, counts as dropped.
 - Quantities of different products are added as loaded, so load them in comparable units.
 - Rebates lower the price, and aren't an effect of their own. Each has one product, region and day.
-- A late rebate or a return counts on its own date. If little else sold then, it sets the price.
+- A late rebate or a return counts on its own date, and is netted in that period however little is
+  left. So it can set the price, or make a product that was invoiced there count as not sold.
 - An agreement covers its region's lines in its period, for its product or for all that are below its
   category in today's tree. Its number's year is the one in which its period starts.
 - Its amount is split among the products whose sales are above zero, in proportion, and each part
@@ -54,6 +52,7 @@
   as a whole. A region without them gets its reports and an empty list of shares, whatever the others
   sold, and whether a manager asks or an analyst gives `region`.
 - For an analyst, `region` only filters shares, so another region's agreement lists none.
+- A list or `/shares` that's filtered by an unknown code lists nothing for an analyst. A report gets 400.
 - A line costs its quantity times the unit cost in force on its date, rounded to a cent, with a half
   going away from zero. That includes a return. Each line is rounded as a ledger posts it, so
   10,000 single units at 0.0149 cost 100.00.
@@ -71,6 +70,7 @@
   product. Ties go by product code, with volume last, and within a product price comes before cost,
   and cost before mix. A cause of zero isn't listed.
 - Loading an invoice again keeps any of its lines that the new file lacks. Delete it first to lose them.
+- A load says how many rows it read, and not how many of them replaced stored ones.
 - A file is refused if it has a key twice, an unknown code, or more decimal places than its column.
   An amount, a quantity or a unit cost may be up to a trillion, and only a cost can't be negative.
 - Spaces and tabs around a name in a CSV header aren't part of it. A name in `ignore` is taken as

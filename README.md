@@ -122,7 +122,8 @@ A list gives up to 1,000 `items`, and a `next` to send as `after`. Invoice lines
 filtered by `region`, `product` and `period`, agreements by `region` and `period` (any overlap), and
 unit costs by `product`. Managers can list the first three, and their own region's lines, rebates,
 agreements and shares. A company-wide agreement is listed under every region, with no `region` of its
-own. Managers see it without its `amount`, which would tell them the other regions' figures.
+own. Managers see it without its `amount`. But from how their own part moves as their sales change,
+they can work out that amount and the other regions' total sales under it. That's accepted.
 
 Admins can do what analysts can, and have `GET /accounts`, `POST /accounts` (with the role `manager`,
 `analyst` or `admin`), `POST /accounts/ID/token` and `DELETE /accounts/ID`.
@@ -255,7 +256,7 @@ checks that only the function which weighs the regions uses that access.
 - That shares follow loads, corrections and deletes, and that `/shares` pages and filters them.
 - That no named column is skipped unless `ignore` names it.
 - Roles, and that no reply or refusal tells a manager about another region's figures, except as those
-  move their own part of a company-wide agreement (see NOTES.md).
+  move their own part of a company-wide agreement.
 - That every route refuses a deleted account or a replaced token, even as its body arrives.
 - That any code which loads can be deleted.
 - Reading periods and files, writing JSON, and that ordinary figures are never refused as too large.

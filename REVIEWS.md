@@ -1,4 +1,5 @@
 # Reviews
+The owner has since settled every question in these two reviews. NOTES.md and README.md have the rules.
 
 ## 2027-01-07, at 85914fa
 I found no wrong figure, lost data or panic. I found three bugs, all of them about time. The times are
