@@ -10,7 +10,7 @@ import server/two_worlds
 import ./database
 import ./scenes {
   add_analyst, add_manager, admin, load, load_agreements, load_costs, load_lines, load_rebates,
-  load_two_months, post_csv, with_server,
+  load_two_months, post_csv, verdict, with_server,
 }
 
 with scenarios
@@ -197,11 +197,11 @@ test "each kind of file is saved whole or not at all, and sending it again chang
   })
 }
 
-// Loads a row whose key has this code, and returns the status and the path that deletes the row.
-fn load_with_code(sample: Upload, code: Str) -> (Int, Text) {
+// Loads a row whose key has this code, and returns the verdict and the path that deletes the row.
+fn load_with_code(sample: Upload, code: Str) -> (Text, Text) {
   row = sample.first.replace(`"x"`, `"X"`).replace(`"X"`, json.quote(code))
   list = if sample.path == "/invoice-lines" { "/invoices" } else { sample.path[..] }
-  (admin().post(sample.path, "[{row}]").status(), "{list}/{code.percent_encode()}")
+  (verdict(admin().post(sample.path, "[{row}]")), "{list}/{code.percent_encode()}")
 }
 
 const awkward: List<Text> = [
@@ -233,16 +233,35 @@ test "any code that loads can be deleted, and has no space at either end" {
         "Thé\u{a0}vert",
         "茶",
       ] {
-        (status, path) = load_with_code(sample, code)
-        expect status == 200 and admin().delete(path).status() == 204
+        (outcome, path) = load_with_code(sample, code)
+        expect outcome == "200" and admin().delete(path).status() == 204
       }
 
       for code in awkward.flat_map(first => awkward.map(second => first + second)) {
-        (status, path) = load_with_code(sample, code)
-        if status == 400 { continue }
+        (outcome, path) = load_with_code(sample, code)
+        if outcome.starts_with("400") { continue }
         expect admin().delete(path).status() == 204
         expect code == unicode.trim(code)
       }
+    }
+  })
+}
+
+// Each of Unicode's ranges of default ignorable characters has its ends here.
+const invisible: Str = "\u{ad}\u{34f}\u{61c}\u{115f}\u{1160}\u{17b4}\u{17b5}\u{180b}\u{180f}\u{200b}\u{200f}\u{202a}\u{202e}\u{2060}\u{206f}\u{3164}\u{fe00}\u{fe0f}\u{feff}\u{ffa0}\u{fff0}\u{fff8}\u{1bca0}\u{1bca3}\u{1d173}\u{1d17a}\u{e0000}\u{e0fff}"
+
+test "no kind of file takes a code with an invisible character, wherever that is" {
+  with_server(() => {
+    load_two_months()
+    for sample in samples.filter(sample => sample.path != "/unit-costs") {
+      before = admin().get(sample.path).body
+      for char in invisible.chars {
+        for code in ["{char}N1", "N{char}1", "N1{char}"] {
+          expect load_with_code(sample, code).0 == "400 odd_code"
+        }
+      }
+
+      expect admin().get(sample.path).body == before
     }
   })
 }

@@ -79,6 +79,10 @@ pub fn load_catalog() {
   expect load("/products", "code,name,category", products).status() == 200
 }
 
+pub fn sales_in(period: Str) -> Int {
+  admin().get("/bridge?base={period}&current={period}").int_at("total.current_cents.sales")
+}
+
 // Sales rise from January to February, and profit falls. In the north, tea replaces coffee, tea
 // has a rebate, cola is dropped and jam is launched. The south sells jam in both months.
 pub fn load_two_months() {
