@@ -21,6 +21,7 @@ None.
     period into reports, no cent is lost or counted twice.
 11. A share falls only on a covered product and day with sales above zero, and each split is within
     a cent of its exact proportion. That includes each region's part of a company-wide agreement.
+12. No invisible character makes a second code or number.
 
 ## Other rules
 - There's one company and one currency, and a product costs the same in every region.
@@ -79,6 +80,8 @@ None.
 - A code, or the number of an invoice, a rebate or an agreement, can't have any kind of space at
   either end, or a control character. Nor can it be `.` or `..`, or have one as a part beside `/`,
   `\` or `;`.
+- A code with an invisible character that isn't stored gets `odd_code`, and not `unknown`, where a file,
+  an account or a report refers to it. One that's stored can't be loaded again as a row's own code.
 - A report with a figure of over 90 trillion gets 422 `too_large`.
 - A region, a category or a product that's in use can't be deleted.
 - A manager has one region. To change it, or a role, delete the account and add another. A new

@@ -106,6 +106,12 @@ match exactly, including case. Naming one that the file lacks is harmless, and n
 route's own gets 400 `own_column`. A column with no name is skipped. JSON refuses an unknown field,
 whatever `ignore` says.
 
+A code or a number gets 400 `odd_code` if it has an invisible character, such as a zero-width space or
+any other that Unicode calls default ignorable. Names may have them, and a CSV file may begin with a
+byte-order mark. Those that an earlier version stored can still be listed, reported, referred to and
+deleted. Visible characters that look alike are still different, such as a Latin and a Cyrillic `A`, or
+two kinds of space inside a code.
+
 An invoice number, with all of its lines, belongs to one region and one calendar year. So does a
 rebate number, and an agreement's, whose year is the one that its period starts in. The three are
 numbered separately. If your numbers start again each year or in each region, put the year or the
@@ -258,7 +264,7 @@ checks that only the function which weighs the regions uses that access.
 - Roles, and that no reply or refusal tells a manager about another region's figures, except as those
   move their own part of a company-wide agreement.
 - That every route refuses a deleted account or a replaced token, even as its body arrives.
-- That any code which loads can be deleted.
+- That any code which loads can be deleted, and has no invisible character.
 - Reading periods and files, writing JSON, and that ordinary figures are never refused as too large.
 
 test/model.py compares every report, and every agreement's shares, with a plain model in exact fractions.

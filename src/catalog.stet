@@ -168,6 +168,7 @@ pub fn require_known(edit tx: Tx, kind: Kind, codes: [Text]) {
   })
 
   if wanted.first_where(code => not known.has(code)) is some(unknown) {
+    upload.refuse_invisible(unknown)  // It may look just like one that's known.
     fail refusal.naming(error.bad_request(code: "unknown"), kind.if_unknown, unknown)
   }
 }

@@ -84,11 +84,12 @@ fn refuse_unknown_columns(text: Str, known: Set<Text>) {
 
 const path_separators = ascii_set("/\\;")
 
-// Refuses a code that hides a space, or that the server wouldn't take in a DELETE's path. This
+// Refuses a code that hides a character, or that the server wouldn't take in a DELETE's path. This
 // isn't part of `Code`, since rows that are already stored have to stay readable.
 pub fn refuse_odd_codes<T>(rows: [T], code_of: fn(T) -> Text) {
   for row in rows {
     code = code_of(row)
+    refuse_invisible(code)
     if code != unicode.trim(code)
         or code.chars.any(char => char.is_unsafe_to_print())
         or code.split_in(path_separators).any(piece => piece is "." | "..") {
@@ -98,6 +99,16 @@ pub fn refuse_odd_codes<T>(rows: [T], code_of: fn(T) -> Text) {
         code,
       )
     }
+  }
+}
+
+pub fn refuse_invisible(code: Str) {
+  if code.chars.any(char => unicode.is_default_ignorable(char)) {
+    fail refusal.naming(
+      error.bad_request(code: "odd_code"),
+      `the code "{name}" has an invisible character, such as a zero-width space`,
+      code,
+    )
   }
 }
 
