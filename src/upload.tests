@@ -186,3 +186,36 @@ test "a stored code with an invisible character is listed, reported, referred to
     expect admin().get("/bridge?{query}").int_at("total.current_cents.sales") == 10_00
   })
 }
+
+// ## Columns with no name
+
+fn expect_unnamed(reply: Reply, line: Int) {
+  expect verdict(reply) == "400 unnamed_column"
+  expect reply.text_at("error").ends_with("on line {line}")
+}
+
+test "an amount doesn't lose what follows its comma to a column with no name" {
+  with_tea(() => {
+    first = "S,1,2026-02-10,north,tea,1,10,"
+    for path in ["/invoice-lines", "/invoice-lines?ignore=", "/invoice-lines?ignore=,+"] {
+      expect_unnamed(
+        load(path, "{line_header},", [first, "T,1,2026-02-10,north,tea,100,1,250.00"]),
+        3,
+      )
+    }
+
+    expect admin().get("/invoice-lines").int_at("items.size") == 0
+    mended = "T,1,2026-02-10,north,tea,100,1250.00,"
+    expect load("/invoice-lines", "{line_header},", [first, mended]).status() == 200
+    expect sales_in("2026-02") == 1260_00
+    expect load("/invoice-lines", ",{line_header}", ["0,U,1,2026-02-10,north,tea,1,10"]).status()
+      == 200
+    expect sales_in("2026-02") == 1270_00
+  })
+}
+
+test "the line that's named is the file's, counting blank ones and those inside quotes" {
+  with_server(() => {
+    expect_unnamed(load("/regions", "\ncode,name,", ["n,\"Far\nNorth\",", "", "s,South,x"]), 6)
+  })
+}
