@@ -45,7 +45,8 @@ test "a file of products doesn't load as regions, even if it has no rows" {
 test "a header is checked as it's read, with its padding, quotes and unnamed columns" {
   with_server(() => {
     for header in ["\u{feff}code,name,,", "\n code,\tname , ,", `"code","name","",`] {
-      expect load("/regions", header, ["n,North,a,b"]).status() == 200
+      expect load("/regions", header, ["n,North, \t,"]).status() == 200
+      expect_unnamed(load("/regions", header, ["n,North,a,b"]), header.lines().size + 1)
     }
 
     expect_unknown(load("/regions", "\u{feff}\ncode,,name, \tnote ", []), "note")
@@ -93,7 +94,7 @@ table Heading    | spelling: Str {
 type Spares = List<(Heading, u8)> where it.size <= 3
 type Headings = List<Heading> where it.size <= 5
 
-test "every load skips just the columns that it's told to, and those with no name" (
+test "every load skips just the columns that it's told to, and an unnamed first one" (
   spares: Spares,
   ignored: Headings,
 ) {
@@ -118,6 +119,8 @@ test "every load skips just the columns that it's told to, and those with no nam
         expect verdict(reply) == "400 own_column"
       } else if unknown is [leftmost, ..] {
         expect_unknown(reply, leftmost)
+      } else if header[1..].has("") {
+        expect_unnamed(reply, 2)
       } else {
         expect reply.body == `{"loaded":1}`
       }
@@ -217,5 +220,36 @@ test "an amount doesn't lose what follows its comma to a column with no name" {
 test "the line that's named is the file's, counting blank ones and those inside quotes" {
   with_server(() => {
     expect_unnamed(load("/regions", "\ncode,name,", ["n,\"Far\nNorth\",", "", "s,South,x"]), 6)
+  })
+}
+
+table Cell | spelling: Str | is_blank: Bool {
+  zero     | "0"           | false
+  no_break | "\u{a0}"      | false
+  line_end | "\"\n\""      | false
+  empty    | ""            | true
+  padding  | " \t"         | true
+  quoted   | `" "`         | true
+}
+
+// With row numbers, the first column has no name either.
+test "in every load, only the first column may have no name and a cell that isn't blank" {
+  has_row_numbers = each(false, true)
+  with_server(() => {
+    load_catalog()
+    for route in Route.all {
+      var names: List<Text> = route.header.split(',').map(name => "{name}")
+      var cells: List<Text> = route.row.split(',').map(cell => "{cell}")
+      if has_row_numbers { (names, cells) = ([""] + names, ["1"] + cells) }
+      for at in 0..=names.size {
+        header = (names[..at] + [""] + names[at..]).join(",")
+        for cell in Cell.all {
+          row = (cells[..at] + ["{cell.spelling}"] + cells[at..]).join(",")
+          reply = load(route.path, header, [row])
+          is_lost = if at == 0 { has_row_numbers } else { not cell.is_blank }
+          if is_lost { expect_unnamed(reply, 2) } else { expect reply.body == `{"loaded":1}` }
+        }
+      }
+    }
   })
 }
