@@ -16,7 +16,8 @@ None.
 7. A sale whose cost is unknown is never reported as pure profit.
 8. No load changes or adds to an invoice, a rebate or an agreement of another region or calendar year.
    For this, the whole company is a region of its own.
-9. No named column is skipped unless I asked for that.
+9. Nothing that I put in a file is skipped, except blanks, an unnamed first column, and the columns
+   that I name.
 10. An agreement's shares, over all regions, add up to its amount, to the cent. However I cut its
     period into reports, no cent is lost or counted twice.
 11. A share falls only on a covered product and day with sales above zero, and each split is within
@@ -76,6 +77,8 @@ None.
   An amount, a quantity or a unit cost may be up to a trillion, and only a cost can't be negative.
 - Spaces and tabs around a name in a CSV header aren't part of it. A name in `ignore` is taken as
   it's written, and `ignore` may be given more than once. `own_column` applies to JSON too.
+- `unknown_column` comes before `unnamed_column`, which names the first such line, and comes before any
+  fault in a row's values.
 - A column whose name is repeated or has a comma can't be ignored. It must be renamed or removed.
 - A code, or the number of an invoice, a rebate or an agreement, can't have any kind of space at
   either end, or a control character. Nor can it be `.` or `..`, or have one as a part beside `/`,

@@ -103,8 +103,11 @@ not at all, and a row replaces the stored one that has its key, shown here in bo
 A CSV column that the route doesn't know gets 400 `unknown_column`, which names the leftmost. To skip
 an export's spare columns, name them, as in `POST /invoice-lines?ignore=customer,salesperson`. Names
 match exactly, including case. Naming one that the file lacks is harmless, and naming one of the
-route's own gets 400 `own_column`. A column with no name is skipped. JSON refuses an unknown field,
-whatever `ignore` says.
+route's own gets 400 `own_column`. JSON refuses an unknown field, whatever `ignore` says.
+
+A cell in a column with no name may hold only spaces and tabs. Anything else gets 400 `unnamed_column`,
+with its line, whatever `ignore` says. It's often the rest of an unquoted `1,250.00`. An unnamed first
+column, where exports put row numbers, is skipped.
 
 A code or a number gets 400 `odd_code` if it has an invisible character, such as a zero-width space or
 any other that Unicode calls default ignorable. Names may have them, and a CSV file may begin with a
@@ -260,7 +263,7 @@ checks that only the function which weighs the regions uses that access.
   compared with a plain model, and tried with files sent at once, beside a delete, and on an earlier
   version's data. Agreements are tried with examples, and with files sent at once.
 - That shares follow loads, corrections and deletes, and that `/shares` pages and filters them.
-- That no named column is skipped unless `ignore` names it.
+- That nothing in a file is skipped, except blanks, an unnamed first column and what `ignore` names.
 - Roles, and that no reply or refusal tells a manager about another region's figures, except as those
   move their own part of a company-wide agreement.
 - That every route refuses a deleted account or a replaced token, even as its body arrives.

@@ -54,7 +54,7 @@ pub fn rows<T: Csv + Json + Owned>(
   }
 
   text = body.bytes.utf8() else fail error.bad_request("the file isn't UTF-8")
-  refuse_unknown_columns(text, Set.of(own + ignored))
+  refuse_unread_columns(text, Set.of(own + ignored))
   csv.decode<T>(text, ',', csv.RecordOptions { trim_cells: true }) catch e {
     match e {
       csv.ParseError(malformed) => fail malformed.error()
@@ -63,20 +63,41 @@ pub fn rows<T: Csv + Json + Owned>(
   }
 }
 
-// What `trim_cells` takes off the ends of a column's name.
+// What `trim_cells` takes off the ends of a cell or a column's name.
 const padding = ascii_set(" \t")
 
-// `csv.decode` would skip them without a word. It still skips a column that has no name.
-fn refuse_unknown_columns(text: Str, known: Set<Text>) {
-  var header = csv.reader(text, ',')
-  _ = header.next() catch malformed { fail malformed.error() }
-  for cell in header.row {
+// `csv.decode` would skip them without a word. The first column may have no name, since exports
+// put row numbers there.
+fn refuse_unread_columns(text: Str, known: Set<Text>) {
+  var file = csv.reader(text, ',')
+  _ = file.next() catch malformed { fail malformed.error() }
+  var unnamed = Set<Int>()
+  for at, cell in file.row {
     name = cell.trim_chars(padding)
-    if not name.is_empty() and not known.has(name) {
+    if name.is_empty() {
+      if at > 0 { unnamed.add(at) }
+    } else if not known.has(name) {
       fail refusal.naming(
         error.bad_request(code: "unknown_column"),
         `the column "{name}" is unknown, and isn't named in ?ignore=`,
         name,
+      )
+    }
+  }
+
+  if not unnamed.is_empty() { refuse_cells_in(unnamed, edit file) }
+}
+
+// `file` has just read its header. `csv.decode` refuses a row that can't be read here, so that
+// includes one that's far too long to hold.
+fn refuse_cells_in(unnamed: Set<Int>, edit file: csv.Reader) {
+  file.max_cells = 2 * file.row.size
+  while (file.next() catch _ { false }) {
+    if any at, cell in file.row { unnamed.has(at) and cell.trim_chars(padding) != "" } {
+      fail refusal.naming(
+        error.bad_request(code: "unnamed_column"),
+        `a column with no name has something in it, on line {name}`,
+        "{file.line}",
       )
     }
   }

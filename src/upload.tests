@@ -217,6 +217,15 @@ test "an amount doesn't lose what follows its comma to a column with no name" {
   })
 }
 
+test "a row of the wrong length is refused under an unnamed column too" {
+  with_server(() => {
+    expect_unnamed(load("/regions", "code,name,", ["n,Far, North,"]), 2)
+    for row in ["n,North", "n,North,,x", "n,North,{",".repeat(99)}x", `n,"North,x`] {
+      expect verdict(load("/regions", "code,name,", [row])) == "400"
+    }
+  })
+}
+
 test "the line that's named is the file's, counting blank ones and those inside quotes" {
   with_server(() => {
     expect_unnamed(load("/regions", "\ncode,name,", ["n,\"Far\nNorth\",", "", "s,South,x"]), 6)
