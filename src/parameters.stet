@@ -1,0 +1,1 @@
+// The query parameters that each route takes. The library would skip any other without a word.
