@@ -42,3 +42,101 @@ test "a misspelt filter or an option that doesn't exist is refused, and changes 
     expect causes.int_at("total.current_cents.sales") == 1000_00
   })
 }
+
+// README.md's routes, each with the parameters that it gives them.
+const routes: List<(Text, Text)> = [
+  ("GET /bridge", "base current region category"),
+  ("GET /bridge/regions", "base current region category"),
+  ("GET /causes", "base current region category limit"),
+  ("GET /shares", "agreement region product period after limit"),
+  ("GET /regions", "after limit"),
+  ("GET /categories", "after limit"),
+  ("GET /products", "after limit"),
+  ("GET /unit-costs", "product after limit"),
+  ("GET /invoice-lines", "region product period after limit"),
+  ("GET /rebates", "region product period after limit"),
+  ("GET /agreements", "region period after limit"),
+  ("GET /accounts", "after limit"),
+  ("POST /regions", "ignore"),
+  ("POST /categories", "ignore"),
+  ("POST /products", "ignore"),
+  ("POST /unit-costs", "ignore"),
+  ("POST /invoice-lines", "ignore"),
+  ("POST /rebates", "ignore"),
+  ("POST /agreements", "ignore"),
+  ("POST /accounts", ""),
+  ("POST /accounts/2/token", ""),
+  ("DELETE /regions/south", ""),
+  ("DELETE /categories/food", ""),
+  ("DELETE /products/jam", ""),
+  ("DELETE /unit-costs/tea/2026-01-01", ""),
+  ("DELETE /invoices/N1", ""),
+  ("DELETE /rebates/R1", ""),
+  ("DELETE /agreements/A1", ""),
+  ("DELETE /accounts/2", ""),
+]
+
+fn everything_listed() -> List<Text> {
+  routes.filter_map(((route, _)) => route.strip_prefix("GET ").map(path => admin().get(path).body))
+}
+
+// A route shows that it reads a parameter by refusing to have it twice. src/upload.tests has what
+// `ignore` does.
+test "every route either reads a parameter or refuses it" {
+  names: List<Text> =
+    Set.of(routes.flat_map(((_, own)) => own.words().map(name => "{name}"))).keys()
+  with_server(() => {
+    scenes.load_two_months()
+    _ = scenes.load_agreements(["A1,north,,tea,2026,1"])
+    mo = scenes.add_manager("mo", "north")
+    before = everything_listed()
+    for (route, own) in routes {
+      (method, some(path)) = route.cut(' ') else panic("a route has a path")
+      for name in names + ["Limit", "Ignore", "limit ", "code", "id", ""] {
+        sent = name.percent_encode()
+        needed = own.words()
+          .filter(other => other != name and other is "base" | "current" | "agreement")
+          .map(other => "{other}=2026&")
+        reply = admin().call(method, "{path}?{needed.join("")}{sent}=1&{sent}=2", "[]")
+        if not own.words().has(name) {
+          expect_unknown(reply, name)
+        } else if name == "ignore" {
+          expect reply.body == `{"loaded":0}`
+        } else {
+          expect reply.status() == 400 and reply.body.contains("sent more than once")
+        }
+      }
+
+      expect anonymous().call(method, "{path}?x=1", "[]").status() == 401
+      expect_unknown(mo.call(method, "{path}?x=1", "[]"), "x")
+    }
+
+    expect everything_listed() == before
+  })
+}
+
+test "a name is read as the route would read it, and needs no value to be refused" {
+  with_server(() => {
+    for query in ["", "&&", "l%69mit=1&", "after="] {
+      expect admin().get("/regions?{query}").status() == 200
+    }
+
+    for (query, name) in [
+      ("dry_run", "dry_run"),
+      ("x=", "x"),
+      ("limit=0&z=1&a=1", "z"),
+      ("?limit=1", "?limit"),
+      ("sold+by=Al", "sold by"),
+      ("%ff=1", "\u{fffd}"),
+    ] {
+      expect_unknown(admin().get("/regions?{query}"), name)
+    }
+
+    expect_unknown(admin().get("/bridge?Base=2025&current=2026"), "Base")
+    expect admin().call("HEAD", "/regions?limit=1", "").status() == 200
+    expect admin().call("HEAD", "/regions?x=1", "").status() == 400
+    expect admin().get("/nowhere?x=1").status() == 404
+    expect admin().put("/regions?x=1", "[]").status() == 405
+    expect anonymous().get("/healthz?x=1").status() == 200
+  })
+}
