@@ -16,8 +16,8 @@ None.
 7. A sale whose cost is unknown is never reported as pure profit.
 8. No load changes or adds to an invoice, a rebate or an agreement of another region or calendar year.
    For this, the whole company is a region of its own.
-9. Nothing that I put in a file is skipped, except blanks, an unnamed first column, and the columns
-   that I name.
+9. Nothing that I put in a query or a file is skipped, except blanks, an unnamed first column, and the
+   columns that I name.
 10. An agreement's shares, over all regions, add up to its amount, to the cent. However I cut its
     period into reports, no cent is lost or counted twice.
 11. A share falls only on a covered product and day with sales above zero, and each split is within
@@ -85,6 +85,8 @@ None.
   `\` or `;`.
 - A code with an invisible character that isn't stored gets `odd_code`, and not `unknown`, where a file,
   an account or a report refers to it. One that's stored can't be loaded again as a row's own code.
+- An unknown query parameter is refused even with no value. That comes before a 403 for the caller's
+  role or region, and before any other fault in the query or the body.
 - A report with a figure of over 90 trillion gets 422 `too_large`.
 - A region, a category or a product that's in use can't be deleted.
 - A manager has one region. To change it, or a role, delete the account and add another. A new

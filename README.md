@@ -59,6 +59,9 @@ As the admin again, give 686.00 back on the quarter's hot drinks, and see where 
 
 With tea's part, January's rebates rise by 300.00 and February's by 386.00, in every report.
 
+On every route below, a query parameter that the route doesn't take gets 400 `unknown_parameter`, which
+names the leftmost, and nothing changes. Names match exactly, including case. A bad token gets 401 first.
+
 ## Reports
 Each takes `base` and `current`, which are periods such as `2026`, `2026-Q1`, `2026-03` or
 `2026-03-01..2026-03-15` (both days included), and may take `region` and `category`. A manager always
@@ -263,6 +266,7 @@ checks that only the function which weighs the regions uses that access.
   compared with a plain model, and tried with files sent at once, beside a delete, and on an earlier
   version's data. Agreements are tried with examples, and with files sent at once.
 - That shares follow loads, corrections and deletes, and that `/shares` pages and filters them.
+- That every route either reads a query parameter or refuses it.
 - That nothing in a file is skipped, except blanks, an unnamed first column and what `ignore` names.
 - Roles, and that no reply or refusal tells a manager about another region's figures, except as those
   move their own part of a company-wide agreement.

@@ -13,6 +13,7 @@ import ./accounts
 import ./catalog
 import ./database
 import ./ledger
+import ./parameters
 import ./refusal
 import ./reports
 import ./shares
@@ -85,6 +86,7 @@ fn main() {
         request => access.sign_in(request, admin_token),
         refusal.respond,
         add_routes,
+        order: parameters.KnownOnly {},
       )
     }
   })

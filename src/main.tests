@@ -46,8 +46,10 @@ test "nothing that happens in another region changes what a manager sees" {
   with_server(() => {
     load_two_months()
     mo = add_manager("mo", "north")
-    paths = ["/bridge", "/bridge/regions", "/causes", "/invoice-lines", "/rebates", "/agreements"]
-    seen = paths.map(path => mo.get("{path}?{months}").body)
+    paths = ["/bridge", "/bridge/regions", "/causes"].map(path => "{path}?{months}")
+      + ["/invoice-lines", "/rebates", "/agreements"].map(path => "{path}?limit=1000")
+    seen = paths.map(path => mo.get(path).body)
+    expect paths.all(path => mo.get(path).status() == 200)
 
     // The first of these has no cost.
     expect load_lines(["S3,1,2025-01-01,south,tea,1,5", "S4,1,2026-02-02,south,cola,900,4000"])
@@ -57,10 +59,8 @@ test "nothing that happens in another region changes what a manager sees" {
 
     // The second of these has nothing to share over.
     expect load_agreements(["A1,south,drink,,2026,9", "A2,south,,coffee,2026,9"]).status() == 200
-    expect paths.map(path => mo.get("{path}?{months}").body) == seen
-    for path in paths {
-      expect mo.get("{path}?{months}&region=south").status() == 403
-    }
+    expect paths.map(path => mo.get(path).body) == seen
+    for path in paths { expect mo.get("{path}&region=south").status() == 403 }
   })
 }
 
@@ -313,7 +313,7 @@ fn set_up_region(name: Str) -> Customer {
   }
 
   for path in ["/invoice-lines", "/rebates", "/agreements"] {
-    _ = manager.get("{path}?period=2026&product=tea")
+    _ = manager.get("{path}?period=2026{if path == "/agreements" { "" } else { "&product=tea" }}")
     _ = manager.get("{path}?after={manager.get("{path}?limit=1").text_at("next")}")
   }
 
