@@ -5,6 +5,7 @@ import sql { Row }
 import time { Date }
 import server/db { Page, Tx }
 import server/http
+import server/row
 import server/verbs { Verbs }
 import ./access { Login, Reader }
 import ./catalog
@@ -186,50 +187,80 @@ pub fn refuse_unshared(numbers: [Text]) {
   )
 }
 
-data DailySales is Row { code: Text, category: Text, dates: List<Date>, sales: List<i128> }
+data DailySales is Row { code: Text, category: Text, date: Date, sales: i128 }
 
-// Returns at least the sales that these agreements cover, among one region's lines. The products
+// Returns at least the sales that these agreements cover, among one region's lines. They're read
+// about `batch` rows at a time, since a row takes many times the memory of its Day. The products
 // are sorted here, since ties go by a code's bytes, and the database may have another order.
 fn sales_under(
   edit tx: Tx,
   lines: sql.Rows<access.InvoiceLines>,
   agreements: [Agreement],
   tree: Tree,
+  batch: Int = 200_000,
 ) -> Map<Text, Sold> {
-  first = agreements.map(each => each.period.first).min()
-  last = agreements.map(each => each.period.last).max()
-  products = Set.of(agreements.filter_map(each => each.product))
+  var from = agreements.map(each => each.period.first).min() else return Map()
+  last = agreements.map(each => each.period.last).max() else return Map()
+  products = products_under(agreements, tree)
+
+  // After five runs Postgres would settle on one plan for all values. That takes a period to have
+  // few lines, and goes through `any`'s whole list for each product.
+  _ = tx.one<Text>("select set_config('plan_cache_mode', 'force_custom_plan', true)")
+
+  var sold = Map<Text, Sold>()
+  loop {
+    until = end_of_batch(edit tx, lines, products, Period { first: from, last }, batch)
+    rows = tx.all<DailySales>("""
+      select code, category, date, trunc(sum(amount) * 100) as sales
+      from {lines} join {products} on code = invoice_line.product
+      where date between {from} and {until}
+      group by code, category, date order by code, date
+      """)
+
+    for own in rows.chunks_by(each => each.code[..]) {
+      edit found =
+        sold.get_or_insert_by(own[0].code, () => Sold { category: own[0].category, days: [] })
+
+      // allow(slow-guard): a product's days are checked for order once in each batch.
+      found.days.append(own.map(each => Day { date: each.date, sales: each.sales }))
+      found.days.shrink_to_fit()  // allow(slow-guard): as above.
+    }
+
+    if until == last { break }
+    from = until.plus_days(1) else panic("there's a later day, which is the last")
+  }
+
+  var by_code = sold.into_list()
+  by_code.sort_by(((code, _)) => code[..])
+  Map.of_pairs(by_code)
+}
+
+fn products_under(agreements: [Agreement], tree: Tree) -> sql.Rows<access.Products> {
+  codes = Set.of(agreements.filter_map(each => each.product))
   var categories = Set<Text>()
   for top in Set.of(agreements.filter_map(each => each.category)) {
     categories.extend(tree.branch(top))
   }
 
-  var rows = tx.all<DailySales>("""
-    with daily as (
-      select code, category, date, trunc(sum(amount) * 100) as sales
-      from {lines} join {access.products()} on code = invoice_line.product
-      where date between {first} and {last}
-        and (code in (select unnest({products}::text[]))
-          or category in (select unnest({categories}::text[])))
-      group by code, category, date
-    )
-    select code, category, array_agg(date order by date) as dates,
-      array_agg(sales order by date) as sales
-    from daily group by code, category
-    """)
+  access.products().where("code = any({codes}) or category = any({categories})")
+}
 
-  rows.sort_by(row => row.code[..])
-  Map.of(
-    rows,
-    row => (
-      row.code,
-      Sold {
-        category: row.category,
-        days: List.filled_by(row.dates.size, at => Day {
-          date: row.dates[at],
-          sales: row.sales[at],
-        }),
-      },
-    ),
-  )
+// Returns a day of `left`, before which these products have at most `batch` product-days. There
+// can't be more than one for each line, or than one for each product and day.
+fn end_of_batch(
+  edit tx: Tx,
+  lines: sql.Rows<access.InvoiceLines>,
+  products: sql.Rows<access.Products>,
+  left: Period,
+  batch: Int,
+) -> Date {
+  by_lines = tx.one<Date>("""
+    select date from {lines} where date between {left.first} and {left.last}
+    order by date offset {batch} limit 1
+    """)
+    else return left.last
+
+  count = row.required(tx.one<Int>("select count(*) from {products}"))
+  if count * (left.last.day_number() - left.first.day_number()) <= batch { return left.last }
+  max(by_lines, left.first.plus_days(batch / count) else panic("it's before the last day"))
 }

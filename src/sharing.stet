@@ -12,15 +12,19 @@ part proofs/sharing
 // `sales` is in cents, net of returns and credit notes.
 pub data Day { date: Date, sales: i128 }
 
-// One product's sales in one region, in order of date.
-pub data Sold { category: Text, days: List<Day> }
+// One product's sales in one region.
+pub data Sold { category: Text, days: List<Day> } where days.is_sorted_by(day => day.date)
 
-// A covered product whose sales are above zero, and its days in the agreement's period.
-pub type Earner {
-  pub readonly product: Text,
-  pub readonly sales: i128,
-  pub readonly days: List<Day>,
+fn Sold.days_in(self, period: Period) -> [Day] {
+  claim result == @days.filter(day => period.first <= day.date <= period.last)
+
+  start = @days.partition_point(day => day.date < period.first)
+  @days[start..][..@days[start..].partition_point(day => day.date <= period.last)]
 }
+
+// A covered product whose sales are above zero, and its days in the agreement's period. Those are
+// borrowed, since there may be millions in all.
+pub type Earner { pub readonly product: Text, pub readonly sales: i128, pub readonly days: [Day] }
   claim @sales > 0 and @sales == @days.sum(day => day.sales)
 
 // `sold` is for the agreement's region, in order of product code.
@@ -33,7 +37,7 @@ pub fn earners_of(agreement: Agreement, sold: Map<Text, Sold>, tree: Tree) -> Li
 
   var earners = List<Earner>()
   for product in covered(agreement, sold, tree) {
-    days = sold[product].days.filter(day => agreement.period.has(day.date))
+    days = sold[product].days_in(agreement.period)
     sales = days.sum(day => day.sales)
     if sales > 0 { earners.push(Earner { product, sales, days }) }
   }
