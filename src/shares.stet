@@ -12,7 +12,7 @@ import ./catalog
 import ./ledger { Agreement, Filter, Terms }
 import ./period { Period }
 import ./refusal
-import ./sharing { Day, Sold, Tally, Weight }
+import ./sharing { Day, Earner, Sold, Tally, Weight }
 import ./tree { Tree }
 import ./upload { Code, Paging }
 
@@ -43,41 +43,46 @@ fn list_shares(
   weights.add(edit tx, [agreement], tree)
   if weights.is_unshared_for(reader, agreement) { refuse_unshared([agreement.agreement]) }
 
-  // One region's shares are held at a time, and only until the page is full.
-  var shares = List<Listed>()
+  // A region may have millions of shares. So they're worked out a product at a time, those before
+  // the page are dropped as they pile up, and the work stops once the page is full.
+  var shares = List<Listed>(), last_ping = Clock.monotonic()
   for region in catalog.regions_of(edit tx, reader).map(region => region.code).sorted() {
     own = weights.in_region(agreement, region) else continue
-    page = page_of(edit tx, shares + shares_in(edit tx, reader, region, own, tree), filter, paging)
-    if page.next is not none { return page }
-    shares = page.items
+    sold = sales_under(edit tx, access.invoice_lines(reader.narrowed_to(region)), [own], tree)
+    earners = sharing.earners_of(own, sold, tree)
+    if earners.is_empty() { refuse_unshared([own.agreement]) }
+    for at, part in sharing.parts(own.amount.units, earners) {
+      shares.append(shares_to_list(region, earners[at], part, filter))
+      keep_alive(edit tx, edit last_ping)
+      if shares.size < most_shares_held and at < earners.size - 1 { continue }
+      page = page_of(edit tx, shares, paging)
+      if page.next is not none { return page }
+      shares = page.items
+    }
   }
 
-  page_of(edit tx, shares, filter, paging)
+  page_of(edit tx, shares, paging)
 }
 
-fn shares_in(edit tx: Tx, reader: Reader, region: Str, own: Agreement, tree: Tree) -> List<Listed> {
-  sold = sales_under(edit tx, access.invoice_lines(reader.narrowed_to(region)), [own], tree)
-  earners = sharing.earners_of(own, sold, tree)
-  if earners.is_empty() { refuse_unshared([own.agreement]) }
-  sharing.shares(own.amount.units, earners)
+const most_shares_held = 50_000
+
+fn shares_to_list(region: Str, earner: Earner, part: Int, filter: Filter) -> List<Listed> {
+  if filter.product is some(product) and product != earner.product { return [] }
+  earner.shares_of(part)
+    .filter(share => share.cents != 0 and (filter.period?.has(share.date) else true))
     .map(share => Listed { region, product: share.product, date: share.date, cents: share.cents })
 }
 
 // The database does the paging, so that `after` and `next` work just as they do in the other lists.
-fn page_of(edit tx: Tx, shares: [Listed], filter: Filter, paging: Paging) -> Page<Listed> {
-  var rows: sql.Rows<Listed> = """
+fn page_of(edit tx: Tx, shares: [Listed], paging: Paging) -> Page<Listed> {
+  rows: sql.Rows<Listed> = """
     select region collate "C" as region, product collate "C" as product, date, cents
     from unnest(
       {shares.map(share => share.region)}::text[],
       {shares.map(share => share.product)}::text[],
       {shares.map(share => share.date)}::date[],
       {shares.map(share => share.cents)}::bigint[]) as share (region, product, date, cents)
-    where cents <> 0
     """
-  if filter.product is some(product) { rows = rows.where("product = {product}") }
-  if filter.period is some(period) {
-    rows = rows.where("date between {period.first} and {period.last}")
-  }
 
   tx.page<Listed>(rows, "region, product, date", paging.page())
 }

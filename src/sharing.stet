@@ -108,7 +108,8 @@ fn region_parts(amount: Int, weights: [Weight]) -> List<Int> {
 
 pub data Share { product: Text, date: Date, cents: Int }
 
-// Some of these may be zero.
+// Some of these may be zero. They can be too many to hold, so `/shares` takes these same steps an
+// earner at a time, and `Tally.add` is proved to agree with them.
 pub fn shares(amount: Int, earners: [Earner]) -> List<Share> {
   claim result.sum(share => share.cents) == amount
   claim every share in result { earners.any(earner => is_earned(share, earner)) }
@@ -120,7 +121,7 @@ pub fn shares(amount: Int, earners: [Earner]) -> List<Share> {
   all
 }
 
-fn parts(amount: Int, earners: [Earner]) -> List<Int> {
+pub fn parts(amount: Int, earners: [Earner]) -> List<Int> {
   claim result.size == earners.size and result.sum() == amount
   claim every at, part in result {
     split.is_fair(part, amount, earners[at].sales, earners.sum(earner => earner.sales))
@@ -129,7 +130,7 @@ fn parts(amount: Int, earners: [Earner]) -> List<Int> {
   split.by_weights(amount, earners.map(earner => earner.sales))
 }
 
-fn Earner.shares_of(self, part: Int) -> List<Share> {
+pub fn Earner.shares_of(self, part: Int) -> List<Share> {
   spec good = @days.filter(day => day.sales > 0)
   claim result.sum(share => share.cents) == part
   claim every share in result { is_earned(share, self) }

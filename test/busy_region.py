@@ -2,6 +2,7 @@
 """Draws agreements and questions for a region with a million product-days, and checks each cent."""
 import random
 from collections import Counter
+from concurrent.futures import ThreadPoolExecutor
 from datetime import date, timedelta
 
 import service
@@ -61,15 +62,19 @@ def check(number, region, first, last):
     assert service.call(f"/agreements/{number}", method="DELETE")[0] == 204
 
 
+def load_days(start):
+    service.load("invoice-lines", [
+        (day, line, day, "north", code, 1, sales[code][day])
+        for day in DAYS[start:start + 20] for line, code in enumerate(PRODUCTS)
+    ])
+
+
 with service.running():
     service.load("regions", [("north", "North")])
     service.load("categories", [("all", "Everything", "")])
     service.load("products", [(code, code, "all") for code in PRODUCTS])
     service.load("unit-costs", [(code, "2025-01-01", 4) for code in PRODUCTS])
-    for start in range(0, len(DAYS), 40):
-        service.load("invoice-lines", [
-            (at, line, day, "north", code, 1, sales[code][day])
-            for at, day in enumerate(DAYS[start:start + 40], start) for line, code in enumerate(PRODUCTS)
-        ])
+    with ThreadPoolExecutor(2) as pool:
+        list(pool.map(load_days, range(0, len(DAYS), 20)))
 
     check("A", rng.choice(["north", ""]), rng.choice(DAYS[:3]), rng.choice(DAYS[-3:]))
