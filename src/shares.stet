@@ -12,7 +12,7 @@ import ./catalog
 import ./ledger { Agreement, Filter, Terms }
 import ./period { Period }
 import ./refusal
-import ./sharing { Day, Earner, Sold, Tally, Weight }
+import ./sharing { Day, Earner, Sales, Sold, Tally, Weight }
 import ./tree { Tree }
 import ./upload { Code, Paging }
 
@@ -203,9 +203,9 @@ fn sales_under(
   agreements: [Agreement],
   tree: Tree,
   batch: Int = 200_000,
-) -> Map<Text, Sold> {
-  var from = agreements.map(each => each.period.first).min() else return Map()
-  last = agreements.map(each => each.period.last).max() else return Map()
+) -> Sales {
+  var from = agreements.map(each => each.period.first).min() else return Sales(Map())
+  last = agreements.map(each => each.period.last).max() else return Sales(Map())
   products = products_under(agreements, tree)
 
   // After five runs Postgres would settle on one plan for all values. That takes a period to have
@@ -237,7 +237,7 @@ fn sales_under(
 
   var by_code = sold.into_list()
   by_code.sort_by(((code, _)) => code[..])
-  Map.of_pairs(by_code)
+  Sales(Map.of_pairs(by_code))
 }
 
 fn products_under(agreements: [Agreement], tree: Tree) -> sql.Rows<access.Products> {

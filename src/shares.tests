@@ -540,12 +540,12 @@ test "a region's sales come out the same, whatever the size of a batch" {
     with db.Pool = db.new_pool(), db.Db = test_db.of_scene() {
       db.snapshot(tx => {
         (lines, tree) = (access.invoice_lines_to_weigh("north"), catalog.saved_tree(edit tx))
-        all = agreements.map(each => sales_under(edit tx, lines, [each], tree))
+        all = agreements.map(each => sales_under(edit tx, lines, [each], tree).sold)
         expect all.map(sold => sold.keys().join(" ")) == ["coffee juice tea", "tea", "", ""]
         expect all[0]["tea"].days.map(day => Int(day.sales)) == [-1000, 7, 1000, 2000, 3000, 4000]
         for at, agreement in agreements {
           for batch in [0, 1, 2, 3, 4, 5, 7, 11, 17, 18, 19] {
-            sold = sales_under(edit tx, lines, [agreement], tree, batch)
+            sold = sales_under(edit tx, lines, [agreement], tree, batch).sold
             expect sold.entry_list() == all[at].entry_list()
           }
         }

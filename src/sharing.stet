@@ -18,8 +18,29 @@ pub data Sold { category: Text, days: List<Day> } where days.is_sorted_by(day =>
 fn Sold.days_in(self, period: Period) -> [Day] {
   claim result == @days.filter(day => period.first <= day.date <= period.last)
 
+  proof dates_never_fall(@days)
   start = @days.partition_point(day => day.date < period.first)
-  @days[start..][..@days[start..].partition_point(day => day.date <= period.last)]
+  end = @days.partition_point(day => day.date <= period.last)
+  proof days_are_a_run(@days, period, start, end)
+  @days[start..end]
+}
+
+// One region's sales, in order of product code. They're indexed by category, so that an agreement's
+// work goes by what it covers, and not by all that the region sold.
+pub type Sales { pub readonly sold: Map<Text, Sold>, places: Map<Text, List<Int>> }
+  claim is_index_of(@places, @sold.values())
+
+pub fn Sales.new(take sold: Map<Text, Sold>) -> Sales {
+  claim identical(result.sold, old sold)
+
+  var places = Map<Text, List<Int>>()
+  for at in 0..sold.size {
+    invariant is_index_of(places, sold.values()[..at])
+
+    places.get_or_insert(sold.value_at(at).category, []).push(at)
+  }
+
+  Sales { sold, places }
 }
 
 // A covered product whose sales are above zero, and its days in the agreement's period. Those are
@@ -27,8 +48,9 @@ fn Sold.days_in(self, period: Period) -> [Day] {
 pub type Earner { pub readonly product: Text, pub readonly sales: i128, pub readonly days: [Day] }
   claim @sales > 0 and @sales == @days.sum(day => day.sales)
 
-// `sold` is for the agreement's region, in order of product code.
-pub fn earners_of(agreement: Agreement, sold: Map<Text, Sold>, tree: Tree) -> List<Earner> {
+// `region` has the sales in the agreement's region.
+pub fn earners_of(agreement: Agreement, region: Sales, tree: Tree) -> List<Earner> {
+  spec sold = region.sold
   claim every earner in result { earner.days == days_under(agreement, sold, earner.product) }
   claim result.map(earner => earner.product)
     == sold.keys()
@@ -36,8 +58,8 @@ pub fn earners_of(agreement: Agreement, sold: Map<Text, Sold>, tree: Tree) -> Li
       .filter(product => days_under(agreement, sold, product).sum(day => day.sales) > 0)
 
   var earners = List<Earner>()
-  for product in covered(agreement, sold, tree) {
-    days = sold[product].days_in(agreement.period)
+  for product in covered(agreement, region, tree) {
+    days = region.sold[product].days_in(agreement.period)
     sales = days.sum(day => day.sales)
     if sales > 0 { earners.push(Earner { product, sales, days }) }
   }
@@ -45,20 +67,32 @@ pub fn earners_of(agreement: Agreement, sold: Map<Text, Sold>, tree: Tree) -> Li
   earners
 }
 
-fn covered(agreement: Agreement, sold: Map<Text, Sold>, tree: Tree) -> List<Text> {
+fn covered(agreement: Agreement, region: Sales, tree: Tree) -> List<Text> {
+  spec sold = region.sold
   claim result == sold.keys().filter(product => is_covered(product, agreement, sold, tree))
 
   if agreement.category is some(top) {
-    categories = Set.of(tree.branch(top))
-    var codes = List<Text>()
-    for code, found in sold {
-      if categories.has(found.category) { codes.push(code) }
+    categories = tree.branch(top)
+    found = categories.flat_map(category => region.places.get(category) else [])
+    proof found_by_index(region.places, sold.values(), categories)
+    spec unsorted = found
+    places = found.sorted()
+    proof permutation_distinct(places, unsorted, at => at)
+    prove every at in 0..sold.size {
+      places.has(at) == is_covered(sold.keys()[at], agreement, sold, tree)
     }
 
+    proof picked_in_order(
+      sold.keys(),
+      places,
+      product => is_covered(product, agreement, sold, tree),
+    )
+    codes = places.map(at => copy region.sold.key_at(at))
+    prove codes == places.map(at => sold.keys().get(at) else "")
     return codes
   }
 
-  if agreement.product is some(code) and sold.has(code) { [code] } else { [] }
+  if agreement.product is some(code) and region.sold.has(code) { [code] } else { [] }
 }
 
 // A region's sales under a company-wide agreement.
@@ -66,12 +100,14 @@ pub data Weight { region: Code, sales: i128 } where sales > 0
 
 // What the region's earners sold. It doesn't list them, since every region is weighed for each
 // report.
-pub fn earning_sales(agreement: Agreement, sold: Map<Text, Sold>, tree: Tree) -> i128 {
+pub fn earning_sales(agreement: Agreement, region: Sales, tree: Tree) -> i128 {
+  spec sold = region.sold
   claim result == sold.keys()
     .filter(product => is_covered(product, agreement, sold, tree))
     .sum(product => max(days_under(agreement, sold, product).sum(day => day.sales), 0))
 
-  covered(agreement, sold, tree).sum(product => max(sold[product].sales_in(agreement.period), 0))
+  covered(agreement, region, tree)
+    .sum(product => max(region.sold[product].sales_in(agreement.period), 0))
 }
 
 fn Sold.sales_in(self, period: Period) -> i128 {
