@@ -157,5 +157,18 @@ pub Migrations is db.Schema {
     // A null is the whole company. An older build would leave those out of a region's reports.
     db.step("allow_company_agreement", "alter table agreement alter column region drop not null")
       .block_rollback(),
+    // A region's lines are scattered over the table, and a company-wide agreement reads them all,
+    // a region at a time. With this index a report needn't visit the table.
+    db.step(
+      "index_figures_by_region",
+      """
+        create index concurrently if not exists invoice_line_figures on invoice_line (region, date)
+          include (product, quantity, amount)
+        """,
+    ),
+    db.step(
+      "drop_invoice_line_by_region",
+      "drop index concurrently if exists invoice_line_by_region",
+    ).ignorable(),
   ]
 }
