@@ -155,7 +155,9 @@ pub fn tally_in(
   agreements = overlapping(edit tx, access.agreements(reader), period)
   var tally = Tally(), last_ping = Clock.monotonic()
   for agreement in agreements {
-    if weights.is_unshared_for(reader, agreement) { tally.add(agreement, [], period) }
+    if weights.is_unshared_for(reader, agreement) {
+      tally.add(agreement, [], period, () => {})
+    }
   }
 
   for region in catalog.regions_of(edit tx, reader) {
@@ -166,9 +168,10 @@ pub fn tally_in(
     for alike in local.chunks_by(each => each.terms()) {
       earners = sharing.earners_of(alike[0], sold, tree)
       for agreement in alike {
-        tally.add(agreement, earners, period)
-        keep_alive(edit tx, edit last_ping)
+        tally.add(agreement, earners, period, () => keep_alive(edit tx, edit last_ping))
       }
+
+      keep_alive(edit tx, edit last_ping)
     }
   }
 
@@ -202,7 +205,7 @@ fn sales_under(
   lines: sql.Rows<access.InvoiceLines>,
   agreements: [Agreement],
   tree: Tree,
-  batch: Int = 200_000,
+  batch: Int = 100_000,
 ) -> Sales {
   var from = agreements.map(each => each.period.first).min() else return Sales(Map())
   last = agreements.map(each => each.period.last).max() else return Sales(Map())

@@ -206,11 +206,20 @@ pub fn Tally.new() -> Tally { Tally {} }
 
 pub fn Tally.cents_of(self, product: Text) -> i128 { @cents.get(product) else 0 }
 
-pub fn Tally.add(edit self, agreement: Agreement, earners: [Earner], period: Period) {
+// One agreement can take seconds, so `pause` is called after each product.
+pub fn Tally.add<E>(
+  edit self,
+  agreement: Agreement,
+  earners: [Earner],
+  period: Period,
+  pause: fn() fails E,
+) {
   claim @unshared == old @unshared + if earners.is_empty() { [agreement.agreement] } else { [] }
 
   // A report gains just the shares that are listed for its period.
-  claim if not earners.is_empty() and shares(agreement.amount.units, earners) returns listed {
+  claim if succeeds
+      and not earners.is_empty()
+      and shares(agreement.amount.units, earners) returns listed {
     every product: Text {
       @cents_of(product) == (old self).cents_of(product) + total_of(listed, product, period)
     }
@@ -228,6 +237,7 @@ pub fn Tally.add(edit self, agreement: Agreement, earners: [Earner], period: Per
     }
 
     @cents.get_or_insert(earners[at].product, 0) += earners[at].cents_in(part, period)
+    pause()
   }
 }
 
