@@ -15,14 +15,18 @@ rng = random.Random(2027)
 
 
 def load(regions):
-    def line(number):
-        day, units = date(2025, 1, 1) + timedelta(rng.randrange(730)), rng.randint(1, 40)
-        return f"i{number}", 1, day, rng.choice(regions), rng.choice(PRODUCTS), units, units * rng.randint(8, 99)
-
     service.load("regions", [(code, code) for code in regions])
     service.load("categories", [("all", "Everything", "")] + [(f"c{i}", "A range", "all") for i in range(1_000)])
     service.load("products", [(code, code, f"c{i % 1_000}") for i, code in enumerate(PRODUCTS)])
     service.load("unit-costs", [(code, "2025-01-01", 4) for code in PRODUCTS])
+    load_lines("i", regions)
+
+
+def load_lines(prefix, regions):
+    def line(number):
+        day, units = date(2025, 1, 1) + timedelta(rng.randrange(730)), rng.randint(1, 40)
+        return f"{prefix}{number}", 1, day, rng.choice(regions), rng.choice(PRODUCTS), units, units * rng.randint(8, 99)
+
     for start in range(0, 2_000_000, 125_000):
         service.load("invoice-lines", [line(number) for number in range(start, start + 125_000)])
 

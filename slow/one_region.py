@@ -2,7 +2,7 @@
 """Reports on agreements with all of the largest ledger in one region. Run it as slow/agreements.py says."""
 from concurrent.futures import ThreadPoolExecutor
 
-from large import REPORTS, YEARS, keep_only, load, rebates, service, timed
+from large import REPORTS, YEARS, keep_only, load, load_lines, rebates, service, timed
 
 with service.running():
     load(["north"])
@@ -31,3 +31,8 @@ with service.running():
     assert timed("/shares?agreement=Y&product=p7&period=2026-03&limit=1")[0]["items"] == march[:1]
     [p7] = [row for row in timed(f"/bridge?{YEARS}&category=c7")[0]["products"] if row["code"] == "p7"]
     assert rebates(p7) == (0, sum(share["cents"] for share in shares)) and shares
+
+    print("The region has twice as many lines")
+    load_lines("j", ["north"])
+    keep_only([("W", "north", "all", "", "2025-01-01..2026-12-31", 1_000_000)])
+    assert sum(rebates(timed(f"/bridge?{YEARS}")[0]["total"])) == 1_000_000_00

@@ -17,7 +17,7 @@ import ./tree { Tree }
 import ./upload { Code }
 
 pub fn add_routes(edit router: http.Router<Login>) {
-  router.with(http.Options { cpu: 2s, time_limit: 2m }, reports => {
+  router.with(shares.limits, reports => {
     reports.query("GET /bridge", show_bridge)
     reports.query("GET /bridge/regions", show_regions)
     reports.query("GET /causes", show_causes)

@@ -16,10 +16,12 @@ import ./sharing { Day, Earner, Sales, Sold, Tally, Weight }
 import ./tree { Tree }
 import ./upload { Code, Paging }
 
+// For a request that works out shares. It holds one region's product-days at a time, at 40 bytes
+// each, and this is room for about as many as it has time to read.
+pub const limits = http.Options { cpu: 2s, time_limit: 2m, memory: 512 << 20 }
+
 pub fn add_routes(edit router: http.Router<Login>) {
-  router.with(http.Options { cpu: 2s, time_limit: 2m }, slow => {
-    slow.query("GET /shares", list_shares)
-  })
+  router.with(limits, slow => { slow.query("GET /shares", list_shares) })
 }
 
 const columns: Sql = "agreement, region, category, product, period, amount"
