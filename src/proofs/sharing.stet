@@ -80,8 +80,6 @@ proof fn picked_in_order(codes: [Text], places: [Int], is_wanted: fn(Text) -> Bo
   last = codes.size - 1
   if last >= 0 {
     rest = if is_wanted(codes[last]) { places[..places.size - 1] } else { places }
-    prove if is_wanted(codes[last]) { places[places.size - 1] == last }
     picked_in_order(codes[..last], rest, is_wanted)
-    prove rest.map(at => codes[..last].get(at) else "") == rest.map(at => codes.get(at) else "")
   }
 }
