@@ -73,10 +73,10 @@ fn covered(agreement: Agreement, region: Sales, tree: Tree) -> List<Text> {
 
   if agreement.category is some(top) {
     categories = tree.branch(top)
-    found = categories.flat_map(category => region.places.get(category) else [])
+    var places = categories.flat_map(category => region.places.get(category) else [])
     proof found_by_index(region.places, sold.values(), categories)
-    spec unsorted = found
-    places = found.sorted()
+    spec unsorted = places
+    places.sort_by_int(at => at)
     proof permutation_distinct(places, unsorted, at => at)
     prove every at in 0..sold.size {
       places.has(at) == is_covered(sold.keys()[at], agreement, sold, tree)
@@ -206,7 +206,7 @@ pub fn Tally.new() -> Tally { Tally {} }
 
 pub fn Tally.cents_of(self, product: Text) -> i128 { @cents.get(product) else 0 }
 
-// One agreement can take seconds, so `pause` is called after each product.
+// One agreement can take seconds, so `pause` is called every so many products.
 pub fn Tally.add<E>(
   edit self,
   agreement: Agreement,
@@ -237,7 +237,7 @@ pub fn Tally.add<E>(
     }
 
     @cents.get_or_insert(earners[at].product, 0) += earners[at].cents_in(part, period)
-    pause()
+    if at % 100 == 0 { pause() }
   }
 }
 
