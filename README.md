@@ -141,8 +141,9 @@ Admins can do what analysts can, and have `GET /accounts`, `POST /accounts` (wit
 `analyst` or `admin`), `POST /accounts/ID/token` and `DELETE /accounts/ID`.
 
 On four cores, 200,000 lines load in about 6 s. Comparing two years with 2 million lines and 100,000
-products takes 1 s for one of 20 regions, 9 s for the company, and 30 to 50 s for the table of regions.
-A report can have about 200,000 products, whatever its category. One with 250,000 gets 507.
+products takes 1 s for one of 20 regions, 9 s for the company, and 25 to 45 s for the table of regions.
+A report can have about 500,000 products, whatever its category. One with 600,000 gets 507. A report or
+a page of shares may take two minutes, and then gets 504, and may use 512 MiB.
 
 ## Agreements
 An agreement is one rebate for a region's sales in a period, of a product or of all that are below a
@@ -179,8 +180,31 @@ These are single runs of one year against another, on four cores, with 800,000 l
 
 Even one company-wide agreement makes a region's report read every region's sales under it.
 A region with over half of those lines, and all 1,000 agreements on every product, takes 6 s, or 15 s
-if they all cross the year's end. A period can overlap about 400,000 agreements of one region, and a
-report with 600,000 gets 507.
+if they all cross the year's end.
+
+These are for 2 million lines and 100,000 products in 1,000 categories. Each range runs from a quiet
+machine to a busy one. slow/twenty_regions.py and slow/one_region.py measure them.
+
+| In 20 regions, with company-wide agreements | One region | The company | The table of regions |
+|-|-|-|-|
+| None | 1 s | 9 s | 25 to 45 s |
+| 8, each on every product for a quarter | 8 to 12 s | 23 to 45 s | 47 to 80 s |
+| 8,000, each on a category for a quarter | 8 to 15 s | 22 to 40 s | 48 to 83 s |
+
+| All in one region, with agreements on every product | `/bridge` | The table of regions | A page of shares |
+|-|-|-|-|
+| None | 9 to 15 s | | |
+| Three, each from July to June | 17 to 30 s | 35 to 45 s | 5 s |
+| One for both years | 22 to 30 s | 45 to 65 s | 6 to 9 s |
+
+These limits remain:
+- An agreement is shared over its whole period, however little you ask for. With that two-year one,
+  one day against the next takes 12 to 20 s. At about 9 million lines in its region, `/bridge` runs out
+  of time, and the table of regions does at about half as many.
+- Each page of `/shares` works the agreement out again, which takes seconds for a yearly company-wide
+  one. So paging through all of its shares takes many minutes, or hours at this size. Filter them.
+- A period can overlap about a million agreements of one region, and a report with 1.2 million gets
+  507. Agreements on 160,000 separate products take a few seconds, and more haven't been tried.
 
 ## What's proved
 A report's proofs start from each product's totals and the list of categories, as the SQL returns them,
@@ -265,6 +289,7 @@ checks that only the function which weighs the regions uses that access.
 - That no load changes or adds to a number of another region or year. For invoices and rebates that's
   compared with a plain model, and tried with files sent at once, beside a delete, and on an earlier
   version's data. Agreements are tried with examples, and with files sent at once.
+- That a large region's sales and shares come out the same when they're taken in batches.
 - That shares follow loads, corrections and deletes, and that `/shares` pages and filters them.
 - That every route either reads a query parameter or refuses it.
 - That nothing in a file is skipped, except blanks, an unnamed first column and what `ignore` names.

@@ -1,5 +1,6 @@
 # Reviews
 The owner has since settled every question in these two reviews. NOTES.md and README.md have the rules.
+Their bugs are fixed, except that paging through all of a large agreement's shares is slow, which is accepted.
 
 ## 2027-01-07, at 85914fa
 I found no wrong figure, lost data or panic. I found three bugs, all of them about time. The times are
