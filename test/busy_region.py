@@ -1,6 +1,10 @@
 #!/usr/bin/env python3
-"""Draws agreements and questions for a region with a million product-days, and checks each cent."""
+"""Draws agreements and questions for a region that sells each product daily, and checks each cent.
+
+That's enough for several batches of sales and of shares. slow/busy_region.sh asks for more products.
+"""
 import random
+import sys
 from collections import Counter
 from concurrent.futures import ThreadPoolExecutor
 from datetime import date, timedelta
@@ -8,7 +12,7 @@ from datetime import date, timedelta
 import service
 
 DAYS = [str(date(2025, 10, 1) + timedelta(i)) for i in range(200)]
-PRODUCTS = sorted(f"p{i}" for i in range(5_000))
+PRODUCTS = sorted(f"p{i}" for i in range(int(sys.argv[1]) if sys.argv[1:] else 1_500))
 rng = random.Random(2027)
 sales = {code: {day: rng.randint(-2, 60) for day in DAYS} for code in PRODUCTS}
 
