@@ -4,7 +4,9 @@ import server/scenarios { TestClient }
 import server/test_db
 import ./database
 import ./main
-import ./scenes { add_manager, admin, load_catalog, load_costs, load_lines, verdict, with_server }
+import ./scenes {
+  add_manager, admin, load_catalog, load_costs, load_lines, verdict, with_server, with_shop,
+}
 
 with scenarios
 with keys.Keys, KeyChecks = scenes.fake_keys()
@@ -124,9 +126,7 @@ test "an invoice number can't hide a space, or be one that couldn't be deleted" 
 // ## One region and one year for each number
 
 test "this year's invoice doesn't erase last year's" {
-  with_server(() => {
-    load_catalog()
-    _ = load_costs(["tea,2025-01-01,4"])
+  with_shop(() => {
     _ = load_lines(["1001,1,2025-01-10,north,tea,100,1000"])
     refused =
       load_lines(["1002,1,2026-01-11,north,tea,1,11", "1001,1,2026-01-12,north,tea,100,1100"])

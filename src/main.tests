@@ -9,14 +9,12 @@ import server/test_db
 import server/two_worlds
 import ./database
 import ./scenes {
-  add_analyst, add_manager, admin, load, load_agreements, load_costs, load_lines, load_rebates,
-  load_two_months, post_csv, verdict, with_server,
+  add_analyst, add_manager, admin, line_header, load, load_agreements, load_costs, load_lines,
+  load_rebates, load_two_months, months, post_csv, report_paths, verdict, with_server,
 }
 
 with scenarios
 with Keys, KeyChecks = scenes.fake_keys()
-
-const months: Str = "base=2026-01&current=2026-02"
 
 const uploads: List<Text> = [
   "/regions", "/categories", "/products", "/invoice-lines", "/rebates", "/agreements",
@@ -46,7 +44,7 @@ test "nothing that happens in another region changes what a manager sees" {
   with_server(() => {
     load_two_months()
     mo = add_manager("mo", "north")
-    paths = ["/bridge", "/bridge/regions", "/causes"].map(path => "{path}?{months}")
+    paths = report_paths.map(path => "{path}?{months}")
       + ["/invoice-lines", "/rebates", "/agreements"].map(path => "{path}?limit=1000")
     seen = paths.map(path => mo.get(path).body)
     expect paths.all(path => mo.get(path).status() == 200)
@@ -96,7 +94,7 @@ test "no reply or refusal tells a manager about another region's sales" {
     for path in ["/regions/south", "/categories/drink", "/products/cola"] { _ = mo.delete(path) }
     for path in uploads { _ = mo.post(path, "[]") }
     worlds.also_get(["N", "S", "C"].map(number => "/shares?agreement={number}"))
-    worlds.also_get(["/bridge", "/bridge/regions", "/causes"].map(path => "{path}?{months}"))
+    worlds.also_get(report_paths.map(path => "{path}?{months}"))
   })
 }
 
@@ -105,11 +103,7 @@ test "analysts who load the same file at once count it once, and no report sees 
     load_two_months()
     analysts = [add_analyst("ann"), add_analyst("bo")]
     before = admin().get("/bridge/regions?{months}").body
-    file = [
-      "invoice,line,date,region,product,quantity,amount",
-      "X,1,2026-01-20,north,tea,1,30",
-      "Y,1,2026-02-20,south,tea,1,50",
-    ]
+    file = [line_header, "X,1,2026-01-20,north,tea,1,30", "Y,1,2026-02-20,south,tea,1,50"]
 
     replies = tasks.map_index(6, at => {
       if at < 2 {
@@ -308,7 +302,7 @@ fn set_up_region(name: Str) -> Customer {
 
   _ = add_analyst("{name}'s analyst")
   manager = add_manager(name, name)
-  for path in ["/bridge", "/bridge/regions", "/causes"] {
+  for path in report_paths {
     _ = manager.get("{path}?{months}&region={name}&category=drink")
   }
 

@@ -1,28 +1,26 @@
 import keys
 import server/scenarios { Reply, anonymous }
-import ./scenes { admin, load_catalog, load_costs, load_lines, post_csv, verdict, with_server }
+import ./scenes {
+  admin, line_header, load_lines, months, post_csv, verdict, with_server, with_shop,
+}
 
 with scenarios
 with keys.Keys, KeyChecks = scenes.fake_keys()
 
-const months: Str = "base=2026-01&current=2026-02"
-
-fn expect_unknown(reply: Reply, name: Str) {
+fn expect_unknown_parameter(reply: Reply, name: Str) {
   expect verdict(reply) == "400 unknown_parameter"
   expect reply.text_at("error") == "this route doesn't take the query parameter \"{name}\""
 }
 
 test "a misspelt filter or an option that doesn't exist is refused, and changes nothing" {
-  with_server(() => {
-    load_catalog()
-    _ = load_costs(["tea,2025-01-01,4"])
+  with_shop(() => {
     _ = load_lines([
       "N1,1,2026-02-10,north,tea,100,1000",
       "S1,1,2026-02-10,south,tea,30,300",
       "S1,2,2026-02-10,south,tea,20,200",
     ])
     before = admin().get("/invoice-lines")
-    file = ["invoice,line,date,region,product,quantity,amount", "N2,1,2026-02-10,north,tea,1,10"]
+    file = [line_header, "N2,1,2026-02-10,north,tea,1,10"]
     for at, client in [admin(), anonymous(), scenes.with_token("al", "a token that nobody has")] {
       for (reply, name) in [
         (client.get("/bridge?{months}&Region=north"), "Region"),
@@ -33,7 +31,7 @@ test "a misspelt filter or an option that doesn't exist is refused, and changes 
         (client.delete("/invoices/S1?line=2"), "line"),
         (post_csv(client, "/invoice-lines?dry_run=1", file), "dry_run"),
       ] {
-        if at == 0 { expect_unknown(reply, name) } else { expect reply.status() == 401 }
+        if at == 0 { expect_unknown_parameter(reply, name) } else { expect reply.status() == 401 }
       }
     }
 
@@ -99,7 +97,7 @@ test "every route either reads a parameter or refuses it" {
           .map(other => "{other}=2026&")
         reply = admin().call(method, "{path}?{needed.join("")}{sent}=1&{sent}=2", "[]")
         if not own.words().has(name) {
-          expect_unknown(reply, name)
+          expect_unknown_parameter(reply, name)
         } else if name == "ignore" {
           expect reply.body == `{"loaded":0}`
         } else {
@@ -108,7 +106,7 @@ test "every route either reads a parameter or refuses it" {
       }
 
       expect anonymous().call(method, "{path}?x=1", "[]").status() == 401
-      expect_unknown(mo.call(method, "{path}?x=1", "[]"), "x")
+      expect_unknown_parameter(mo.call(method, "{path}?x=1", "[]"), "x")
     }
 
     expect everything_listed() == before
@@ -129,10 +127,10 @@ test "a name is read as the route would read it, and needs no value to be refuse
       ("sold+by=Al", "sold by"),
       ("%ff=1", "\u{fffd}"),
     ] {
-      expect_unknown(admin().get("/regions?{query}"), name)
+      expect_unknown_parameter(admin().get("/regions?{query}"), name)
     }
 
-    expect_unknown(admin().get("/bridge?Base=2025&current=2026"), "Base")
+    expect_unknown_parameter(admin().get("/bridge?Base=2025&current=2026"), "Base")
     expect admin().call("HEAD", "/regions?limit=1", "").status() == 200
     expect admin().call("HEAD", "/regions?x=1", "").status() == 400
     expect admin().get("/nowhere?x=1").status() == 404

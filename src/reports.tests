@@ -4,13 +4,12 @@ import server/scenarios { Reply }
 import ./bridge { Effects, no_effects }
 import ./causes
 import ./scenes {
-  add_manager, admin, load_catalog, load_costs, load_lines, load_two_months, with_server,
+  add_manager, admin, load_catalog, load_costs, load_lines, load_two_months, months, report_paths,
+  with_server,
 }
 
 with scenarios
 with keys.Keys, KeyChecks = scenes.fake_keys()
-
-const months: Str = "base=2026-01&current=2026-02"
 
 fn effects_at(reply: Reply, path: Str) -> Effects {
   json.decode<Effects>(reply.json_at("{path}.effects_cents"))
@@ -117,7 +116,7 @@ test "a missing cost stops every report, on either side and whatever its categor
     ])
 
     mo = add_manager("mo", "north")
-    for path in ["/bridge", "/bridge/regions", "/causes"] {
+    for path in report_paths {
       for month in ["2026-01", "2026-02", "2026-03"] {
         for (base, current) in [(month, "2026-06"), ("2026-06", month), (month, month)] {
           reply = mo.get("{path}?base={base}&current={current}&category=food")
@@ -151,7 +150,7 @@ test "a figure that's too large is refused, and not wrapped or rounded" {
     load_catalog()
     _ = load_costs(["tea,2026-01-01,1000000000000"])
     _ = load_lines(["A,1,2026-01-10,north,tea,1000000000000,1000000000000"])
-    for path in ["/bridge", "/bridge/regions", "/causes"] {
+    for path in report_paths {
       reply = admin().get("{path}?{months}")
       expect reply.status() == 422 and reply.text_at("code") == "too_large"
     }

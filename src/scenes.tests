@@ -9,6 +9,10 @@ import ./main
 
 const admin_token: Str = "the admin's token for tests"
 
+pub const report_paths: List<Text> = ["/bridge", "/bridge/regions", "/causes"]
+pub const months: Str = "base=2026-01&current=2026-02"
+pub const line_header: Str = "invoice,line,date,region,product,quantity,amount"
+
 // The test database accepts any client, so its password is empty.
 pub fn fake_keys() -> FakeKeys {
   FakeKeys.with_keys([("DATABASE_URL", "".bytes), ("ADMIN_TOKEN", admin_token.bytes)])
@@ -50,9 +54,7 @@ pub fn load(path: Str, header: Str, rows: [Str]) -> Reply {
   post_csv(admin(), path, [header, rows.join("\n")])
 }
 
-pub fn load_lines(rows: [Str]) -> Reply {
-  load("/invoice-lines", "invoice,line,date,region,product,quantity,amount", rows)
-}
+pub fn load_lines(rows: [Str]) -> Reply { load("/invoice-lines", line_header, rows) }
 
 pub fn load_rebates(rows: [Str]) -> Reply {
   load("/rebates", "rebate,date,region,product,amount", rows)
@@ -77,6 +79,16 @@ pub fn load_catalog() {
   expect load("/categories", "code,name,parent", categories).status() == 200
   products = ["coffee,Coffee,hot", "tea,Tea,hot", "cola,Cola,drink", "jam,Jam,food"]
   expect load("/products", "code,name,category", products).status() == 200
+}
+
+// Starts with that catalog, where each product costs 4.00 from 2025.
+pub fn with_shop(scene: fn()) {
+  with_server(() => {
+    load_catalog()
+    costs = ["coffee", "tea", "cola", "jam"].map(product => "{product},2025-01-01,4")
+    expect load_costs([costs.join("\n")]).status() == 200
+    scene()
+  })
 }
 
 pub fn sales_in(period: Str) -> Int {

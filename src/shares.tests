@@ -4,27 +4,12 @@ import tasks
 import server/scenarios { TestClient }
 import server/test_db
 import ./bridge { Effects, no_effects }
-import ./scenes { add_manager, admin, load, load_agreements, load_costs, load_lines, verdict }
+import ./scenes {
+  add_manager, admin, load, load_agreements, load_lines, months, report_paths, verdict, with_shop,
+}
 
 with scenarios
 with keys.Keys, KeyChecks = scenes.fake_keys()
-
-// drink: juice, and hot: coffee and tea. food: cake. Each costs 4.00.
-fn with_shop(scene: fn()) {
-  scenes.with_server(() => {
-    products = ["coffee,Coffee,hot", "tea,Tea,hot", "juice,Juice,drink", "cake,Cake,food"]
-    replies = [
-      load("/regions", "code,name", ["north,North", "south,South"]),
-      load("/categories", "code,name,parent", ["drink,Drink,", "hot,Hot,drink", "food,Food,"]),
-      load("/products", "code,name,category", products),
-      load_costs([
-        "coffee,2025-01-01,4", "tea,2025-01-01,4", "juice,2025-01-01,4", "cake,2025-01-01,4",
-      ]),
-    ]
-    expect replies.all(reply => reply.status() == 200)
-    scene()
-  })
-}
 
 // Sells or returns at 10.00 a unit, on an invoice with a number like north-tea-2026-01-10.
 fn sell(units: Int, product: Str, date: Str, region: Str = "north") {
@@ -56,8 +41,8 @@ fn load_agreement_before_its_sales() {
   agree("A2,north,drink,,2026-Q1,400")
   sell(100, "coffee", "2026-01-10")
   sell(100, "coffee", "2026-02-10")
-  sell(200, "juice", "2026-02-10")
-  sell(100, "cake", "2026-02-10")
+  sell(200, "cola", "2026-02-10")
+  sell(100, "jam", "2026-02-10")
   sell(100, "coffee", "2026-02-10", "south")
 }
 
@@ -67,14 +52,14 @@ test "shares follow the region's sales and today's tree, whenever those are load
   with_shop(() => {
     load_agreement_before_its_sales()
     expect traced("A2")
-      == ["coffee 2026-01-10 10000", "coffee 2026-02-10 10000", "juice 2026-02-10 20000"]
+      == ["coffee 2026-01-10 10000", "coffee 2026-02-10 10000", "cola 2026-02-10 20000"]
 
-    _ = load("/products", "code,name,category", ["cake,Cake,hot"])
+    _ = load("/products", "code,name,category", ["jam,Jam,hot"])
     expect traced("A2") == [
-      "cake 2026-02-10 8000",
       "coffee 2026-01-10 8000",
       "coffee 2026-02-10 8000",
-      "juice 2026-02-10 16000",
+      "cola 2026-02-10 16000",
+      "jam 2026-02-10 8000",
     ]
   })
 }
@@ -82,7 +67,7 @@ test "shares follow the region's sales and today's tree, whenever those are load
 test "leftover cents go to the largest remainders, and then by code or to the earlier day" {
   with_shop(() => {
     for date in ["2026-01-11", "2026-01-10"] {
-      for product in ["tea", "juice", "coffee"] { sell(1, product, date) }
+      for product in ["tea", "cola", "coffee"] { sell(1, product, date) }
     }
 
     sell(1, "coffee", "2026-02-10")
@@ -92,8 +77,8 @@ test "leftover cents go to the largest remainders, and then by code or to the ea
       expect traced("A3") == [
         "coffee 2026-01-10 {sign}17",
         "coffee 2026-01-11 {sign}17",
-        "juice 2026-01-10 {sign}17",
-        "juice 2026-01-11 {sign}16",
+        "cola 2026-01-10 {sign}17",
+        "cola 2026-01-11 {sign}16",
         "tea 2026-01-10 {sign}17",
         "tea 2026-01-11 {sign}16",
       ]
@@ -119,16 +104,16 @@ test "returns lower a product's part, and a filter doesn't change the shares" {
   with_shop(() => {
     sell(100, "tea", "2026-01-10")
     sell(50, "coffee", "2026-01-10")
-    sell(10, "juice", "2026-01-10")
+    sell(10, "cola", "2026-01-10")
     sell(-50, "tea", "2026-01-20")
     sell(100, "tea", "2026-02-10")
-    sell(-10, "juice", "2026-02-10")
+    sell(-10, "cola", "2026-02-10")
     agree("A4,north,drink,,2026-Q1,200")
     all: List<Text> = ["coffee 2026-01-10 5000", "tea 2026-01-10 7500", "tea 2026-02-10 7500"]
     expect traced("A4") == all
     expect traced("A4&period=2026-02") == all[2..]
     expect traced("A4&product=tea") == all[1..]
-    expect traced("A4&product=juice") == []
+    expect traced("A4&product=cola") == []
   })
 }
 
@@ -185,11 +170,9 @@ test "a manager traces their own region's agreements, and another's number is un
 
 // ## Reports
 
-const reports: List<Text> = ["/bridge", "/bridge/regions", "/causes"]
-
 // Expects these rebates on each side, and these effects, in each of the north's reports.
 fn expect_total(base: Str, current: Str, rebates: (Int, Int), effects: Effects) {
-  for path in reports {
+  for path in report_paths {
     report = admin().get("{path}?base={base}&current={current}&region=north")
     expect report.int_at("total.base_cents.rebates") == rebates.0
     expect report.int_at("total.current_cents.rebates") == rebates.1
@@ -235,18 +218,16 @@ test "agreements that overlap or cross a year's end add to a plain rebate" {
 }
 
 fn expect_verdicts(query: Str, expected: Str) {
-  for path in reports { expect verdict(admin().get("{path}?{query}")) == expected }
+  for path in report_paths { expect verdict(admin().get("{path}?{query}")) == expected }
 }
 
 fn expect_unshared(query: Str, numbers: Str) {
-  for path in reports {
+  for path in report_paths {
     reply = admin().get("{path}?{query}")
     expect verdict(reply) == "409 unshared_agreement"
     expect reply.text_at("error") == "there are no sales to share these agreements over: {numbers}"
   }
 }
-
-const months: Str = "base=2026-01&current=2026-02"
 
 test "an agreement with nothing to share over stops the reports that it overlaps" {
   with_shop(() => {
@@ -272,7 +253,7 @@ test "an agreement with nothing to share over stops the reports that it overlaps
 
 test "a missing cost in either period comes before an unshared agreement" {
   with_shop(() => {
-    sell(1, "cake", "2024-01-10", "south")
+    sell(1, "jam", "2024-01-10", "south")
     agree("A7,north,drink,,2026-Q1,100")
     expect_verdicts("base=2024&current=2026", "409 missing_cost")
     expect_verdicts("base=2026&current=2024", "409 missing_cost")
@@ -303,8 +284,8 @@ test "a report has all of an agreement, while its sales and the tree change" {
     replies = simulate(only: [], () => tasks.map_index(4, at => match at {
       0 => admin().get("/bridge/regions?{months}")
       1 => load_lines(["X,1,2026-01-20,north,tea,700,7000"])
-      2 => load("/products", "code,name,category", ["cake,Cake,hot"])
-      else => admin().delete("/invoices/north-juice-2026-02-10")
+      2 => load("/products", "code,name,category", ["jam,Jam,hot"])
+      else => admin().delete("/invoices/north-cola-2026-02-10")
     }))
 
     expect replies.map(reply => reply.status()) == [200, 200, 200, 204]
@@ -319,8 +300,8 @@ test "a report has all of an agreement, while its sales and the tree change" {
 fn load_drinks_in_both_regions() {
   sell(100, "coffee", "2026-01-10")
   sell(100, "coffee", "2026-02-10")
-  sell(100, "juice", "2026-02-10")
-  _ = load_lines(["S,1,2026-01-10,south,tea,200,2000", "S,2,2026-01-10,south,cake,500,5000"])
+  sell(100, "cola", "2026-02-10")
+  _ = load_lines(["S,1,2026-01-10,south,tea,200,2000", "S,2,2026-01-10,south,jam,500,5000"])
   agree("C2,,drink,,2026-Q1,500")
 }
 
@@ -330,7 +311,7 @@ test "a company-wide agreement is split among the regions by what's stored now" 
     all: List<Text> = [
       "north coffee 2026-01-10 10000",
       "north coffee 2026-02-10 10000",
-      "north juice 2026-02-10 10000",
+      "north cola 2026-02-10 10000",
       "south tea 2026-01-10 20000",
     ]
     expect listed(admin(), "C2") == all
@@ -339,7 +320,7 @@ test "a company-wide agreement is split among the regions by what's stored now" 
 
     expect admin().delete("/invoices/S").status() == 204
     expect traced("C2")
-      == ["coffee 2026-01-10 16667", "coffee 2026-02-10 16666", "juice 2026-02-10 16667"]
+      == ["coffee 2026-01-10 16667", "coffee 2026-02-10 16666", "cola 2026-02-10 16667"]
   })
 }
 
@@ -432,14 +413,14 @@ test "each region's reports count its part, and the company's count the whole" {
     ] {
       effects = Effects { ..no_effects, price }
       expect json.decode<Effects>(table_of_regions.json_at("{row}.effects_cents")) == effects
-      for path in reports {
+      for path in report_paths {
         report = admin().get("{path}?{months}&region={region}")
         expect json.decode<Effects>(report.json_at("total.effects_cents")) == effects
       }
     }
 
     mo = add_manager("mo", "north")
-    for path in reports {
+    for path in report_paths {
       expect mo.get("{path}?{months}").body == admin().get("{path}?{months}&region=north").body
     }
   })
@@ -463,7 +444,7 @@ test "a region's part adds to its own agreements" {
 
 test "a company-wide agreement with nothing to share over stops only the company's reports" {
   with_shop(() => {
-    sell(1, "cake", "2026-01-10")
+    sell(1, "jam", "2026-01-10")
     agree("C5,,drink,,2026-Q1,100")
     refusal = admin().get("/shares?agreement=C5")
     expect verdict(refusal) == "409 unshared_agreement" and refusal.text_at("error").ends_with("C5")
@@ -525,7 +506,7 @@ test "the table of regions has all of a company-wide agreement, while their sale
 test "a region's sales come out the same, whatever the size of a batch" {
   with_shop(() => {
     for at, date in ["01-01", "01-02", "01-03", "01-20", "02-28", "03-31", "04-01"] {
-      for product in ["tea", "juice", "cake", "coffee"].first_items(4 - at % 3) {
+      for product in ["tea", "cola", "jam", "coffee"].first_items(4 - at % 3) {
         sell(at - 1, product, "2026-{date}")
       }
     }
@@ -541,7 +522,7 @@ test "a region's sales come out the same, whatever the size of a batch" {
       db.snapshot(tx => {
         (lines, tree) = (access.invoice_lines_to_weigh("north"), catalog.saved_tree(edit tx))
         all = agreements.map(each => sales_under(edit tx, lines, [each], tree).sold)
-        expect all.map(sold => sold.keys().join(" ")) == ["coffee juice tea", "tea", "", ""]
+        expect all.map(sold => sold.keys().join(" ")) == ["coffee cola tea", "tea", "", ""]
         expect all[0]["tea"].days.map(day => Int(day.sales)) == [-1000, 7, 1000, 2000, 3000, 4000]
         for at, agreement in agreements {
           for batch in [0, 1, 2, 3, 4, 5, 7, 11, 17, 18, 19] {

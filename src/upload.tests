@@ -5,13 +5,14 @@ import server/test_db
 import ./database
 import ./main
 import ./scenes {
-  admin, load, load_catalog, load_costs, load_lines, sales_in, verdict, with_server,
+  admin, line_header, load, load_catalog, load_costs, load_lines, sales_in, verdict, with_server,
+  with_shop,
 }
 
 with scenarios
 with keys.Keys, KeyChecks = scenes.fake_keys()
 
-fn expect_unknown(reply: Reply, column: Str) {
+fn expect_unknown_column(reply: Reply, column: Str) {
   expect verdict(reply) == "400 unknown_column"
   expect reply.text_at("error") == "the column \"{column}\" is unknown, and isn't named in ?ignore="
 }
@@ -19,10 +20,10 @@ fn expect_unknown(reply: Reply, column: Str) {
 test "a spare column is refused until it's named" {
   with_server(() => {
     load_catalog()
-    header = "invoice,line,date,region,product,quantity,amount,customer,currency"
+    header = "{line_header},customer,currency"
     rows = ["1,1,2026-01-10,north,tea,1,15000,Aiko,JPY"]
-    expect_unknown(load("/invoice-lines", header, rows), "customer")
-    expect_unknown(load("/invoice-lines?ignore=customer", header, rows), "currency")
+    expect_unknown_column(load("/invoice-lines", header, rows), "customer")
+    expect_unknown_column(load("/invoice-lines?ignore=customer", header, rows), "currency")
     expect verdict(load("/invoice-lines?ignore=customer,currency,amount", header, rows))
       == "400 own_column"
     expect admin().get("/invoice-lines").int_at("items.size") == 0
@@ -35,8 +36,8 @@ test "a spare column is refused until it's named" {
 test "a file of products doesn't load as regions, even if it has no rows" {
   with_server(() => {
     load_catalog()
-    expect_unknown(load("/regions", "code,name,category", ["tea,Tea,hot"]), "category")
-    expect_unknown(load("/regions", "code,name,category", []), "category")
+    expect_unknown_column(load("/regions", "code,name,category", ["tea,Tea,hot"]), "category")
+    expect_unknown_column(load("/regions", "code,name,category", []), "category")
     expect admin().get("/regions").json_at("items")
       == `[{"code":"north","name":"North"},{"code":"south","name":"South"}]`
   })
@@ -49,9 +50,9 @@ test "a header is checked as it's read, with its padding, quotes and unnamed col
       expect_unnamed(load("/regions", header, ["n,North,a,b"]), header.lines().size + 1)
     }
 
-    expect_unknown(load("/regions", "\u{feff}\ncode,,name, \tnote ", []), "note")
-    expect_unknown(load("/regions", "code,name,name\u{a0}", []), "name\u{a0}")
-    expect_unknown(load("/regions", "code,Name", []), "Name")
+    expect_unknown_column(load("/regions", "\u{feff}\ncode,,name, \tnote ", []), "note")
+    expect_unknown_column(load("/regions", "code,name,name\u{a0}", []), "name\u{a0}")
+    expect_unknown_column(load("/regions", "code,Name", []), "Name")
     expect load("/regions?ignore=sold+by", "code,name, sold by", ["n,North,Al"]).status() == 200
     expect load("/regions", ",,\ncode,name,note", ["n,North,a"]).status() == 400
     expect load("/regions", `code,"name`, []).status() == 400
@@ -69,14 +70,14 @@ test "JSON refuses an unknown field, whatever is ignored" {
   })
 }
 
-table Route     | path: Str        | header: Str                                        | row: Str {
-  regions       | "/regions"       | "code,name"                                        | "x,X"
-  categories    | "/categories"    | "code,name,parent"                                 | "x,X,hot"
-  products      | "/products"      | "code,name,category"                               | "x,X,hot"
-  unit_costs    | "/unit-costs"    | "product,valid_from,cost"                          | "tea,2026-01-01,1"
-  invoice_lines | "/invoice-lines" | "invoice,line,date,region,product,quantity,amount" | "X,1,2026-01-01,north,tea,1,1"
-  rebates       | "/rebates"       | "rebate,date,region,product,amount"                | "X,2026-01-01,north,tea,1"
-  agreements    | "/agreements"    | "agreement,region,category,product,period,amount"  | "X,north,,tea,2026,1"
+table Route     | path: Str        | header: Str                                       | row: Str {
+  regions       | "/regions"       | "code,name"                                       | "x,X"
+  categories    | "/categories"    | "code,name,parent"                                | "x,X,hot"
+  products      | "/products"      | "code,name,category"                              | "x,X,hot"
+  unit_costs    | "/unit-costs"    | "product,valid_from,cost"                         | "tea,2026-01-01,1"
+  invoice_lines | "/invoice-lines" | line_header                                       | "X,1,2026-01-01,north,tea,1,1"
+  rebates       | "/rebates"       | "rebate,date,region,product,amount"               | "X,2026-01-01,north,tea,1"
+  agreements    | "/agreements"    | "agreement,region,category,product,period,amount" | "X,north,,tea,2026,1"
 }
 
 // Some of these are a route's own, and others only look like one, or like each other.
@@ -118,7 +119,7 @@ test "every load skips just the columns that it's told to, and an unnamed first 
       if own.any(name => skipped.has(name)) {
         expect verdict(reply) == "400 own_column"
       } else if unknown is [leftmost, ..] {
-        expect_unknown(reply, leftmost)
+        expect_unknown_column(reply, leftmost)
       } else if header[1..].has("") {
         expect_unnamed(reply, 2)
       } else {
@@ -132,18 +133,8 @@ test "every load skips just the columns that it's told to, and an unnamed first 
 
 // ## Invisible characters
 
-const line_header: Str = "invoice,line,date,region,product,quantity,amount"
-
-fn with_tea(scene: fn()) {
-  with_server(() => {
-    load_catalog()
-    expect load_costs(["tea,2025-01-01,4"]).status() == 200
-    scene()
-  })
-}
-
 test "an invisible character doesn't make a second invoice" {
-  with_tea(() => {
+  with_shop(() => {
     sale = "1,2026-02-10,north,tea,100,1000"
     expect load_lines(["N1,{sale}"]).status() == 200
     for number in ["N1\u{200b}", "N1\u{2060}", "\u{feff}N1", "N\u{ad}1"] {
@@ -158,7 +149,7 @@ test "an invisible character doesn't make a second invoice" {
 }
 
 test "an invisible character is the reason given when it hides a known code" {
-  with_tea(() => {
+  with_shop(() => {
     expect verdict(load_lines(["N1,1,2026-02-10,north\u{200b},tea,1,10"])) == "400 odd_code"
     expect verdict(load_costs(["\u{feff}tea,2026-01-01,4"])) == "400 odd_code"
     expect verdict(load("/products", "code,name,category", ["x,X,h\u{ad}ot"])) == "400 odd_code"
@@ -198,7 +189,7 @@ fn expect_unnamed(reply: Reply, line: Int) {
 }
 
 test "an amount doesn't lose what follows its comma to a column with no name" {
-  with_tea(() => {
+  with_shop(() => {
     first = "S,1,2026-02-10,north,tea,1,10,"
     for path in ["/invoice-lines", "/invoice-lines?ignore=", "/invoice-lines?ignore=,+"] {
       expect_unnamed(
