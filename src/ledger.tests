@@ -5,7 +5,8 @@ import server/test_db
 import ./database
 import ./main
 import ./scenes {
-  add_manager, admin, load_catalog, load_costs, load_lines, verdict, with_server, with_shop,
+  add_manager, admin, expect_refusal, load_catalog, load_costs, load_lines, verdict, with_one_sale,
+  with_server, with_shop,
 }
 
 with scenarios
@@ -451,6 +452,21 @@ test "a file with a bad agreement stores none, and gets 400 before any 409" {
     }
 
     expect agreement_numbers() == ["A"]
+  })
+}
+
+test "the faults in a file of agreements are reported by their kind, and not by their row" {
+  with_one_sale(() => {
+    rows = [
+      "E,north,,ham,2026,1", "D,west,,tea,2026,1", "C,north,drink,tea,2026,1",
+      "B,north,,tea,2026,1", "B,north,,tea,2026,2", "..,north,,tea,2026,1",
+    ]
+    expect_refusal(scenes.load_agreements(rows), "400 odd_code", `".."`)
+    expect_refusal(scenes.load_agreements(rows[..5]), "400 repeated", "agreement B ")
+    expect_refusal(scenes.load_agreements(rows[..3]), "400 category_or_product", "agreement C ")
+    expect_refusal(scenes.load_agreements(rows[..2]), "400 unknown", "region west")
+    expect_refusal(scenes.load_agreements(rows[..1]), "400 unknown", "product ham")
+    expect agreement_numbers() == []
   })
 }
 

@@ -4,8 +4,8 @@ import server/scenarios { Reply }
 import ./bridge { Effects, no_effects }
 import ./causes
 import ./scenes {
-  add_manager, admin, load_catalog, load_costs, load_lines, load_two_months, months, report_paths,
-  with_server,
+  add_analyst, add_manager, admin, expect_refusal, load_catalog, load_costs, load_lines,
+  load_two_months, months, report_paths, with_one_sale, with_server,
 }
 
 with scenarios
@@ -77,6 +77,27 @@ test "a report needs two periods, and a region that exists" {
       "{months}&region=west",
     ] {
       expect admin().get("/bridge?{query}").status() == 400
+    }
+  })
+}
+
+test "an unknown code empties a list but stops a report, which names the region first" {
+  with_one_sale(() => {
+    expect scenes.load_agreements(["A,north,,tea,2026,10"]).status() == 200
+    expect scenes.load_rebates(["R,2026-01-10,north,tea,5"]).status() == 200
+    ann = add_analyst("ann")
+    for path in [
+      "/invoice-lines?region=west", "/rebates?product=ham", "/agreements?region=west",
+      "/unit-costs?product=ham", "/shares?agreement=A&region=west",
+      "/shares?agreement=A&product=ham",
+    ] {
+      list = ann.get(path)
+      expect list.status() == 200 and list.int_at("items.size") == 0
+    }
+
+    for path in report_paths {
+      refused = ann.get("{path}?{months}&region=west&category=cold")
+      expect_refusal(refused, "400 unknown", "region west")
     }
   })
 }

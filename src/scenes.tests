@@ -72,6 +72,11 @@ pub fn verdict(reply: Reply) -> Text {
   "{reply.status()} {code}"
 }
 
+pub fn expect_refusal(reply: Reply, expected: Str, naming: Str) {
+  expect verdict(reply) == expected
+  expect reply.text_at("error").contains(naming)
+}
+
 // drink: cola, and hot: coffee and tea. food: jam.
 pub fn load_catalog() {
   expect load("/regions", "code,name", ["north,North", "south,South"]).status() == 200
@@ -87,6 +92,14 @@ pub fn with_shop(scene: fn()) {
     load_catalog()
     costs = ["coffee", "tea", "cola", "jam"].map(product => "{product},2025-01-01,4")
     expect load_costs([costs.join("\n")]).status() == 200
+    scene()
+  })
+}
+
+// In that shop, the north has sold 100 tea for 1,000.00 in January.
+pub fn with_one_sale(scene: fn()) {
+  with_shop(() => {
+    expect load_lines(["N1,1,2026-01-10,north,tea,100,1000"]).status() == 200
     scene()
   })
 }

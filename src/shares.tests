@@ -1,11 +1,12 @@
 import json
 import keys
 import tasks
-import server/scenarios { TestClient }
+import server/scenarios { Reply, TestClient }
 import server/test_db
 import ./bridge { Effects, no_effects }
 import ./scenes {
-  add_manager, admin, load, load_agreements, load_lines, months, report_paths, verdict, with_shop,
+  add_manager, admin, load, load_agreements, load_lines, months, report_paths, verdict,
+  with_one_sale, with_shop,
 }
 
 with scenarios
@@ -170,12 +171,21 @@ test "a manager traces their own region's agreements, and another's number is un
 
 // ## Reports
 
-// Expects these rebates on each side, and these effects, in each of the north's reports.
-fn expect_total(base: Str, current: Str, rebates: (Int, Int), effects: Effects) {
+// Expects these rebates on each side, in all three reports.
+fn expect_rebates(client: TestClient, query: Str, rebates: (Int, Int)) {
   for path in report_paths {
-    report = admin().get("{path}?base={base}&current={current}&region=north")
+    report = client.get("{path}?{query}")
     expect report.int_at("total.base_cents.rebates") == rebates.0
     expect report.int_at("total.current_cents.rebates") == rebates.1
+  }
+}
+
+// Expects these rebates on each side, and these effects, in each of the north's reports.
+fn expect_total(base: Str, current: Str, rebates: (Int, Int), effects: Effects) {
+  query = "base={base}&current={current}&region=north"
+  expect_rebates(admin(), query, rebates)
+  for path in report_paths {
+    report = admin().get("{path}?{query}")
     expect json.decode<Effects>(report.json_at("total.effects_cents")) == effects
   }
 }
@@ -221,11 +231,14 @@ fn expect_verdicts(query: Str, expected: Str) {
   for path in report_paths { expect verdict(admin().get("{path}?{query}")) == expected }
 }
 
+fn expect_unshared_reply(reply: Reply, numbers: Str) {
+  expect verdict(reply) == "409 unshared_agreement"
+  expect reply.text_at("error") == "there are no sales to share these agreements over: {numbers}"
+}
+
 fn expect_unshared(query: Str, numbers: Str) {
   for path in report_paths {
-    reply = admin().get("{path}?{query}")
-    expect verdict(reply) == "409 unshared_agreement"
-    expect reply.text_at("error") == "there are no sales to share these agreements over: {numbers}"
+    expect_unshared_reply(admin().get("{path}?{query}"), numbers)
   }
 }
 
@@ -274,6 +287,17 @@ test "shares that add up to too large a figure are refused" {
     sell(1, "tea", "2026-01-10")
     agree(List.filled_by(91, at => "A{at},north,,tea,2026,1000000000000").join("\n"))
     expect_verdicts(months, "422 too_large")
+  })
+}
+
+test "one cent more than the largest figure is refused, but an unshared agreement comes first" {
+  with_one_sale(() => {
+    agree(List.filled_by(90, at => "A{at + 1},north,,tea,2026,1000000000000").join("\n"))
+    expect_rebates(admin(), months, (9_000_000_000_000_000, 0))
+    agree("B,north,,tea,2026,0.01")
+    expect_verdicts(months, "422 too_large")
+    agree("U,north,,coffee,2026,1")
+    expect_unshared(months, "U")
   })
 }
 
@@ -463,6 +487,36 @@ test "a company-wide agreement with nothing to share over stops only the company
     expect januarys_rebates() == [0, 0, 0]
     expect listed(admin(), "C5") == ["south tea 2026-03-05 10000"]
     expect traced("C5&region=north") == []
+  })
+}
+
+test "agreements with the same terms are each shared by themselves" {
+  with_one_sale(() => {
+    sell(200, "tea", "2026-02-10")
+    sell(300, "tea", "2026-02-10", "south")
+    agree("C1,,,tea,2026-Q1,0.01\nC2,,,tea,2026-Q1,60\nA1,north,,tea,2026-Q1,1")
+    expect listed(admin(), "C1") == ["north tea 2026-02-10 1"]
+    expect listed(admin(), "C2")
+      == ["north tea 2026-01-10 1000", "north tea 2026-02-10 2000", "south tea 2026-02-10 3000"]
+    expect traced("A1") == ["tea 2026-01-10 33", "tea 2026-02-10 67"]
+    expect_rebates(admin(), months, (1033, 5068))
+    expect_rebates(add_manager("mo", "north"), months, (1033, 2068))
+  })
+}
+
+test "of unshared agreements with the same terms, a manager is only refused for their own" {
+  with_one_sale(() => {
+    agree("U1,north,,coffee,2026-Q1,1\nU2,,,coffee,2026-Q1,1\nU3,south,,coffee,2026-Q1,1")
+    expect_unshared(months, "U1, U2, U3")
+    for number in ["U1", "U2", "U3"] {
+      expect_unshared_reply(admin().get("/shares?agreement={number}"), number)
+    }
+
+    mo = add_manager("mo", "north")
+    for path in report_paths { expect_unshared_reply(mo.get("{path}?{months}"), "U1") }
+    expect_unshared_reply(mo.get("/shares?agreement=U1"), "U1")
+    expect listed(mo, "U2") == []
+    expect mo.get("/shares?agreement=U3").status() == 404
   })
 }
 

@@ -5,8 +5,8 @@ import server/test_db
 import ./database
 import ./main
 import ./scenes {
-  admin, line_header, load, load_catalog, load_costs, load_lines, sales_in, verdict, with_server,
-  with_shop,
+  admin, line_header, load, load_catalog, load_costs, load_lines, sales_in, verdict, with_one_sale,
+  with_server, with_shop,
 }
 
 with scenarios
@@ -156,6 +156,17 @@ test "an invisible character is the reason given when it hides a known code" {
   })
 }
 
+test "a report or an account that refers to such a code gets the same reason" {
+  with_one_sale(() => {
+    for query in ["region=north%E2%80%8B", "category=drink%E2%80%8B"] {
+      expect verdict(admin().get("/bridge?{scenes.months}&{query}")) == "400 odd_code"
+    }
+
+    manager = "\{\"name\":\"mo\",\"role\":\"manager\",\"region\":\"north\u{200b}\"}"
+    expect verdict(admin().post("/accounts", manager)) == "400 odd_code"
+  })
+}
+
 test "a stored code with an invisible character is listed, reported, referred to and deleted" {
   stored: Sql = """
     insert into region values ('north', 'North'), ('west' || chr(8203), 'West');
@@ -205,6 +216,19 @@ test "an amount doesn't lose what follows its comma to a column with no name" {
     expect load("/invoice-lines", ",{line_header}", ["0,U,1,2026-02-10,north,tea,1,10"]).status()
       == 200
     expect sales_in("2026-02") == 1270_00
+  })
+}
+
+test "an unknown column comes before a cell with no column, and that before a bad value" {
+  with_one_sale(() => {
+    (header, rows) = ("code,name,,note", [",East,,a", "west,West,x,b"])
+    expect_unknown_column(load("/regions", header, rows), "note")
+    expect_unnamed(load("/regions?ignore=note", header, rows), 3)
+    empty_code = load("/regions?ignore=note", header, [rows[0], "west,West,,b"])
+    expect empty_code.status() == 400 and empty_code.contains("line 2")
+    expect empty_code.contains("must have 1 to 100 characters")
+    expect load("/regions?ignore=note", "code,name,note,note", ["west,West,a,b"]).status() == 400
+    expect admin().get("/regions").int_at("items.size") == 2
   })
 }
 
