@@ -9,7 +9,8 @@ import server/row
 import server/verbs { Verbs }
 import ./access { Admin, Login, Role }
 import ./catalog
-import ./upload { Code, Paging }
+import ./codes { Code }
+import ./lists { Paging }
 
 pub fn add_routes(edit router: http.Router<Login>) {
   router.query("GET /accounts", list_accounts)

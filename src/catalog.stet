@@ -7,9 +7,11 @@ import server/db { Page, Tx }
 import server/http { WithSlashes }
 import server/verbs { Verbs }
 import ./access { Analyst, Login, Member, Reader }
+import ./codes { Code, Name }
+import ./lists { Paging }
 import ./refusal
 import ./tree { Category, Tree, Unrooted }
-import ./upload { Code, Loaded, Name, Paging, SpareColumns }
+import ./upload { Loaded, SpareColumns }
 
 pub fn add_routes(edit router: http.Router<Login>) {
   router.query("GET /regions", list_regions)
@@ -52,7 +54,7 @@ fn load_regions(
   claim if succeeds { upload.is_written_whole<access.Regions, Region>(body) }
 
   regions = upload.rows<Region>(request, body, spare)
-  upload.refuse_odd_codes(regions, region => region.code)
+  codes.refuse_odd(regions, region => region.code)
   upload.refuse_repeats(regions, region => region.code)
   loaded = tx.insert_all(
     access.regions_to_load(analyst),
@@ -96,7 +98,7 @@ fn load_categories(
   }
 
   categories = upload.rows<Category>(request, body, spare)
-  upload.refuse_odd_codes(categories, category => category.code)
+  codes.refuse_odd(categories, category => category.code)
   upload.refuse_repeats(categories, category => category.code)
   loaded = tx.insert_all(
     access.categories_to_load(analyst),
@@ -134,7 +136,7 @@ fn load_products(
   claim if succeeds { upload.is_written_whole<access.Products, Product>(body) }
 
   products = upload.rows<Product>(request, body, spare)
-  upload.refuse_odd_codes(products, product => product.code)
+  codes.refuse_odd(products, product => product.code)
   upload.refuse_repeats(products, product => product.code)
   require_known(edit tx, :category, products.map(product => product.category))
   loaded = tx.insert_all(
@@ -159,8 +161,8 @@ pub table Kind | if_unknown: Literal {
 }
 
 // A foreign key would refuse an unknown code too, but wouldn't tell the caller which it was.
-pub fn require_known(edit tx: Tx, kind: Kind, codes: [Text]) {
-  wanted = Set.of(codes).keys()
+pub fn require_known(edit tx: Tx, kind: Kind, references: [Text]) {
+  wanted = Set.of(references).keys()
   known = Set.of(match kind {
     :region => tx.all<Text>("select code from {access.regions()} where code = any({wanted})")
     :category => tx.all<Text>("select code from {access.categories()} where code = any({wanted})")
@@ -168,7 +170,7 @@ pub fn require_known(edit tx: Tx, kind: Kind, codes: [Text]) {
   })
 
   if wanted.first_where(code => not known.has(code)) is some(unknown) {
-    upload.refuse_invisible(unknown)  // It may look just like one that's known.
+    codes.refuse_invisible(unknown)
     fail refusal.naming(error.bad_request(code: "unknown"), kind.if_unknown, unknown)
   }
 }

@@ -9,10 +9,12 @@ import server/http { WithSlashes }
 import server/verbs { Verbs }
 import ./access { Analyst, Login, Reader }
 import ./catalog
+import ./codes { Code }
+import ./lists { Filter, Paging }
 import ./numbering { Use }
 import ./period { Period }
 import ./refusal
-import ./upload { Code, Loaded, Paging, SpareColumns }
+import ./upload { Loaded, SpareColumns }
 
 pub fn add_routes(edit router: http.Router<Login>) {
   router.query("GET /invoice-lines", list_invoice_lines)
@@ -39,9 +41,6 @@ type Quantity = Thousandths where -1_000_000_000_000 <= it <= 1_000_000_000_000
 type Millionths = Decimal(6)
 type Cost = Millionths where 0 <= it <= 1_000_000_000_000
 
-pub data Filter { product: Code? = none, period: Period? = none }
-pub Filter is http.Query
-
 // ## Invoice lines
 
 // `amount` is for the whole line. A return has a negative quantity and amount.
@@ -61,12 +60,7 @@ fn list_invoice_lines(
   filter: Filter,
   paging: Paging,
 ) -> Page<InvoiceLine> {
-  var rows = access.invoice_lines(reader)
-  if filter.product is some(product) { rows = rows.where("product = {product}") }
-  if filter.period is some(period) {
-    rows = rows.where("date between {period.first} and {period.last}")
-  }
-
+  rows = filter.narrow(access.invoice_lines(reader))
   tx.page<InvoiceLine>(rows, "invoice, line", paging.page())
 }
 
@@ -88,7 +82,7 @@ fn load_invoice_lines(
   }
 
   lines = upload.rows<InvoiceLine>(request, body, spare)
-  upload.refuse_odd_codes(lines, line => line.invoice)
+  codes.refuse_odd(lines, line => line.invoice)
   upload.refuse_repeats(lines, line => "line {line.line} of invoice {line.invoice}")
   catalog.require_known(edit tx, :region, lines.map(line => line.region))
   catalog.require_known(edit tx, :product, lines.map(line => line.product))
@@ -148,12 +142,7 @@ data Rebate is Csv, Json, Row {
 }
 
 fn list_rebates(reader: Reader, edit tx: Tx, filter: Filter, paging: Paging) -> Page<Rebate> {
-  var rows = access.rebates(reader)
-  if filter.product is some(product) { rows = rows.where("product = {product}") }
-  if filter.period is some(period) {
-    rows = rows.where("date between {period.first} and {period.last}")
-  }
-
+  rows = filter.narrow(access.rebates(reader))
   tx.page<Rebate>(rows, "rebate", paging.page())
 }
 
@@ -172,7 +161,7 @@ fn load_rebates(
   }
 
   rebates = upload.rows<Rebate>(request, body, spare)
-  upload.refuse_odd_codes(rebates, rebate => rebate.rebate)
+  codes.refuse_odd(rebates, rebate => rebate.rebate)
   upload.refuse_repeats(rebates, rebate => "rebate {rebate.rebate}")
   catalog.require_known(edit tx, :region, rebates.map(rebate => rebate.region))
   catalog.require_known(edit tx, :product, rebates.map(rebate => rebate.product))
@@ -269,7 +258,7 @@ fn load_agreements(
   }
 
   agreements = upload.rows<Agreement>(request, body, spare)
-  upload.refuse_odd_codes(agreements, row => row.agreement)
+  codes.refuse_odd(agreements, row => row.agreement)
   upload.refuse_repeats(agreements, row => "agreement {row.agreement}")
   if agreements.first_where(row => (row.category is none) == (row.product is none)) is some(bad) {
     fail refusal.naming(

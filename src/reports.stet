@@ -9,12 +9,12 @@ import ./access { Login, Reader }
 import ./bridge { Bridge, Effects, TooLarge, no_effects }
 import ./catalog
 import ./causes { Ranking }
+import ./codes { Code }
 import ./drill { Level, ProductRow }
 import ./figures
 import ./period { Period }
 import ./shares { Weights }
 import ./tree { Tree }
-import ./upload { Code }
 
 pub fn add_routes(edit router: http.Router<Login>) {
   router.with(shares.limits, reports => {

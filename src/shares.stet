@@ -9,12 +9,13 @@ import server/row
 import server/verbs { Verbs }
 import ./access { Login, Reader }
 import ./catalog
-import ./ledger { Agreement, Filter, Terms }
+import ./codes { Code }
+import ./ledger { Agreement, Terms }
+import ./lists { Filter, Paging }
 import ./period { Period }
 import ./refusal
 import ./sharing { Day, Earner, Sales, Sold, Tally, Weight }
 import ./tree { Tree }
-import ./upload { Code, Paging }
 
 // For a request that works out shares. It holds one region's product-days at a time, at 40 bytes
 // each, and this is room for about as many as it has time to read.

@@ -1,11 +1,11 @@
 // Shares an agreement over the sales that earned it: among regions if it's company-wide, then among
 // products, and then among days.
 import time { Date }
+import ./codes { Code }
 import ./ledger { Agreement, Money }
 import ./period { Period }
 import ./split
 import ./tree { Tree }
-import ./upload { Code }
 
 part proofs/sharing
 

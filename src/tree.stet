@@ -3,7 +3,7 @@
 import csv { Csv }
 import json { Json }
 import sql { Row }
-import ./upload { Code, Name }
+import ./codes { Code, Name }
 
 part proofs/tree
 

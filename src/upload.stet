@@ -4,25 +4,12 @@ import csv { Csv }
 import error
 import json { Json }
 import sql { Row }
-import unicode
 import server/db { Tx }
 import server/http
-import server/owned
 import ./refusal
 
 // A file is one transaction, so it's saved whole or not at all.
 pub const limits = http.Options { max_body: 8 << 20, cpu: 2s, time_limit: 2m }
-
-// Names a region, a category, a product, an invoice, a rebate or an agreement. A stray space would
-// make a second key that looks like the first.
-pub type Code = Text
-  where 1 <= it.char_count() <= 100 and it == it.trim(),
-    "must have 1 to 100 characters, with no space at either end"
-
-pub type Name = Text where 1 <= it.char_count() <= 500
-
-// Reads `after` and `limit` from the query string of a list of loaded rows.
-pub type Paging = owned.Wanted<1000>
 
 pub data Loaded { loaded: Int }
 pub Loaded is Json
@@ -100,36 +87,6 @@ fn refuse_cells_in(unnamed: Set<Int>, edit file: csv.Reader) {
         "{file.line}",
       )
     }
-  }
-}
-
-const path_separators = ascii_set("/\\;")
-
-// Refuses a code that hides a character, or that the server wouldn't take in a DELETE's path. This
-// isn't part of `Code`, since rows that are already stored have to stay readable.
-pub fn refuse_odd_codes<T>(rows: [T], code_of: fn(T) -> Text) {
-  for row in rows {
-    code = code_of(row)
-    refuse_invisible(code)
-    if code != unicode.trim(code)
-        or code.chars.any(char => char.is_unsafe_to_print())
-        or code.split_in(path_separators).any(piece => piece is "." | "..") {
-      fail refusal.naming(
-        error.bad_request(code: "odd_code"),
-        `the code "{name}" has a space at one end, a control character, or a part that's . or ..`,
-        code,
-      )
-    }
-  }
-}
-
-pub fn refuse_invisible(code: Str) {
-  if code.chars.any(char => unicode.is_default_ignorable(char)) {
-    fail refusal.naming(
-      error.bad_request(code: "odd_code"),
-      `the code "{name}" has an invisible character, such as a zero-width space`,
-      code,
-    )
   }
 }
 
