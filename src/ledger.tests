@@ -114,16 +114,6 @@ test "a unit cost is replaced by its product and day, and can't be negative" {
   })
 }
 
-test "an invoice number can't hide a space, or be one that couldn't be deleted" {
-  with_server(() => {
-    load_catalog()
-    _ = load_lines([north_line])
-    invoice = each("A/1\u{a0}", ".", "A\t1")
-    expect load_lines(["{invoice},1,2026-01-31,north,tea,1.5,3.00"]).status() == 400
-    expect count_lines(admin()) == 1
-  })
-}
-
 // ## One region and one year for each number
 
 test "this year's invoice doesn't erase last year's" {

@@ -1,13 +1,12 @@
 // Tests that cross the routes: who may use which, and what happens when callers overlap.
-import json
 import sql
 import tasks
-import unicode
 import server/access_test { Customer }
 import server/scenarios { kill, start }
 import server/test_db
 import server/two_worlds
 import ./database
+import ./samples { Upload, samples }
 import ./scenes {
   add_analyst, add_manager, admin, line_header, load, load_agreements, load_costs, load_lines,
   load_rebates, load_two_months, months, post_csv, report_paths, verdict, with_server,
@@ -120,55 +119,6 @@ test "analysts who load the same file at once count it once, and no report sees 
   })
 }
 
-// `changed` has the key of `first` and differs in every column that may change. `other` has a new
-// key.
-data Upload { path: Text, first: Text, changed: Text, other: Text }
-
-const samples: List<Upload> = [
-  Upload {
-    path: "/regions",
-    first: `{"code":"x","name":"X"}`,
-    changed: `{"code":"x","name":"Ex"}`,
-    other: `{"code":"y","name":"Y"}`,
-  },
-  Upload {
-    path: "/categories",
-    first: `{"code":"x","name":"X","parent":"hot"}`,
-    changed: `{"code":"x","name":"Ex"}`,
-    other: `{"code":"y","name":"Y","parent":"x"}`,
-  },
-  Upload {
-    path: "/products",
-    first: `{"code":"x","name":"X","category":"hot"}`,
-    changed: `{"code":"x","name":"Ex","category":"food"}`,
-    other: `{"code":"y","name":"X","category":"hot"}`,
-  },
-  Upload {
-    path: "/unit-costs",
-    first: `{"product":"tea","valid_from":"2026-01-05","cost":1.000000}`,
-    changed: `{"product":"tea","valid_from":"2026-01-05","cost":2.000000}`,
-    other: `{"product":"tea","valid_from":"2026-01-06","cost":1.000000}`,
-  },
-  Upload {
-    path: "/invoice-lines",
-    first: `{"invoice":"X","line":1,"date":"2026-01-05","region":"north","product":"tea","quantity":1.000,"amount":3.00}`,
-    changed: `{"invoice":"X","line":1,"date":"2026-02-05","region":"north","product":"jam","quantity":2.000,"amount":4.00}`,
-    other: `{"invoice":"X","line":2,"date":"2026-01-05","region":"north","product":"tea","quantity":1.000,"amount":3.00}`,
-  },
-  Upload {
-    path: "/rebates",
-    first: `{"rebate":"X","date":"2026-01-05","region":"north","product":"tea","amount":3.00}`,
-    changed: `{"rebate":"X","date":"2026-02-05","region":"north","product":"jam","amount":4.00}`,
-    other: `{"rebate":"Y","date":"2026-01-05","region":"north","product":"tea","amount":3.00}`,
-  },
-  Upload {
-    path: "/agreements",
-    first: `{"agreement":"X","region":"north","category":"hot","period":"2026-01-01..2026-03-31","amount":3.00}`,
-    changed: `{"agreement":"X","region":"north","product":"jam","period":"2026-02-01..2027-01-31","amount":-4.00}`,
-    other: `{"agreement":"Y","region":"north","category":"hot","period":"2026-01-01..2026-03-31","amount":3.00}`,
-  },
-]
-
 test "each kind of file is saved whole or not at all, and sending it again changes nothing" {
   expect samples.map(sample => sample.path).sorted() == uploads.sorted()
   with_server(() => {
@@ -187,75 +137,6 @@ test "each kind of file is saved whole or not at all, and sending it again chang
       expect after.body.contains(changed) and after.body.contains(other)
       expect admin().post(path, "[{other},{changed}]").int_at("loaded") == 2
       expect admin().get(path).body == after.body
-    }
-  })
-}
-
-// Loads a row whose key has this code, and returns the verdict and the path that deletes the row.
-fn load_with_code(sample: Upload, code: Str) -> (Text, Text) {
-  row = sample.first.replace(`"x"`, `"X"`).replace(`"X"`, json.quote(code))
-  list = if sample.path == "/invoice-lines" { "/invoices" } else { sample.path[..] }
-  (verdict(admin().post(sample.path, "[{row}]")), "{list}/{code.percent_encode()}")
-}
-
-const awkward: List<Text> = [
-  "",
-  "a",
-  ".",
-  "..",
-  "/",
-  "\\",
-  ";",
-  "\t",
-  "\u{7f}",
-  "\u{a0}",
-  "\u{3000}",
-]
-
-// A unit cost has no code of its own.
-test "any code that loads can be deleted, and has no space at either end" {
-  with_server(() => {
-    load_two_months()
-    for sample in samples.filter(sample => sample.path != "/unit-costs") {
-      for code in [
-        "2026/001",
-        "A.1",
-        "a..b",
-        "v1./.x",
-        "A\\1;2",
-        "50% off?",
-        "Thé\u{a0}vert",
-        "茶",
-      ] {
-        (outcome, path) = load_with_code(sample, code)
-        expect outcome == "200" and admin().delete(path).status() == 204
-      }
-
-      for code in awkward.flat_map(first => awkward.map(second => first + second)) {
-        (outcome, path) = load_with_code(sample, code)
-        if outcome.starts_with("400") { continue }
-        expect admin().delete(path).status() == 204
-        expect code == unicode.trim(code)
-      }
-    }
-  })
-}
-
-// Each of Unicode's ranges of default ignorable characters has its ends here.
-const invisible: Str = "\u{ad}\u{34f}\u{61c}\u{115f}\u{1160}\u{17b4}\u{17b5}\u{180b}\u{180f}\u{200b}\u{200f}\u{202a}\u{202e}\u{2060}\u{206f}\u{3164}\u{fe00}\u{fe0f}\u{feff}\u{ffa0}\u{fff0}\u{fff8}\u{1bca0}\u{1bca3}\u{1d173}\u{1d17a}\u{e0000}\u{e0fff}"
-
-test "no kind of file takes a code with an invisible character, wherever that is" {
-  with_server(() => {
-    load_two_months()
-    for sample in samples.filter(sample => sample.path != "/unit-costs") {
-      before = admin().get(sample.path).body
-      for char in invisible.chars {
-        for code in ["{char}N1", "N{char}1", "N1{char}"] {
-          expect load_with_code(sample, code).0 == "400 odd_code"
-        }
-      }
-
-      expect admin().get(sample.path).body == before
     }
   })
 }

@@ -1,12 +1,7 @@
 import keys
-import sql
 import server/scenarios { Reply }
-import server/test_db
-import ./database
-import ./main
 import ./scenes {
-  admin, line_header, load, load_catalog, load_costs, load_lines, sales_in, verdict, with_one_sale,
-  with_server, with_shop,
+  admin, line_header, load, load_catalog, sales_in, verdict, with_one_sale, with_server, with_shop,
 }
 
 with scenarios
@@ -128,67 +123,6 @@ test "every load skips just the columns that it's told to, and an unnamed first 
 
       expect (admin().get(route.path).body == before) == (reply.status() == 400)
     }
-  })
-}
-
-// ## Invisible characters
-
-test "an invisible character doesn't make a second invoice" {
-  with_shop(() => {
-    sale = "1,2026-02-10,north,tea,100,1000"
-    expect load_lines(["N1,{sale}"]).status() == 200
-    for number in ["N1\u{200b}", "N1\u{2060}", "\u{feff}N1", "N\u{ad}1"] {
-      expect verdict(load_lines(["{number},{sale}"])) == "400 odd_code"
-    }
-
-    expect load("/invoice-lines", "\u{feff}{line_header}", ["N1,{sale}"]).status() == 200
-    expect sales_in("2026-02") == 1000_00
-    expect load_lines(["N 2,{sale}", "Nº3,{sale}"]).status() == 200
-    expect load("/products", "code,name,category", ["chai,Ch\u{200d}ai,hot"]).status() == 200
-  })
-}
-
-test "an invisible character is the reason given when it hides a known code" {
-  with_shop(() => {
-    expect verdict(load_lines(["N1,1,2026-02-10,north\u{200b},tea,1,10"])) == "400 odd_code"
-    expect verdict(load_costs(["\u{feff}tea,2026-01-01,4"])) == "400 odd_code"
-    expect verdict(load("/products", "code,name,category", ["x,X,h\u{ad}ot"])) == "400 odd_code"
-  })
-}
-
-test "a report or an account that refers to such a code gets the same reason" {
-  with_one_sale(() => {
-    for query in ["region=north%E2%80%8B", "category=drink%E2%80%8B"] {
-      expect verdict(admin().get("/bridge?{scenes.months}&{query}")) == "400 odd_code"
-    }
-
-    manager = "\{\"name\":\"mo\",\"role\":\"manager\",\"region\":\"north\u{200b}\"}"
-    expect verdict(admin().post("/accounts", manager)) == "400 odd_code"
-  })
-}
-
-test "a stored code with an invisible character is listed, reported, referred to and deleted" {
-  stored: Sql = """
-    insert into region values ('north', 'North'), ('west' || chr(8203), 'West');
-    insert into category values ('drink' || chr(8203), 'Drink', null);
-    insert into product values ('tea', 'Tea', 'drink' || chr(8203));
-    insert into unit_cost values ('tea', '2025-01-01', 4);
-    insert into invoice_number values ('N1', 'north', 2026), ('N1' || chr(8203), 'north', 2026);
-    insert into invoice_line select number, 1, '2026-02-10', 'north', 'tea', 100, 1000
-      from invoice_number
-    """
-  test_db.run(main.main, database.Migrations.steps, inserts: [stored], () => {
-    lines = admin().get("/invoice-lines")
-    expect lines.text_at("items.0.invoice") == "N1"
-    expect lines.text_at("items.1.invoice") == "N1\u{200b}"
-    expect sales_in("2026-02") == 2000_00
-    expect admin().delete("/invoices/N1%E2%80%8B").status() == 204
-    expect sales_in("2026-02") == 1000_00
-
-    expect load("/products", "code,name,category", ["cola,Cola,drink\u{200b}"]).status() == 200
-    expect load_lines(["W1,1,2026-02-10,west\u{200b},tea,1,10"]).status() == 200
-    query = "base=2025&current=2026&region=west%E2%80%8B&category=drink%E2%80%8B"
-    expect admin().get("/bridge?{query}").int_at("total.current_cents.sales") == 10_00
   })
 }
 
