@@ -8,9 +8,11 @@ import server/db { Page, Tx }
 import server/http { WithSlashes }
 import server/verbs { Verbs }
 import ./access { Analyst, Login, Reader }
+import ./agreement { Agreement }
 import ./catalog
 import ./codes { Code }
 import ./lists { Filter, Paging }
+import ./money { Amount }
 import ./numbering { Use }
 import ./period { Period }
 import ./refusal
@@ -34,8 +36,6 @@ pub fn add_routes(edit router: http.Router<Login>) {
   router.change("DELETE /unit-costs/:product*/:valid_from", delete_unit_cost)
 }
 
-pub type Money = Decimal(2)
-type Amount = Money where -1_000_000_000_000 <= it <= 1_000_000_000_000
 type Thousandths = Decimal(3)
 type Quantity = Thousandths where -1_000_000_000_000 <= it <= 1_000_000_000_000
 type Millionths = Decimal(6)
@@ -99,12 +99,10 @@ fn load_invoice_lines(
     return Loaded { loaded }
   }
 
-  stored = tx.all<Use>("""
+  fail numbering.conflict(edit tx, "invoice", uses, """
     select distinct invoice as number, region, extract(year from date)::int as year
     from {access.invoice_lines_to_load(analyst)}
-    where invoice = any({uses.map(use => use.number)})
     """)
-  fail numbering.conflict("invoice", stored + uses)
 }
 
 // Records each number's region and year, or returns false if one has another. Reading the stored
@@ -175,12 +173,10 @@ fn load_rebates(
   if loaded == rebates.size { return Loaded { loaded } }
 
   uses = rebates.map(row => Use { number: row.rebate, region: row.region, year: row.date.year })
-  stored = tx.all<Use>("""
+  fail numbering.conflict(edit tx, "rebate", uses, """
     select rebate as number, region, extract(year from date)::int as year
     from {access.rebates_to_load(analyst)}
-    where rebate = any({uses.map(use => use.number)})
     """)
-  fail numbering.conflict("rebate", stored + uses)
 }
 
 fn delete_rebate(analyst: Analyst, edit tx: Tx, rebate: WithSlashes) {
@@ -188,26 +184,6 @@ fn delete_rebate(analyst: Analyst, edit tx: Tx, rebate: WithSlashes) {
 }
 
 // ## Agreements
-
-// One rebate for a period's sales of either a category or a product. With no region, it covers the
-// whole company.
-pub data Agreement {
-  agreement: Code,
-  region: Code?,
-  category: Code?,
-  product: Code?,
-  period: Period,
-  amount: Amount,
-}
-
-pub Agreement is Csv, Json, Row
-
-// In any one region, agreements with the same terms cover the same sales.
-pub data Terms { period: Period, category: Code?, product: Code? }
-
-pub fn Agreement.terms(self) -> Terms {
-  Terms { period: @period, category: @category, product: @product }
-}
 
 data ListedAgreement is Json, Row {
   agreement: Code,
@@ -287,12 +263,10 @@ fn load_agreements(
     year: row.period.first.year,
   })
 
-  stored = tx.all<Use>("""
+  fail numbering.conflict(edit tx, "agreement", uses, """
     select agreement as number, region, extract(year from first_day)::int as year
     from {access.agreements_to_load(analyst)}
-    where agreement = any({uses.map(use => use.number)})
     """)
-  fail numbering.conflict("agreement", stored + uses)
 }
 
 fn delete_agreement(analyst: Analyst, edit tx: Tx, agreement: WithSlashes) {

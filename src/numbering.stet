@@ -1,6 +1,7 @@
 // The number of an invoice, a rebate or an agreement belongs to one region and one calendar year.
 import error
 import sql { Row }
+import server/db { Tx }
 import ./refusal
 
 // Where and when a row uses its number. None is the whole company, which is a region of its own
@@ -52,10 +53,13 @@ fn find_split(uses: [Use], difference: Difference) -> Text? {
   none
 }
 
-// The reply to a file that's known to clash. `document` is a word such as "invoice", and `uses` are
-// the file's and the stored ones of its numbers.
-pub fn conflict(document: Str, uses: [Use]) -> error.Error {
-  Clash { number, difference } = find_clash(uses) else panic("only a clash keeps a row out")
+// The reply to a file that's known to clash. `document` is a word such as "invoice", `uses` are the
+// file's, and `stored` has those of all such documents.
+pub fn conflict(edit tx: Tx, document: Str, uses: [Use], stored: sql.Rows<Use>) -> error.Error {
+  numbers = uses.map(use => use.number)
+  earlier = tx.all<Use>("select * from {stored} as stored where number = any({numbers})")
+  Clash { number, difference } =
+    find_clash(earlier + uses) else panic("only a clash keeps a row out")
   refusal.naming(error.conflict(code: difference.code), difference.sentence, "{document} {number}")
 }
 

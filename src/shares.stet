@@ -8,9 +8,10 @@ import server/http
 import server/row
 import server/verbs { Verbs }
 import ./access { Login, Reader }
+import ./agreement { Agreement, Terms }
 import ./catalog
 import ./codes { Code }
-import ./ledger { Agreement, Terms }
+import ./ledger
 import ./lists { Filter, Paging }
 import ./period { Period }
 import ./refusal

@@ -1,8 +1,9 @@
 // Shares an agreement over the sales that earned it: among regions if it's company-wide, then among
 // products, and then among days.
 import time { Date }
+import ./agreement { Agreement }
 import ./codes { Code }
-import ./ledger { Agreement, Money }
+import ./money { Money }
 import ./period { Period }
 import ./split
 import ./tree { Tree }
