@@ -12,7 +12,10 @@ import ./access { Login, Role }
 import ./accounts
 import ./catalog
 import ./database
-import ./ledger
+import ./ledger/agreements
+import ./ledger/invoices
+import ./ledger/rebates
+import ./ledger/unit_costs
 import ./parameters
 import ./refusal
 import ./reports
@@ -23,17 +26,17 @@ claim never uses Db.write except [
   catalog.load_regions,
   catalog.load_categories,
   catalog.load_products,
-  ledger.load_invoice_lines,
-  ledger.load_rebates,
-  ledger.load_agreements,
-  ledger.load_unit_costs,
+  invoices.load_invoice_lines,
+  rebates.load_rebates,
+  agreements.load_agreements,
+  unit_costs.load_unit_costs,
   catalog.delete_region,
   catalog.delete_category,
   catalog.delete_product,
-  ledger.delete_invoice,
-  ledger.delete_rebate,
-  ledger.delete_agreement,
-  ledger.delete_unit_cost,
+  invoices.delete_invoice,
+  rebates.delete_rebate,
+  agreements.delete_agreement,
+  unit_costs.delete_unit_cost,
   accounts.add_account,
   accounts.delete_account,
   accounts.replace_token,
@@ -49,7 +52,10 @@ claim never uses access.invoice_lines_to_weigh except [shares.Weights.add]
 fn add_routes(edit router: http.Router<Login>) {
   accounts.add_routes(edit router)
   catalog.add_routes(edit router)
-  ledger.add_routes(edit router)
+  invoices.add_routes(edit router)
+  rebates.add_routes(edit router)
+  agreements.add_routes(edit router)
+  unit_costs.add_routes(edit router)
   reports.add_routes(edit router)
   shares.add_routes(edit router)
   router.health("/healthz", () => true)

@@ -104,6 +104,10 @@ pub fn with_one_sale(scene: fn()) {
   })
 }
 
+pub fn count_lines(client: TestClient, query: Str = "") -> Int {
+  client.get("/invoice-lines?{query}").int_at("items.size")
+}
+
 pub fn sales_in(period: Str) -> Int {
   admin().get("/bridge?base={period}&current={period}").int_at("total.current_cents.sales")
 }

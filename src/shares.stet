@@ -11,7 +11,7 @@ import ./access { Login, Reader }
 import ./agreement { Agreement, Terms }
 import ./catalog
 import ./codes { Code }
-import ./ledger
+import ./ledger/agreements as ledger
 import ./lists { Filter, Paging }
 import ./period { Period }
 import ./refusal

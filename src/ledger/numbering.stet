@@ -2,7 +2,7 @@
 import error
 import sql { Row }
 import server/db { Tx }
-import ./refusal
+import /src/refusal
 
 // Where and when a row uses its number. None is the whole company, which is a region of its own
 // here.
