@@ -44,14 +44,24 @@ pub fn Sales.new(take sold: Map<Text, Sold>) -> Sales {
   Sales { sold, places }
 }
 
+fn Sales.products_in(self, categories: [Text]) -> List<Text> {
+  proved require categories.all_distinct(code => code)
+  claim result == @sold.keys().filter(product => is_in_any(product, categories, @sold))
+
+  var places = categories.flat_map(category => @places.get(category) else [])
+  places.sort_by_int(at => at)
+  proof index_finds_products(self, categories, places)
+  places.map(at => copy @sold.key_at(at))
+}
+
 // A covered product whose sales are above zero, and its days in the agreement's period. Those are
 // borrowed, since there may be millions in all.
 pub type Earner { pub readonly product: Text, pub readonly sales: i128, pub readonly days: [Day] }
   claim @sales > 0 and @sales == @days.sum(day => day.sales)
 
-// `region` has the sales in the agreement's region.
-pub fn earners_of(agreement: Agreement, region: Sales, tree: Tree) -> List<Earner> {
-  spec sold = region.sold
+// `sales` are those of the agreement's region.
+pub fn earners_of(agreement: Agreement, sales: Sales, tree: Tree) -> List<Earner> {
+  spec sold = sales.sold
   claim every earner in result { earner.days == days_under(agreement, sold, earner.product) }
   claim result.map(earner => earner.product)
     == sold.keys()
@@ -59,62 +69,36 @@ pub fn earners_of(agreement: Agreement, region: Sales, tree: Tree) -> List<Earne
       .filter(product => days_under(agreement, sold, product).sum(day => day.sales) > 0)
 
   var earners = List<Earner>()
-  for product in covered(agreement, region, tree) {
-    days = region.sold[product].days_in(agreement.period)
-    sales = days.sum(day => day.sales)
-    if sales > 0 { earners.push(Earner { product, sales, days }) }
+  for product in covered(agreement, sales, tree) {
+    days = sales.sold[product].days_in(agreement.period)
+    total = days.sum(day => day.sales)
+    if total > 0 { earners.push(Earner { product, sales: total, days }) }
   }
 
   earners
 }
 
-fn covered(agreement: Agreement, region: Sales, tree: Tree) -> List<Text> {
-  spec sold = region.sold
+fn covered(agreement: Agreement, sales: Sales, tree: Tree) -> List<Text> {
+  spec sold = sales.sold
   claim result == sold.keys().filter(product => is_covered(product, agreement, sold, tree))
 
-  if agreement.category is some(top) {
-    categories = tree.branch(top)
-    var places = categories.flat_map(category => region.places.get(category) else [])
-    proof found_by_index(region.places, sold.values(), categories)
-    spec unsorted = places
-    places.sort_by_int(at => at)
-    proof permutation_distinct(places, unsorted, at => at)
-    prove every at in 0..sold.size {
-      places.has(at) == is_covered(sold.keys()[at], agreement, sold, tree)
-    }
-
-    proof picked_in_order(
-      sold.keys(),
-      places,
-      product => is_covered(product, agreement, sold, tree),
-    )
-    codes = places.map(at => copy region.sold.key_at(at))
-    prove codes == places.map(at => sold.keys().get(at) else "")
-    return codes
-  }
-
-  if agreement.product is some(code) and region.sold.has(code) { [code] } else { [] }
+  if agreement.category is some(top) { return sales.products_in(tree.branch(top)) }
+  if agreement.product is some(code) and sales.sold.has(code) { [code] } else { [] }
 }
 
 // A region's sales under a company-wide agreement.
 pub data Weight { region: Code, sales: i128 } where sales > 0
 
-// What the region's earners sold. It doesn't list them, since every region is weighed for each
+// What a region's earners sold. It doesn't list them, since every region is weighed for each
 // report.
-pub fn earning_sales(agreement: Agreement, region: Sales, tree: Tree) -> i128 {
-  spec sold = region.sold
+pub fn earning_sales(agreement: Agreement, sales: Sales, tree: Tree) -> i128 {
+  spec sold = sales.sold
   claim result == sold.keys()
     .filter(product => is_covered(product, agreement, sold, tree))
     .sum(product => max(days_under(agreement, sold, product).sum(day => day.sales), 0))
 
-  covered(agreement, region, tree)
-    .sum(product => max(region.sold[product].sales_in(agreement.period), 0))
-}
-
-fn Sold.sales_in(self, period: Period) -> i128 {
-  claim result == @days.filter(day => period.first <= day.date <= period.last).sum(day => day.sales)
-
-  @days.sum(day => if period.has(day.date) { day.sales } else { 0 })
+  covered(agreement, sales, tree)
+    .sum(product => max(sales.sold[product].days_in(agreement.period).sum(day => day.sales), 0))
 }
 
 // The region's part of a company-wide agreement, as an agreement of its own. `weights` are in order
@@ -145,19 +129,7 @@ fn region_parts(amount: Int, weights: [Weight]) -> List<Int> {
 
 pub data Share { product: Text, date: Date, cents: Int }
 
-// Some of these may be zero. They can be too many to hold, so `/shares` takes these same steps an
-// earner at a time, and `Tally.add` is proved to agree with them.
-pub fn shares(amount: Int, earners: [Earner]) -> List<Share> {
-  claim result.sum(share => share.cents) == amount
-  claim every share in result { earners.any(earner => is_earned(share, earner)) }
-
-  var all = List<Share>()
-  amounts = parts(amount, earners)
-  for at, part in amounts { all.append(earners[at].shares_of(part)) }
-
-  all
-}
-
+// Each earner's part of the amount.
 pub fn parts(amount: Int, earners: [Earner]) -> List<Int> {
   claim result.size == earners.size and result.sum() == amount
   claim every at, part in result {
@@ -167,6 +139,7 @@ pub fn parts(amount: Int, earners: [Earner]) -> List<Int> {
   split.by_weights(amount, earners.map(earner => earner.sales))
 }
 
+// Some of these may be zero.
 pub fn Earner.shares_of(self, part: Int) -> List<Share> {
   spec good = @days.filter(day => day.sales > 0)
   claim result.sum(share => share.cents) == part
@@ -220,7 +193,7 @@ pub fn Tally.add<E>(
   // A report gains just the shares that are listed for its period.
   claim if succeeds
       and not earners.is_empty()
-      and shares(agreement.amount.units, earners) returns listed {
+      and model_shares(agreement.amount.units, earners) returns listed {
     every product: Text {
       @cents_of(product) == (old self).cents_of(product) + total_of(listed, product, period)
     }
@@ -229,17 +202,35 @@ pub fn Tally.add<E>(
   if earners.is_empty() { return @unshared.push(agreement.agreement) }
   for at, part in parts(agreement.amount.units, earners) {
     invariant @unshared == old @unshared
-    invariant if shares.given(agreement.amount.units, earners).reaches(at) {
+    invariant if model_shares.given(agreement.amount.units, earners).reaches(at) {
       every product: Text {
         @cents_of(product)
-          == (old self).cents_of(product)
-            + total_of(shares.given(agreement.amount.units, earners).after(at).all, product, period)
+          == (old self).cents_of(product) + total_of(
+            model_shares.given(agreement.amount.units, earners).after(at).all,
+            product,
+            period,
+          )
       }
     }
 
     @cents.get_or_insert(earners[at].product, 0) += earners[at].cents_in(part, period)
     if at % 100 == 0 { pause() }
   }
+}
+
+// ## The model that reports are proved against
+
+// All of an agreement's shares in a region. No route calls this, since they can be too many to
+// hold. `Tally.add` is proved to agree with it, and `/shares` takes its steps an earner at a time.
+fn model_shares(amount: Int, earners: [Earner]) -> List<Share> {
+  claim result.sum(share => share.cents) == amount
+  claim every share in result { earners.any(earner => is_earned(share, earner)) }
+
+  var all = List<Share>()
+  amounts = parts(amount, earners)
+  for at, part in amounts { all.append(earners[at].shares_of(part)) }
+
+  all
 }
 
 // ## What the claims mean

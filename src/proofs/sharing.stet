@@ -50,6 +50,33 @@ spec fn is_index_of(places: Map<Text, List<Int>>, sold: [Sold]) -> Bool {
   }) and every at, product in sold { places.get(product.category) is some(own) and own.has(at) }
 }
 
+spec fn is_in_any(product: Text, categories: [Text], sold: Map<Text, Sold>) -> Bool {
+  sold.get(product) is some(found) and categories.has(found.category)
+}
+
+// `places` are those that the index has for these categories, once they're sorted.
+proof fn index_finds_products(sales: Sales, categories: [Text], places: [Int]) {
+  spec sold = sales.sold
+  spec found = categories.flat_map(category => sales.places.get(category) else [])
+
+  require categories.all_distinct(code => code) and is_permutation(places, found)
+  require every late in 0..places.size {
+    every early in 0..late { places[early] <= places[late] }
+  }
+
+  claim every at in places { 0 <= at < sold.size }
+  claim places.map(at => sold.keys().get(at) else "")
+    == sold.keys().filter(product => is_in_any(product, categories, sold))
+
+  found_by_index(sales.places, sold.values(), categories)
+  permutation_distinct(places, found, at => at)
+  prove every at in 0..sold.size {
+    places.has(at) == is_in_any(sold.keys()[at], categories, sold)
+  }
+
+  picked_in_order(sold.keys(), places, product => is_in_any(product, categories, sold))
+}
+
 proof fn found_by_index(places: Map<Text, List<Int>>, sold: [Sold], categories: [Text]) {
   require is_index_of(places, sold) and categories.all_distinct(code => code)
 
