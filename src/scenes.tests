@@ -104,6 +104,14 @@ pub fn with_one_sale(scene: fn()) {
   })
 }
 
+// Sells or returns at 10.00 a unit, on an invoice with a number like north-tea-2026-01-10.
+pub fn sell(units: Int, product: Str, date: Str, region: Str = "north") {
+  line = "{region}-{product}-{date},1,{date},{region},{product},{units},{units * 10}"
+  expect load_lines([line]).status() == 200
+}
+
+pub fn agree(row: Str) { expect load_agreements([row]).status() == 200 }
+
 pub fn count_lines(client: TestClient, query: Str = "") -> Int {
   client.get("/invoice-lines?{query}").int_at("items.size")
 }

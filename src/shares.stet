@@ -5,7 +5,6 @@ import sql { Row }
 import time { Date }
 import server/db { Page, Tx }
 import server/http
-import server/row
 import server/verbs { Verbs }
 import ./access { Login, Reader }
 import ./agreement { Agreement, Terms }
@@ -15,7 +14,8 @@ import ./ledger/agreements as ledger
 import ./lists { Filter, Paging }
 import ./period { Period }
 import ./refusal
-import ./sharing { Day, Earner, Sales, Sold, Tally, Weight }
+import ./shares/daily_sales
+import ./sharing { Earner, Tally, Weight }
 import ./tree { Tree }
 
 // For a request that works out shares. It holds one region's product-days at a time, at 40 bytes
@@ -52,7 +52,9 @@ fn list_shares(
   var shares = List<Listed>(), last_ping = Clock.monotonic()
   for region in catalog.regions_of(edit tx, reader).map(region => region.code).sorted() {
     own = weights.in_region(agreement, region) else continue
-    sold = sales_under(edit tx, access.invoice_lines(reader.narrowed_to(region)), [own], tree)
+    daily_sales.force_custom_plans(edit tx)
+    sold =
+      daily_sales.read_under(edit tx, access.invoice_lines(reader.narrowed_to(region)), [own], tree)
     earners = sharing.earners_of(own, sold, tree)
     if earners.is_empty() { refuse_unshared([own.agreement]) }
     for at, part in sharing.parts(own.amount.units, earners) {
@@ -105,8 +107,9 @@ pub fn Weights.add(edit self, edit tx: Tx, agreements: [Agreement], tree: Tree) 
   }
 
   if fresh.is_empty() { return }
+  daily_sales.force_custom_plans(edit tx)
   for region in tx.all<Code>("select code from {access.regions()}").sorted() {
-    sold = sales_under(edit tx, access.invoice_lines_to_weigh(region), fresh, tree)
+    sold = daily_sales.read_under(edit tx, access.invoice_lines_to_weigh(region), fresh, tree)
     for agreement in fresh {
       sales = sharing.earning_sales(agreement, sold, tree)
       if sales > 0 { @by_terms[agreement.terms()].push(Weight { region, sales }) }
@@ -168,7 +171,13 @@ pub fn tally_in(
     local = agreements.filter_map(each => weights.in_region(each, region.code))
     keep_alive(edit tx, edit last_ping)
     if local.is_empty() { continue }
-    sold = sales_under(edit tx, access.invoice_lines(reader.narrowed_to(region.code)), local, tree)
+    daily_sales.force_custom_plans(edit tx)
+    sold = daily_sales.read_under(
+      edit tx,
+      access.invoice_lines(reader.narrowed_to(region.code)),
+      local,
+      tree,
+    )
     for alike in local.chunks_by(each => each.terms()) {
       earners = sharing.earners_of(alike[0], sold, tree)
       for agreement in alike {
@@ -197,82 +206,4 @@ pub fn refuse_unshared(numbers: [Text]) {
     `there are no sales to share these agreements over: {name}`,
     Set.of(numbers).keys().sorted(),
   )
-}
-
-data DailySales is Row { code: Text, category: Text, date: Date, sales: i128 }
-
-// Returns at least the sales that these agreements cover, among one region's lines. They're read
-// about `batch` rows at a time, since a row takes many times the memory of its Day. The products
-// are sorted here, since ties go by a code's bytes, and the database may have another order.
-fn sales_under(
-  edit tx: Tx,
-  lines: sql.Rows<access.InvoiceLines>,
-  agreements: [Agreement],
-  tree: Tree,
-  batch: Int = 100_000,
-) -> Sales {
-  var from = agreements.map(each => each.period.first).min() else return Sales(Map())
-  last = agreements.map(each => each.period.last).max() else return Sales(Map())
-  products = products_under(agreements, tree)
-
-  // After five runs Postgres would settle on one plan for all values. That takes a period to have
-  // few lines, and goes through `any`'s whole list for each product.
-  _ = tx.one<Text>("select set_config('plan_cache_mode', 'force_custom_plan', true)")
-
-  var sold = Map<Text, Sold>()
-  loop {
-    until = end_of_batch(edit tx, lines, products, Period { first: from, last }, batch)
-    rows = tx.all<DailySales>("""
-      select code, category, date, trunc(sum(amount) * 100) as sales
-      from {lines} join {products} on code = invoice_line.product
-      where date between {from} and {until}
-      group by code, category, date order by code, date
-      """)
-
-    for own in rows.chunks_by(each => each.code[..]) {
-      edit found =
-        sold.get_or_insert_by(own[0].code, () => Sold { category: own[0].category, days: [] })
-
-      // allow(slow-guard): a product's days are checked for order once in each batch.
-      found.days.append(own.map(each => Day { date: each.date, sales: each.sales }))
-      found.days.shrink_to_fit()  // allow(slow-guard): as above.
-    }
-
-    if until == last { break }
-    from = until.plus_days(1) else panic("there's a later day, which is the last")
-  }
-
-  var by_code = sold.into_list()
-  by_code.sort_by(((code, _)) => code[..])
-  Sales(Map.of_pairs(by_code))
-}
-
-fn products_under(agreements: [Agreement], tree: Tree) -> sql.Rows<access.Products> {
-  codes = Set.of(agreements.filter_map(each => each.product))
-  var categories = Set<Text>()
-  for top in Set.of(agreements.filter_map(each => each.category)) {
-    categories.extend(tree.branch(top))
-  }
-
-  access.products().where("code = any({codes}) or category = any({categories})")
-}
-
-// Returns a day of `left`, before which these products have at most `batch` product-days. There
-// can't be more than one for each line, or than one for each product and day.
-fn end_of_batch(
-  edit tx: Tx,
-  lines: sql.Rows<access.InvoiceLines>,
-  products: sql.Rows<access.Products>,
-  left: Period,
-  batch: Int,
-) -> Date {
-  by_lines = tx.one<Date>("""
-    select date from {lines} where date between {left.first} and {left.last}
-    order by date offset {batch} limit 1
-    """)
-    else return left.last
-
-  count = row.required(tx.one<Int>("select count(*) from {products}"))
-  if count * (left.last.day_number() - left.first.day_number()) <= batch { return left.last }
-  max(by_lines, left.first.plus_days(batch / count) else panic("it's before the last day"))
 }

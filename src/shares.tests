@@ -2,23 +2,14 @@ import json
 import keys
 import tasks
 import server/scenarios { Reply, TestClient }
-import server/test_db
 import ./bridge { Effects, no_effects }
 import ./scenes {
-  add_manager, admin, load, load_agreements, load_lines, months, report_paths, verdict,
-  with_one_sale, with_shop,
+  add_manager, admin, agree, load, load_lines, months, report_paths, sell, verdict, with_one_sale,
+  with_shop,
 }
 
 with scenarios
 with keys.Keys, KeyChecks = scenes.fake_keys()
-
-// Sells or returns at 10.00 a unit, on an invoice with a number like north-tea-2026-01-10.
-fn sell(units: Int, product: Str, date: Str, region: Str = "north") {
-  line = "{region}-{product}-{date},1,{date},{region},{product},{units},{units * 10}"
-  expect load_lines([line]).status() == 200
-}
-
-fn agree(row: Str) { expect load_agreements([row]).status() == 200 }
 
 fn listed(client: TestClient, query: Str) -> List<Text> {
   json.decode<List<Listed>>(client.get("/shares?agreement={query}").json_at("items"))
@@ -552,39 +543,5 @@ test "the table of regions has all of a company-wide agreement, while their sale
     expect replies.map(reply => reply.status()) == [200, 200, 204]
     expect ["base", "current"].sum(side => replies[0].int_at("total.{side}_cents.rebates"))
       == 500_00
-  })
-}
-
-// ## Reading in batches
-
-test "a region's sales come out the same, whatever the size of a batch" {
-  with_shop(() => {
-    for at, date in ["01-01", "01-02", "01-03", "01-20", "02-28", "03-31", "04-01"] {
-      for product in ["tea", "cola", "jam", "coffee"].first_items(4 - at % 3) {
-        sell(at - 1, product, "2026-{date}")
-      }
-    }
-
-    _ = load_lines(["X,1,2026-01-02,north,tea,1,0.07", "Y,1,2026-01-02,south,tea,1,9"])
-    _ = load_agreements([
-      "A,north,drink,,2026-Q1,1", "B,north,,tea,2026-Q1,1", "C,north,food,,2027,1",
-    ])
-    _ = load("/categories", "code,name,parent", ["bare,Bare,"])
-    agree("D,north,bare,,2026,1")
-    agreements = json.decode<List<Agreement>>(admin().get("/agreements").json_at("items"))
-    with db.Pool = db.new_pool(), db.Db = test_db.of_scene() {
-      db.snapshot(tx => {
-        (lines, tree) = (access.invoice_lines_to_weigh("north"), catalog.saved_tree(edit tx))
-        all = agreements.map(each => sales_under(edit tx, lines, [each], tree).sold)
-        expect all.map(sold => sold.keys().join(" ")) == ["coffee cola tea", "tea", "", ""]
-        expect all[0]["tea"].days.map(day => Int(day.sales)) == [-1000, 7, 1000, 2000, 3000, 4000]
-        for at, agreement in agreements {
-          for batch in [0, 1, 2, 3, 4, 5, 7, 11, 17, 18, 19] {
-            sold = sales_under(edit tx, lines, [agreement], tree, batch).sold
-            expect sold.entry_list() == all[at].entry_list()
-          }
-        }
-      })
-    }
   })
 }
