@@ -5,9 +5,11 @@ import time { Date }
 import server/db { Tx }
 import ./access { Reader }
 import ./bridge { Profit, TooLarge, cents }
+import ./comparison
 import ./period { Period }
 import ./refusal
-import ./shares { Weights }
+import ./shares/walk
+import ./shares/weights { Weights }
 import ./sharing { Tally }
 import ./tree { Tree }
 import ./variance { Product, Trade }
@@ -47,13 +49,13 @@ pub fn products(
 
   before = totals_in(edit tx, reader, base, tree, weights)
   if base == current {
-    shares.refuse_unshared(before.unshared)
+    walk.refuse_unshared(before.unshared)
     return side_by_side(before.sums, before.sums)
   }
 
   // Both periods are read first, since a missing cost in either comes before this refusal.
   after = totals_in(edit tx, reader, current, tree, weights)
-  shares.refuse_unshared(before.unshared + after.unshared)
+  walk.refuse_unshared(before.unshared + after.unshared)
   side_by_side(before.sums, after.sums)
 }
 
@@ -121,7 +123,7 @@ fn totals_in(edit tx: Tx, reader: Reader, period: Period, tree: Tree, weights: W
     any sums_in(_, whose, when) returned plain {
       whose == reader
         and when == period
-        and any shares.tally_in(_, same, then, _, _) returned shared {
+        and any comparison.tally_in(_, same, then, _, _) returned shared {
           same == reader
             and then == period
             and result.unshared == shared.unshared
@@ -131,7 +133,7 @@ fn totals_in(edit tx: Tx, reader: Reader, period: Period, tree: Tree, weights: W
   }
 
   sums = sums_in(edit tx, reader, period)
-  tally = shares.tally_in(edit tx, reader, period, tree, weights)
+  tally = comparison.tally_in(edit tx, reader, period, tree, weights)
   Totals { sums: with_shares(sums, tally), unshared: tally.unshared }
 }
 

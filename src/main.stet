@@ -20,6 +20,7 @@ import ./parameters
 import ./refusal
 import ./reports
 import ./shares
+import ./shares/weights
 
 // Only these functions write to the database.
 claim never uses Db.write except [
@@ -47,7 +48,7 @@ claim never uses Db.write except [
 claim never uses access.categories_to_load except [catalog.load_categories, catalog.delete_category]
 
 // A manager's request only reads other regions' sales to split a company-wide agreement.
-claim never uses access.invoice_lines_to_weigh except [shares.Weights.add]
+claim never uses access.invoice_lines_to_weigh except [weights.Weights.add]
 
 fn add_routes(edit router: http.Router<Login>) {
   accounts.add_routes(edit router)

@@ -10,14 +10,16 @@ import ./bridge { Bridge, Effects, TooLarge, no_effects }
 import ./catalog
 import ./causes { Ranking }
 import ./codes { Code }
+import ./comparison
 import ./drill { Level, ProductRow }
 import ./figures
 import ./period { Period }
-import ./shares { Weights }
+import ./shares/walk
+import ./shares/weights { Weights }
 import ./tree { Tree }
 
 pub fn add_routes(edit router: http.Router<Login>) {
-  router.with(shares.limits, reports => {
+  router.with(walk.limits, reports => {
     reports.query("GET /bridge", show_bridge)
     reports.query("GET /bridge/regions", show_regions)
     reports.query("GET /causes", show_causes)
@@ -88,7 +90,7 @@ fn show_bridge(reader: Reader, edit tx: Tx, question: Question) -> BridgeReport 
 
   scope = scope_of(edit tx, reader, question)
   tree = catalog.saved_tree(edit tx)
-  weights = shares.weights_for(edit tx, reader, [scope.base, scope.current], tree)
+  weights = comparison.weights_for(edit tx, reader, [scope.base, scope.current], tree)
   level = level_for(edit tx, reader, scope, tree, weights) catch TooLarge(_) { fail too_large() }
   BridgeReport { scope, level: Flat(level) }
 }
@@ -132,7 +134,7 @@ fn show_regions(reader: Reader, edit tx: Tx, question: Question) -> RegionsRepor
 
   scope = scope_of(edit tx, reader, question)
   tree = catalog.saved_tree(edit tx)
-  weights = shares.weights_for(edit tx, reader, [scope.base, scope.current], tree)
+  weights = comparison.weights_for(edit tx, reader, [scope.base, scope.current], tree)
   {
     total = level_for(edit tx, reader, scope, tree, weights).total
     regions = catalog.regions_of(edit tx, reader).map(region => {
@@ -185,7 +187,7 @@ fn show_causes(reader: Reader, edit tx: Tx, question: Question, wanted: HowMany)
 
   scope = scope_of(edit tx, reader, question)
   tree = catalog.saved_tree(edit tx)
-  weights = shares.weights_for(edit tx, reader, [scope.base, scope.current], tree)
+  weights = comparison.weights_for(edit tx, reader, [scope.base, scope.current], tree)
   {
     rows = drill.below(rows_for(edit tx, reader, scope, tree, weights), tree, scope.category)
     total = drill.total_of(rows)

@@ -40,7 +40,7 @@ fn list_agreements(
   paging: Paging,
 ) -> Page<ListedAgreement> {
   var rows = access.agreements(reader)
-  if filter.period is some(period) { rows = overlapping(rows, period) }
+  if filter.period is some(period) { rows = narrowed_to(rows, period) }
   listed: sql.Rows<ListedAgreement> = """
     select agreement, region, category, product, period, {access.shown_amount(reader)} as amount
     from {rows}
@@ -49,10 +49,8 @@ fn list_agreements(
   tx.page<ListedAgreement>(listed, "agreement", paging.page())
 }
 
-pub fn overlapping(
-  rows: sql.Rows<access.Agreements>,
-  period: Period,
-) -> sql.Rows<access.Agreements> {
+// Keeps those that overlap the period.
+fn narrowed_to(rows: sql.Rows<access.Agreements>, period: Period) -> sql.Rows<access.Agreements> {
   rows.where("first_day <= {period.last} and last_day >= {period.first}")
 }
 
@@ -110,4 +108,26 @@ fn delete_agreement(analyst: Analyst, edit tx: Tx, agreement: WithSlashes) {
   tx.must_change(
     "delete from {access.agreements_to_load(analyst)} where agreement = {agreement.text}"
   )
+}
+
+// ## Reading them to share
+
+const columns: Sql = "agreement, region, category, product, period, amount"
+
+pub fn read_one(edit tx: Tx, reader: Reader, number: Code) -> Agreement? {
+  tx.one<Agreement>("""
+    select {columns} from {access.agreements_to_trace(reader)} where agreement = {number}
+    """)
+}
+
+// Those with the same terms are next to each other.
+pub fn read_overlapping(
+  edit tx: Tx,
+  rows: sql.Rows<access.Agreements>,
+  period: Period,
+) -> List<Agreement> {
+  tx.all<Agreement>("""
+    select {columns} from {narrowed_to(rows, period)}
+    order by first_day, last_day, category, product
+    """)
 }
