@@ -5,56 +5,32 @@ import time { Date }
 import server/db { Tx }
 import ./access { Reader }
 import ./bridge { Profit, TooLarge, cents }
-import ./comparison
+import ./comparison { Comparison, Side }
 import ./period { Period }
 import ./refusal
 import ./shares/walk
-import ./shares/weights { Weights }
 import ./sharing { Tally }
-import ./tree { Tree }
 import ./variance { Product, Trade }
 
 // Returns the products that have an invoice line or a rebate in either period, in order of code.
-pub fn products(
-  edit tx: Tx,
-  reader: Reader,
-  base: Period,
-  current: Period,
-  tree: Tree,
-  weights: Weights,
-) -> List<Product> {
+pub fn products(edit tx: Tx, reader: Reader, compared: Comparison) -> List<Product> {
   claim if succeeds { variance.is_in_order(result) }
-  claim if succeeds and base == current {
+  claim if succeeds and compared.base == compared.current {
     every product in result { product.base == product.current }
   }
 
   // Each period's totals go on its own side, and leave out no agreement.
-  claim if succeeds {
-    any totals_in(_, whose, period, _, _) returned totals {
-      whose == reader
-        and period == base
-        and totals.unshared.is_empty()
-        and is_side_of(totals.sums, result, :base)
-    }
-  }
+  claim if succeeds { has_side(result, :base, reader, compared.base) }
+  claim if succeeds { has_side(result, :current, reader, compared.current) }
 
-  claim if succeeds {
-    any totals_in(_, whose, period, _, _) returned totals {
-      whose == reader
-        and period == current
-        and totals.unshared.is_empty()
-        and is_side_of(totals.sums, result, :current)
-    }
-  }
-
-  before = totals_in(edit tx, reader, base, tree, weights)
-  if base == current {
+  before = totals_in(edit tx, reader, compared, :base)
+  if compared.base == compared.current {
     walk.refuse_unshared(before.unshared)
     return side_by_side(before.sums, before.sums)
   }
 
   // Both periods are read first, since a missing cost in either comes before this refusal.
-  after = totals_in(edit tx, reader, current, tree, weights)
+  after = totals_in(edit tx, reader, compared, :current)
   walk.refuse_unshared(before.unshared + after.unshared)
   side_by_side(before.sums, after.sums)
 }
@@ -118,22 +94,22 @@ data Sums is Row {
 // One period's sums, with shares among their rebates, and the agreements that couldn't be shared.
 data Totals { sums: List<Sums>, unshared: List<Text> }
 
-fn totals_in(edit tx: Tx, reader: Reader, period: Period, tree: Tree, weights: Weights) -> Totals {
+fn totals_in(edit tx: Tx, reader: Reader, compared: Comparison, side: Side) -> Totals {
   claim if succeeds {
     any sums_in(_, whose, when) returned plain {
       whose == reader
-        and when == period
-        and any comparison.tally_in(_, same, then, _, _) returned shared {
+        and when == period_of(compared, side)
+        and any Comparison.tally(of, _, same, then) returned shared {
           same == reader
-            and then == period
+            and period_of(of, then) == when
             and result.unshared == shared.unshared
             and has_shares(result.sums, plain, shared)
         }
     }
   }
 
-  sums = sums_in(edit tx, reader, period)
-  tally = comparison.tally_in(edit tx, reader, period, tree, weights)
+  sums = sums_in(edit tx, reader, compared.period_on(side))
+  tally = compared.tally(edit tx, reader, side)
   Totals { sums: with_shares(sums, tally), unshared: tally.unshared }
 }
 
@@ -206,6 +182,20 @@ fn Sums.trade(self) -> Trade {
 
 // ## What the claims mean
 
+spec fn period_of(compared: Comparison, side: Side) -> Period {
+  if side == :base { compared.base } else { compared.current }
+}
+
+// Whether the products have, on this side, totals that were read for this reader and period.
+spec fn has_side(products: [Product], side: Side, reader: Reader, period: Period) -> Bool {
+  any totals_in(_, whose, compared, asked) returned totals {
+    whose == reader
+      and period_of(compared, asked) == period
+      and totals.unshared.is_empty()
+      and is_side_of(totals.sums, products, side)
+  }
+}
+
 // Whether `rows` are the `plain` ones, with each product's shares added to its rebates.
 spec fn has_shares(rows: [Sums], plain: [Sums], tally: Tally) -> Bool {
   rows.size == plain.size and every at, row in rows {
@@ -213,8 +203,6 @@ spec fn has_shares(rows: [Sums], plain: [Sums], tally: Tally) -> Bool {
       and row.rebates == plain[at].rebates + tally.cents_of(row.code)
   }
 }
-
-type Side = base | current
 
 // Whether each of one period's rows has a product, and each product has its own row's totals on
 // that side, or zeros if it has no row.

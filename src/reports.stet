@@ -10,13 +10,11 @@ import ./bridge { Bridge, Effects, TooLarge, no_effects }
 import ./catalog
 import ./causes { Ranking }
 import ./codes { Code }
-import ./comparison
+import ./comparison { Comparison }
 import ./drill { Level, ProductRow }
 import ./figures
 import ./period { Period }
 import ./shares/walk
-import ./shares/weights { Weights }
-import ./tree { Tree }
 
 pub fn add_routes(edit router: http.Router<Login>) {
   router.with(walk.limits, reports => {
@@ -45,31 +43,35 @@ fn scope_of(edit tx: Tx, reader: Reader, question: Question) -> Scope {
   }
 }
 
-fn too_large() -> error.Error {
-  error.new(422, "a figure is too large to report exactly", code: "too_large")
+// How every report opens. `write` works out the reply.
+fn report<R: Owned>(
+  edit tx: Tx,
+  reader: Reader,
+  question: Question,
+  write: fn(edit Tx, Scope, Comparison) -> R fails error.Error | TooLarge,
+) -> R {
+  scope = scope_of(edit tx, reader, question)
+  compared = Comparison.read(edit tx, reader, scope.base, scope.current)
+  write(edit tx, scope, compared) catch TooLarge(_) {
+    fail error.new(422, "a figure is too large to report exactly", code: "too_large")
+  }
 }
 
 // Every report starts from these rows.
-fn rows_for(
-  edit tx: Tx,
-  reader: Reader,
-  scope: Scope,
-  tree: Tree,
-  weights: Weights,
-) -> List<ProductRow> {
+fn rows_for(edit tx: Tx, reader: Reader, compared: Comparison) -> List<ProductRow> {
   claim if succeeds {
-    any figures.products(_, whose, base, current, _, _) returned products {
+    any figures.products(_, whose, asked) returned products {
       whose == reader
-        and base == scope.base
-        and current == scope.current
+        and asked.base == compared.base
+        and asked.current == compared.current
         and drill.are_rows_of(result, products)
     }
   }
 
   claim if succeeds { drill.is_in_order(result) }
-  claim if succeeds and scope.base == scope.current { drill.are_unchanged(result) }
+  claim if succeeds and compared.base == compared.current { drill.are_unchanged(result) }
 
-  drill.product_rows(figures.products(edit tx, reader, scope.base, scope.current, tree, weights))
+  drill.product_rows(figures.products(edit tx, reader, compared))
 }
 
 data BridgeReport is Json { scope: Scope, level: Flat<Level> }
@@ -77,10 +79,12 @@ data BridgeReport is Json { scope: Scope, level: Flat<Level> }
 fn show_bridge(reader: Reader, edit tx: Tx, question: Question) -> BridgeReport {
   claim if succeeds { is_scope_of(result.scope, reader, question) }
   claim if succeeds {
-    any rows_for(_, whose, scope, _, _) returned rows {
-      whose == reader and scope == result.scope and any catalog.saved_tree(_) returned tree {
-        drill.is_level(result.level.value, rows, tree, question.category)
-      }
+    any rows_for(_, whose, compared) returned rows {
+      whose == reader
+        and has_periods_of(compared, result.scope)
+        and any catalog.saved_tree(_) returned tree {
+          drill.is_level(result.level.value, rows, tree, question.category)
+        }
     }
   }
 
@@ -88,17 +92,15 @@ fn show_bridge(reader: Reader, edit tx: Tx, question: Question) -> BridgeReport 
     drill.is_unchanged_level(result.level.value)
   }
 
-  scope = scope_of(edit tx, reader, question)
-  tree = catalog.saved_tree(edit tx)
-  weights = comparison.weights_for(edit tx, reader, [scope.base, scope.current], tree)
-  level = level_for(edit tx, reader, scope, tree, weights) catch TooLarge(_) { fail too_large() }
-  BridgeReport { scope, level: Flat(level) }
+  report(edit tx, reader, question, (snapshot, scope, compared) => {
+    BridgeReport { scope, level: Flat(level_for(edit snapshot, reader, compared, scope.category)) }
+  })
 }
 
-fn level_for(edit tx: Tx, reader: Reader, scope: Scope, tree: Tree, weights: Weights) -> Level {
-  claim if succeeds and scope.base == scope.current { drill.is_unchanged_level(result) }
+fn level_for(edit tx: Tx, reader: Reader, compared: Comparison, category: Text?) -> Level {
+  claim if succeeds and compared.base == compared.current { drill.is_unchanged_level(result) }
 
-  drill.level(rows_for(edit tx, reader, scope, tree, weights), tree, scope.category)
+  drill.level(rows_for(edit tx, reader, compared), compared.tree, category)
 }
 
 data RegionRow is Json { code: Text, name: Text, bridge: Flat<Bridge> }
@@ -132,16 +134,13 @@ fn show_regions(reader: Reader, edit tx: Tx, question: Question) -> RegionsRepor
       and result.between_regions_cents == no_effects
   }
 
-  scope = scope_of(edit tx, reader, question)
-  tree = catalog.saved_tree(edit tx)
-  weights = comparison.weights_for(edit tx, reader, [scope.base, scope.current], tree)
-  {
-    total = level_for(edit tx, reader, scope, tree, weights).total
-    regions = catalog.regions_of(edit tx, reader).map(region => {
+  report(edit tx, reader, question, (snapshot, scope, compared) => {
+    total = level_for(edit snapshot, reader, compared, scope.category).total
+    regions = catalog.regions_of(edit snapshot, reader).map(region => {
       own = if reader.region == region.code {
         total
       } else {
-        level_for(edit tx, reader.narrowed_to(region.code), scope, tree, weights).total
+        level_for(edit snapshot, reader.narrowed_to(region.code), compared, scope.category).total
       }
 
       RegionRow { code: region.code, name: region.name, bridge: Flat(own) }
@@ -149,9 +148,7 @@ fn show_regions(reader: Reader, edit tx: Tx, question: Question) -> RegionsRepor
 
     between_regions_cents = bridge.between(total, regions.map(row => row.bridge.value))
     RegionsReport { scope, total, regions, between_regions_cents }
-  } catch TooLarge(_) {
-    fail too_large()
-  }
+  })
 }
 
 type Limit = Int where 1 <= it <= 100
@@ -162,15 +159,17 @@ data CausesReport is Json { scope: Scope, total: Bridge, ranking: Flat<Ranking> 
 fn show_causes(reader: Reader, edit tx: Tx, question: Question, wanted: HowMany) -> CausesReport {
   claim if succeeds { is_scope_of(result.scope, reader, question) }
   claim if succeeds {
-    any rows_for(_, whose, scope, _, _) returned rows {
-      whose == reader and scope == result.scope and any catalog.saved_tree(_) returned tree {
-        drill.is_total(result.total, drill.below(rows, tree, question.category))
-          and causes.are_biggest(
-            result.ranking.value.causes,
-            drill.below(rows, tree, question.category),
-            wanted.limit,
-          )
-      }
+    any rows_for(_, whose, compared) returned rows {
+      whose == reader
+        and has_periods_of(compared, result.scope)
+        and any catalog.saved_tree(_) returned tree {
+          drill.is_total(result.total, drill.below(rows, tree, question.category))
+            and causes.are_biggest(
+              result.ranking.value.causes,
+              drill.below(rows, tree, question.category),
+              wanted.limit,
+            )
+        }
     }
   }
 
@@ -185,16 +184,11 @@ fn show_causes(reader: Reader, edit tx: Tx, question: Question, wanted: HowMany)
       and result.ranking.value.rest_cents == 0
   }
 
-  scope = scope_of(edit tx, reader, question)
-  tree = catalog.saved_tree(edit tx)
-  weights = comparison.weights_for(edit tx, reader, [scope.base, scope.current], tree)
-  {
-    rows = drill.below(rows_for(edit tx, reader, scope, tree, weights), tree, scope.category)
+  report(edit tx, reader, question, (snapshot, scope, compared) => {
+    rows = drill.below(rows_for(edit snapshot, reader, compared), compared.tree, scope.category)
     total = drill.total_of(rows)
     CausesReport { scope, total, ranking: Flat(causes.rank(rows, wanted.limit)) }
-  } catch TooLarge(_) {
-    fail too_large()
-  }
+  })
 }
 
 // ## What the claims mean
@@ -206,11 +200,17 @@ spec fn is_scope_of(scope: Scope, reader: Reader, question: Question) -> Bool {
     and scope.category == question.category
 }
 
+spec fn has_periods_of(compared: Comparison, scope: Scope) -> Bool {
+  compared.base == scope.base and compared.current == scope.current
+}
+
 // Whether `total` adds up the products in this category that were read for `region`.
 spec fn is_total_for(total: Bridge, region: Text?, wanted: Scope) -> Bool {
-  any rows_for(_, reader, scope, _, _) returned rows {
-    reader.region == region and scope == wanted and any catalog.saved_tree(_) returned tree {
-      drill.is_total(total, drill.rows_within(rows, tree, wanted.category))
-    }
+  any rows_for(_, reader, compared) returned rows {
+    reader.region == region
+      and has_periods_of(compared, wanted)
+      and any catalog.saved_tree(_) returned tree {
+        drill.is_total(total, drill.rows_within(rows, tree, wanted.category))
+      }
   }
 }
