@@ -4,26 +4,18 @@
     stet build
     PROGRAM=tmp/main PORT=8099 URL=http://127.0.0.1:8099 DATA=$(mktemp -d) kit/bin/with-database slow/agreements.py
 """
-import random
-import sys
-import time
 from concurrent.futures import ThreadPoolExecutor
 from datetime import date, timedelta
-from pathlib import Path
 
-sys.path.insert(0, str(Path(__file__).parent.parent / "test"))
-import service
+from common import REPORTS, YEARS, line, rebates, service, timed
 
 REGIONS = [f"r{i}" for i in range(12)]
 PRODUCTS = [f"p{i}" for i in range(5_000)]
-YEARS = "base=2025&current=2026"
-rng = random.Random(2027)
 
 
-def line(number, regions):
-    day = date(2025, 1, 1) + timedelta(rng.randrange(730))
-    units = rng.randint(-2, 40)
-    return f"i{number}", 1, day, rng.choice(regions), rng.choice(PRODUCTS), units, units * rng.randint(8, 99)
+def load_lines(start, regions):
+    numbers = range(start, start + 200_000)
+    service.load("invoice-lines", [line(f"i{number}", regions, PRODUCTS, fewest_units=-2) for number in numbers])
 
 
 def quarter(number):
@@ -35,30 +27,19 @@ def across_new_year(number):
     return f"{first}..{first + timedelta(90)}"
 
 
-def timed(path):
-    start = time.monotonic()
-    reply = service.get(path)
-    seconds = time.monotonic() - start
-    print(f"  {seconds:4.1f} s  {path}", flush=True)
-    return reply, seconds
-
-
-def rebates(report):
-    return report["total"]["base_cents"]["rebates"] + report["total"]["current_cents"]["rebates"]
-
-
 def check_reports(agreements):
     service.load("agreements", agreements)
-    for path in ["/bridge", "/causes", "/bridge/regions"]:
+    for path in REPORTS:
         report, seconds = timed(f"{path}?{YEARS}&region=r0")
-        assert rebates(report) == sum(row[-1] * 100 for row in agreements if row[1] == "r0") and seconds < 5
+        assert sum(rebates(report["total"])) == sum(row[-1] * 100 for row in agreements if row[1] == "r0") and seconds < 5
         report, _ = timed(f"{path}?{YEARS}")
-        assert rebates(report) == sum(row[-1] * 100 for row in agreements)
+        assert sum(rebates(report["total"])) == sum(row[-1] * 100 for row in agreements)
 
     # Every manager and four analysts ask at once.
     with ThreadPoolExecutor(16) as pool:
         reports = list(pool.map(service.get, [f"/bridge?{YEARS}&region={region}" for region in REGIONS + [""] * 4]))
-    assert sum(map(rebates, reports[:12])) == rebates(reports[-1])
+    totals = [sum(rebates(report["total"])) for report in reports]
+    assert sum(totals[:12]) == totals[-1]
 
     trace_and_delete(agreements)
 
@@ -69,8 +50,8 @@ def check_company_wide(agreements):
     assert seconds < 7  # It reads every region's sales, and should take about five.
     company, _ = timed(f"/bridge?{YEARS}")
     table, _ = timed(f"/bridge/regions?{YEARS}")
-    assert rebates(company) == rebates(table) == sum(row[-1] * 100 for row in agreements)
-    assert rebates(region) == rebates({"total": table["regions"][0]})
+    assert sum(rebates(company["total"])) == sum(rebates(table["total"])) == sum(row[-1] * 100 for row in agreements)
+    assert rebates(region["total"]) == rebates(table["regions"][0])
     trace_and_delete(agreements)
 
 
@@ -87,7 +68,7 @@ with service.running():
     service.load("products", [(code, code, f"c{i % 10}") for i, code in enumerate(PRODUCTS)])
     service.load("unit-costs", [(code, "2025-01-01", 4) for code in PRODUCTS])
     for start in range(0, 800_000, 200_000):
-        service.load("invoice-lines", [line(number, REGIONS) for number in range(start, start + 200_000)])
+        load_lines(start, REGIONS)
 
     print("No agreements")
     check_reports([])
@@ -102,8 +83,8 @@ with service.running():
     check_company_wide([(f"e{i}", "", "all", "", across_new_year(i), 7500 + i) for i in range(1_000)])
 
     print("One region has 200,000 more lines and all of those agreements, and eight people ask at once")
-    service.load("invoice-lines", [line(number, ["r0"]) for number in range(800_000, 1_000_000)])
+    load_lines(800_000, ["r0"])
     service.load("agreements", [(f"c{i}", "r0", "all", "", across_new_year(i), 1000) for i in range(1_000)])
     with ThreadPoolExecutor(8) as pool:
         for report, _ in pool.map(timed, [f"/bridge?{YEARS}&region=r0"] * 8):
-            assert rebates(report) == 1_000_000_00
+            assert sum(rebates(report["total"])) == 1_000_000_00

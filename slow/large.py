@@ -1,17 +1,7 @@
 """README.md's largest size: 2 million lines over two years, and 100,000 products in 1,000 categories."""
-import random
-import sys
-import time
-from datetime import date, timedelta
-from pathlib import Path
-
-sys.path.insert(0, str(Path(__file__).parent.parent / "test"))
-import service
+from common import line, service
 
 PRODUCTS = [f"p{i}" for i in range(100_000)]
-REPORTS = ["/bridge", "/causes", "/bridge/regions"]
-YEARS = "base=2025&current=2026"
-rng = random.Random(2027)
 
 
 def load(regions):
@@ -23,12 +13,9 @@ def load(regions):
 
 
 def load_lines(prefix, regions):
-    def line(number):
-        day, units = date(2025, 1, 1) + timedelta(rng.randrange(730)), rng.randint(1, 40)
-        return f"{prefix}{number}", 1, day, rng.choice(regions), rng.choice(PRODUCTS), units, units * rng.randint(8, 99)
-
     for start in range(0, 2_000_000, 125_000):
-        service.load("invoice-lines", [line(number) for number in range(start, start + 125_000)])
+        numbers = range(start, start + 125_000)
+        service.load("invoice-lines", [line(f"{prefix}{number}", regions, PRODUCTS, fewest_units=1) for number in numbers])
 
 
 def keep_only(agreements):
@@ -37,15 +24,3 @@ def keep_only(agreements):
             assert service.call(f"/agreements/{item['agreement']}", method="DELETE")[0] == 204
     service.load("agreements", agreements)
     print(f"{len(agreements)} agreements", *agreements[:1], flush=True)
-
-
-def timed(path):
-    start = time.monotonic()
-    reply = service.get(path)
-    seconds = time.monotonic() - start
-    print(f"  {seconds:4.1f} s  {path}", flush=True)
-    return reply, seconds
-
-
-def rebates(bridge):
-    return bridge["base_cents"]["rebates"], bridge["current_cents"]["rebates"]

@@ -2,7 +2,8 @@
 """Reports on agreements with all of the largest ledger in one region. Run it as slow/agreements.py says."""
 from concurrent.futures import ThreadPoolExecutor
 
-from large import REPORTS, YEARS, keep_only, load, load_lines, rebates, service, timed
+from common import REPORTS, YEARS, rebates, service, timed
+from large import keep_only, load, load_lines
 
 with service.running():
     load(["north"])

@@ -1,6 +1,7 @@
 #!/usr/bin/env python3
 """Times company-wide agreements on the largest ledger, in 20 regions. Run it as slow/agreements.py says."""
-from large import REPORTS, YEARS, keep_only, load, rebates, service, timed
+from common import REPORTS, YEARS, rebates, service, timed
+from large import keep_only, load
 
 QUARTERS = [f"{year}-Q{quarter}" for year in (2025, 2026) for quarter in (1, 2, 3, 4)]
 
