@@ -1,21 +1,20 @@
 # Price, volume and mix
 
-An HTTP service on Postgres that explains a change in gross profit as the effects of price, cost,
-volume, product mix, and products launched or dropped. Analysts load the data. Regional managers
-drill into their own figures, and get a ranked list of the biggest causes.
+Sales rose and profit fell, and the finance team has to say why. This HTTP service explains a change in
+gross profit as the effects of price, cost, volume, product mix, and products launched or dropped.
+Analysts load invoice lines, rebates, unit costs and a tree of products, which it keeps in Postgres.
+Regional managers then compare two periods, drill into their own figures, and get a ranked list of the
+biggest causes.
 
-## Running it
-Postgres 14 or later has to be installed.
+## A first report
+You need Stet, curl, openssl, and Postgres 14 or later. Run these commands in one shell, from this folder.
+The first ones build the service and start it at http://127.0.0.1:8080, on a development database.
 
     export ADMIN_TOKEN=$(openssl rand -hex 16)
-    stet run        # serves http://127.0.0.1:8080, on a development database
+    stet run &
+    until curl -sf -o /dev/null 127.0.0.1:8080/healthz; do sleep 1; done
 
-`stet release` builds a program in out/ that uses the database in DATABASE_URL. HOST and PORT say
-where it listens, and HOSTS lists the names that it answers to. Stop any older build before you start
-this one, since invoices that it loads or deletes after the migration aren't tracked, and its reports
-leave out agreements, or just the company-wide ones.
-
-In another shell with the same ADMIN_TOKEN, load two months:
+Load two months of sales, as the admin:
 
     api() { curl -s -H "Authorization: Bearer ${TOKEN:-$ADMIN_TOKEN}" "127.0.0.1:8080/$@"; echo; }
     load() { to=$1; shift; printf '%s\n' "$@" | api $to -H 'Content-Type: text/csv' --data-binary @-; }
@@ -35,7 +34,8 @@ Then add a manager, and ask as them:
     TOKEN=$(api accounts/2/token -X POST | cut -d'"' -f4)
     api 'causes?base=2026-01&current=2026-02&limit=2'
 
-Sales rose by 860.00 and profit fell by 250.00, mostly because less of the blend was coffee:
+Sales rose by 860.00 and profit fell by 250.00, mostly because less of the blend was coffee. The reply
+is one line, which is broken up here:
 
     {"scope": {"base": "2026-01-01..2026-01-31", "current": "2026-02-01..2026-02-28", "region": "north"},
      "total": {
@@ -58,14 +58,12 @@ As the admin again, give 686.00 back on the quarter's hot drinks, and see where 
                {"region": "north", "product": "coffee", "date": "2026-02-10", "cents": 6600}]}
 
 With tea's part, January's rebates rise by 300.00 and February's by 386.00, in every report.
-
-On every route below, a query parameter that the route doesn't take gets 400 `unknown_parameter`, which
-names the leftmost, and nothing changes. Names match exactly, including case. A bad token gets 401 first.
+When you're done, `kill $!` stops the service.
 
 ## Reports
-Each takes `base` and `current`, which are periods such as `2026`, `2026-Q1`, `2026-03` or
-`2026-03-01..2026-03-15` (both days included), and may take `region` and `category`. A manager always
-gets their own region, and 403 if they ask for another. Money in a report is in whole cents.
+Each report takes `base` and `current`, which are periods such as `2026`, `2026-Q1`, `2026-03` or
+`2026-03-01..2026-03-15` (both days included). It may also take `region` and `category`. Money in a
+report is in whole cents.
 
 | Route | Beside the `total`, it has |
 |-|-|
@@ -90,8 +88,8 @@ category is the sum of its products. Each region is explained by itself, so what
 be volume and mix for the company. `between_regions_cents` holds that difference, and adds up to zero.
 
 ## Loading
-Analysts POST a `text/csv` file with a header row, or a JSON array, of up to 8 MiB. It's saved whole or
-not at all, and a row replaces the stored one that has its key, shown here in bold. Load in this order.
+Analysts POST a `text/csv` file with a header row, or a JSON array. A file is saved whole or not at all,
+and a row replaces the stored one that has its key, shown here in bold. Load them in this order.
 
 | POST or GET | Columns | DELETE |
 |-|-|-|
@@ -103,6 +101,7 @@ not at all, and a row replaces the stored one that has its key, shown here in bo
 | `/rebates` | **rebate**, date, region, product, amount | `/rebates/REBATE` |
 | `/agreements` | **agreement**, region (empty for the whole company), category, product (fill just one of those two), period, amount | `/agreements/NUMBER` |
 
+### Columns
 A CSV column that the route doesn't know gets 400 `unknown_column`, which names the leftmost. To skip
 an export's spare columns, name them, as in `POST /invoice-lines?ignore=customer,salesperson`. Names
 match exactly, including case. Naming one that the file lacks is harmless, and naming one of the
@@ -112,6 +111,7 @@ A cell in a column with no name may hold only spaces and tabs. Anything else get
 with its line, whatever `ignore` says. It's often the rest of an unquoted `1,250.00`. An unnamed first
 column, where exports put row numbers, is skipped.
 
+### Codes and numbers
 A code or a number gets 400 `odd_code` if it has an invisible character, such as a zero-width space or
 any other that Unicode calls default ignorable. Names may have them, and a CSV file may begin with a
 byte-order mark. Those that an earlier version stored can still be listed, reported, referred to and
@@ -130,45 +130,89 @@ taken as a correction,** and replaces the row that has its key.
 - A number that an earlier version stored in several regions or years is still listed and reported.
   Loading it gets 409 until it's deleted, which removes all of its lines.
 
-A list gives up to 1,000 `items`, and a `next` to send as `after`. Invoice lines and rebates can be
-filtered by `region`, `product` and `period`, agreements by `region` and `period` (any overlap), and
-unit costs by `product`. Managers can list the first three, and their own region's lines, rebates,
-agreements and shares. A company-wide agreement is listed under every region, with no `region` of its
-own. Managers see it without its `amount`. But from how their own part moves as their sales change,
-they can work out that amount and the other regions' total sales under it. That's accepted.
-
-Admins can do what analysts can, and have `GET /accounts`, `POST /accounts` (with the role `manager`,
-`analyst` or `admin`), `POST /accounts/ID/token` and `DELETE /accounts/ID`.
-
-On four cores, 200,000 lines load in about 6 s. Comparing two years with 2 million lines and 100,000
-products takes 1 s for one of 20 regions, 9 s for the company, and 25 to 45 s for the table of regions.
-A report can have about 500,000 products, whatever its category. One with 600,000 gets 507. A report or
-a page of shares may take two minutes, and then gets 504, and may use 512 MiB.
-
 ## Agreements
 An agreement is one rebate for a region's sales in a period, of a product or of all that are below a
 category. The period is written as in a report, and may cross a year's end. The amount is split among
-the products in proportion to their net sales, and then among each one's days. NOTES.md has the
-rounding. Each share counts as a rebate in reports, though `GET /rebates` doesn't list it. Shares are
-worked out for each request, so a late invoice or a moved product changes them for the whole period.
+the products whose net sales are above zero, in proportion to those sales. Each product's part is then
+split among its days in the same way. NOTES.md has the rounding. Each share counts as a rebate for its
+product, region and day in reports, though `GET /rebates` doesn't list it. Shares are worked out for
+each request, from today's sales and tree, so a late invoice or a moved product changes them for the
+whole period.
 
 Leave the region empty, and the agreement covers the whole company. Its amount is first split among the
 regions, by their sales of the covered products, counting only those whose sales there are above zero.
 Each region's part is then shared as its own agreement would be. So a late invoice in one region
 changes the others' parts too.
 
-`GET /shares?agreement=NUMBER` lists the shares that aren't zero, by region, product and date. It's
-paged, and can be filtered by `region`, `product` and `period`. An unknown number gets 404, as does
-another region's for a manager. Of a company-wide agreement, a manager gets their own region's shares.
-
 An agreement loads even if no product that it covers has sales above zero. Until one does, its shares
-get 409 `unshared_agreement`, and so does any report on its region or the company that overlaps its
-period. So loading next quarter's agreement early stops this year's reports until its first sale.
-A company-wide one only stops the company's reports and its shares for all regions, until any region
-has such a sale. A region that has none just gets no shares.
+get 409 `unshared_agreement`. So does any report on its region or the company, whatever its category,
+if either of its periods overlaps the agreement's. Loading next quarter's agreement early therefore
+stops this year's reports until its first sale.
 
-These are single runs of one year against another, on four cores, with 800,000 lines over two years,
-5,000 products and 12 regions of equal size. slow/agreements.py measures them.
+A company-wide agreement only stops the company's reports and its shares for all regions, until any
+region has such a sale. A region that has none gets its reports and an empty list of shares, whatever
+the others sold, and whether its manager asks or an analyst gives `region`.
+
+## Lists
+A GET of any path that loads a file lists what's stored there. `GET /shares?agreement=NUMBER` lists an
+agreement's shares that aren't zero, by region, product and date, and an unknown number gets 404. Each
+list gives a page of `items`, and a `next` to send as `after`. A `limit` makes the page shorter.
+
+| List | It can be filtered by |
+|-|-|
+| `/invoice-lines`, `/rebates` and `/shares` | `region`, `product` and `period` |
+| `/agreements` | `region`, and `period`, which matches any overlap |
+| `/unit-costs` | `product` |
+
+A company-wide agreement is listed under every region, with no `region` of its own.
+
+## Query parameters
+On every route, a query parameter that the route doesn't take gets 400 `unknown_parameter`, which names
+the leftmost, and nothing changes. Names match exactly, including case. A bad token gets 401 first.
+`/healthz` is the exception, and needs no token.
+
+## Roles and accounts
+A caller sends their token as `Authorization: Bearer TOKEN`. ADMIN_TOKEN is the first admin's.
+
+- **Managers** get the reports for their own region, and 403 if they ask for another. They can list the
+  regions, categories and products, and their own region's lines, rebates, agreements and shares. The
+  shares of another region's agreement get 404, as if it didn't exist.
+- **Analysts** can load, list and delete all of the data, and report on any region or the company.
+- **Admins** can do what analysts can. They also have `GET /accounts`, `POST /accounts` (with the role
+  `manager`, `analyst` or `admin`), `POST /accounts/ID/token` and `DELETE /accounts/ID`.
+
+A manager sees a company-wide agreement without its `amount`, and gets only their own region's shares of
+it. But from how their own part moves as their sales change, they can work out that amount and the other
+regions' total sales under it. That's accepted.
+
+## Deploying
+`stet release` builds a program in out/ that uses the database in DATABASE_URL. HOST and PORT say where
+it listens, and HOSTS lists the names that it answers to.
+
+Stop any older build before you start this one. Invoices that it loads or deletes after the migration
+aren't tracked, and its reports leave out agreements, or just the company-wide ones.
+
+## Limits and times
+- A file may have up to 8 MiB, and a page of a list has up to 1,000 items.
+- An amount, a quantity or a unit cost may be up to a trillion, and only a cost can't be negative. A
+  report with a figure of over 90 trillion gets 422 `too_large`.
+- A report or a page of shares may use 512 MiB. It may take two minutes, and then gets 504.
+- A report can have about 500,000 products, whatever its category. One with 600,000 gets 507.
+- A period can overlap about a million agreements of one region, and a report with 1.2 million gets
+  507. Agreements on 160,000 separate products take a few seconds, and more haven't been tried.
+- An agreement is shared over its whole period, however little you ask for. With the two-year one in
+  the last table below, one day against the next takes 12 to 20 s. At about 9 million lines in its
+  region, `/bridge` runs out of time, and the table of regions does at about half as many.
+- Even one company-wide agreement makes a region's report read every region's sales under it.
+- Each page of `/shares` works the agreement out again, which takes seconds for a yearly company-wide
+  one. So paging through all of its shares takes many minutes, or hours with 2 million lines.
+  Filter them.
+
+All of these times are on four cores, and each report compares one year with another. Loading 200,000
+lines takes about 6 s.
+
+The first table has single runs, with 800,000 lines over two years, 5,000 products and 12 regions of
+equal size. slow/agreements.py measures them.
 
 | Quarterly agreements | One region | The company | The table of regions |
 |-|-|-|-|
@@ -178,12 +222,11 @@ These are single runs of one year against another, on four cores, with 800,000 l
 | 1,000 company-wide, each on a tenth of the products | 4 s | 12 s | 20 s |
 | 1,000 company-wide, each on every product and partly in each year | 5 s | 40 s | 80 s |
 
-Even one company-wide agreement makes a region's report read every region's sales under it.
 A region with over half of those lines, and all 1,000 agreements on every product, takes 6 s, or 15 s
 if they all cross the year's end.
 
-These are for 2 million lines and 100,000 products in 1,000 categories. Each range runs from a quiet
-machine to a busy one. slow/twenty_regions.py and slow/one_region.py measure them.
+The other two are for 2 million lines and 100,000 products in 1,000 categories. Each range runs from a
+quiet machine to a busy one. slow/twenty_regions.py and slow/one_region.py measure them.
 
 | In 20 regions, with company-wide agreements | One region | The company | The table of regions |
 |-|-|-|-|
@@ -197,21 +240,12 @@ machine to a busy one. slow/twenty_regions.py and slow/one_region.py measure the
 | Three, each from July to June | 17 to 30 s | 35 to 45 s | 5 s |
 | One for both years | 22 to 30 s | 45 to 65 s | 6 to 9 s |
 
-These limits remain:
-- An agreement is shared over its whole period, however little you ask for. With that two-year one,
-  one day against the next takes 12 to 20 s. At about 9 million lines in its region, `/bridge` runs out
-  of time, and the table of regions does at about half as many.
-- Each page of `/shares` works the agreement out again, which takes seconds for a yearly company-wide
-  one. So paging through all of its shares takes many minutes, or hours at this size. Filter them.
-- A period can overlap about a million agreements of one region, and a report with 1.2 million gets
-  507. Agreements on 160,000 separate products take a few seconds, and more haven't been tried.
-
 ## What's proved
 A report's proofs start from each product's totals and the list of categories, as the SQL returns them,
 and end at the reply, before it's written as JSON. They hold for every report that you get. They don't
 say that you'll get one: a request may still be refused, or run out of time.
 
-**The effects**
+**The effects.** These hold for each of the three reports.
 - The six effects add up to the change in profit, to the cent, in every total and every row.
 - Each product is reported with its own totals, on the right side, for the periods and the region
   that were asked for.
@@ -230,7 +264,7 @@ say that you'll get one: a request may still be refused, or run out of time.
 - The total at the top is the sum of all the products.
 - A region's row is the sum of that region's products.
 
-**Causes**
+**Causes.** These hold for `/causes`.
 - Each listed cause is the effect that it names of the product that it names, or the whole volume.
   None is zero, and none is listed twice.
 - They're the biggest, in order, with ties as NOTES.md gives them. The list is only shorter than the
@@ -254,7 +288,7 @@ see in a list or a report add up to the amount.
   the period in two loses no cent, and counts none twice.
 - No report is given once it finds an agreement with nothing to share over.
 
-**Loading and access**
+**Loading and access.** No proof can see what a statement does in the database.
 - A load only succeeds if it sent the database every row that it read from the file. For invoice lines,
   rebates and agreements, the database also has to confirm that it wrote that many.
 - The check behind `other_region` and `other_year` finds a clash just when a number has two regions or
@@ -281,22 +315,25 @@ checks that only the function which weighs the regions uses that access.
   category is in it. They fail with 500 rather than leave a product out.
 
 ## What's only tested
-- The SQL: that it gives one row for each product with the right totals, finds missing costs, keeps
-  to a region, and replaces a stored row with the file's.
-- That a load which is refused or cut short saves nothing, and that sending a file again changes
-  nothing. Every kind of file is refused and sent again, and invoice lines are also tried with
-  crashes and overlapping callers.
-- That no load changes or adds to a number of another region or year. For invoices and rebates that's
+Tests check each of these, and no proof does.
+- The SQL gives one row for each product with the right totals, finds missing costs, keeps to a
+  region, and replaces a stored row with the file's.
+- A load that's refused or cut short saves nothing, and sending a file again changes nothing. Every
+  kind of file is refused and sent again, and invoice lines are also tried with crashes and overlapping
+  callers.
+- No load changes or adds to a number of another region or year. For invoices and rebates that's
   compared with a plain model, and tried with files sent at once, beside a delete, and on an earlier
   version's data. Agreements are tried with examples, and with files sent at once.
-- That a large region's sales and shares come out the same when they're taken in batches.
-- That shares follow loads, corrections and deletes, and that `/shares` pages and filters them.
-- That every route either reads a query parameter or refuses it.
-- That nothing in a file is skipped, except blanks, an unnamed first column and what `ignore` names.
-- Roles, and that no reply or refusal tells a manager about another region's figures, except as those
-  move their own part of a company-wide agreement.
-- That every route refuses a deleted account or a replaced token, even as its body arrives.
-- That any code which loads can be deleted, and has no invisible character.
-- Reading periods and files, writing JSON, and that ordinary figures are never refused as too large.
+- A large region's sales and shares come out the same when they're taken in batches.
+- Shares follow loads, corrections and deletes, and `/shares` pages and filters them.
+- Every route either reads a query parameter or refuses it.
+- Nothing in a file is skipped, except blanks, an unnamed first column and what `ignore` names.
+- Each role can do only what it should. No reply or refusal tells a manager about another region's
+  figures, except as those move their own part of a company-wide agreement.
+- Every route refuses a deleted account or a replaced token, even as its body arrives.
+- Any code that loads can be deleted, and has no invisible character.
+- Periods and files are read correctly, and JSON is written correctly. Ordinary figures are never
+  refused as too large.
 
 test/model.py compares every report, and every agreement's shares, with a plain model in exact fractions.
+`stet prove` checks the proofs, and `stet test --scripts` runs the tests.
