@@ -1,8 +1,5 @@
 # Notes
 
-## Open questions about the spec
-None.
-
 ## Rules that must always hold
 1. The effects add up to the change in profit, to the cent, for the company, a region, a category
    and a product.
@@ -25,72 +22,62 @@ None.
 12. No invisible character makes a second code or number.
 
 ## Other rules
+
+### Figures
 - There's one company and one currency, and a product costs the same in every region.
-- A product is sold in a period if its quantity there, net of returns, is above zero. A return is a
-  line with a negative quantity, and a credit note may have a quantity of zero.
-- Launched is judged for whatever the report covers. A product that reaches a new region is launched
-  in that region's report, and not in the company's.
-- A product that sold in neither period, but has a late rebate or a return, counts as dropped.
 - Quantities of different products are added as loaded, so load them in comparable units.
-- Rebates lower the price, and aren't an effect of their own. Each has one product, region and day.
-- A late rebate or a return counts on its own date, and is netted in that period however little is
-  left. So it can set the price, or make a product that was invoiced there count as not sold.
-- An agreement covers its region's lines in its period, for its product or for all that are below its
-  category in today's tree. Its number's year is the one in which its period starts.
-- Its amount is split among the products whose sales are above zero, in proportion, and each part
-  among that product's days in the same way. Sales are the lines' net amounts, before any rebate.
-- An agreement with no region is company-wide, and is first split among the regions. A region's
-  weight is the total of the covered products whose sales there are above zero. Its part is then
-  shared as its own agreement for that amount would be.
-- A split rounds down, and the leftover cents go to the largest remainders. Ties go by region or
-  product code, or to the earlier day. A negative amount is split as if positive, then negated.
-- A share counts as a rebate for its product, region and day. It follows what's stored now, and
-  doesn't depend on other agreements, or on a report's periods or category.
-- While an agreement covers no product with sales above zero, its shares get 409
-  `unshared_agreement`. So do reports on its region or the company, whatever their category, if
-  either period overlaps its own. The reply names the first 100 by number. `missing_cost` in either
-  period comes before that, and `too_large` after.
-- A company-wide agreement is only unshared while no region has such sales, and only for the company
-  as a whole. A region without them gets its reports and an empty list of shares, whatever the others
-  sold, and whether a manager asks or an analyst gives `region`.
-- For an analyst, `region` only filters shares, so another region's agreement lists none.
-- A list or `/shares` that's filtered by an unknown code lists nothing for an analyst. A report gets 400.
+- A return is a line with a negative quantity, and a credit note may have a quantity of zero.
+- A rebate lowers the price, and isn't an effect of its own. A late rebate or a return counts on its own
+  date, and is netted in that period however little is left. So it can set the price, make a product
+  that was invoiced there count as not sold, or make one that sold in neither period count as dropped.
 - A line costs its quantity times the unit cost in force on its date, rounded to a cent, with a half
   going away from zero. That includes a return. Each line is rounded as a ledger posts it, so
   10,000 single units at 0.0149 cost 100.00.
 - The effects use the unit costs as they were loaded. What rounding the lines did to a product's
   profit, up to half a cent for each, is in volume. If the overall quantity didn't change it's in
   mix, and if the product's own didn't, it's in cost.
-- If a line with a quantity has no unit cost, reports on its region and period get 409
-  `missing_cost`, whatever their category. The reply names up to 100 of the products.
 - Periods may overlap, differ in length, be empty or come in either order. Nothing is prorated.
-- Both periods are shown in today's tree of categories. It can't have a loop, and a product may be
-  at any level of it.
+- Both periods are shown in today's tree of categories, and a product may be at any level of it.
 - A category's volume and mix are its share of the region's or the company's. So a product that sold
   the same while others grew has a volume effect, and a mix effect that cancels it.
 - Causes are ranked by size, up or down. Volume is one cause, and the other effects are one for each
   product. Ties go by product code, with volume last, and within a product price comes before cost,
-  and cost before mix. A cause of zero isn't listed.
+  and cost before mix.
+
+### Shares
+- An agreement is split by the lines' net amounts, before any rebate. So its shares don't depend on
+  other agreements, and nor do they on a report's periods or category.
+- A split rounds down, and the leftover cents go to the largest remainders. Ties go by region or
+  product code, or to the earlier day. A negative amount is split as if positive, then negated.
+
+### Refused reports and empty lists
+- If a line with a quantity has no unit cost, reports on its region and period get 409
+  `missing_cost`, whatever their category. The reply names up to 100 of the products.
+- `missing_cost` in either period comes before `unshared_agreement`, which names the first 100
+  agreements by number. `too_large` comes after that.
+- A report on an unknown code gets 400. An analyst's list or `/shares` that's filtered by one lists
+  nothing, as does their `/shares` for a region that the agreement isn't in.
+- An unknown query parameter is refused even with no value. That comes before a 403 for the caller's
+  role or region, and before any other fault in the query or the body.
+
+### Loading and deleting
 - Loading an invoice again keeps any of its lines that the new file lacks. Delete it first to lose them.
 - A load says how many rows it read, and not how many of them replaced stored ones.
 - A file is refused if it has a key twice, an unknown code, or more decimal places than its column.
-  An amount, a quantity or a unit cost may be up to a trillion, and only a cost can't be negative.
 - Spaces and tabs around a name in a CSV header aren't part of it. A name in `ignore` is taken as
-  it's written, and `ignore` may be given more than once. `own_column` applies to JSON too.
+  it's written, and `ignore` may be given more than once. A column whose name is repeated or has a
+  comma can't be ignored, and must be renamed or removed. `own_column` applies to JSON too.
 - `unknown_column` comes before `unnamed_column`, which names the first such line, and comes before any
   fault in a row's values.
-- A column whose name is repeated or has a comma can't be ignored. It must be renamed or removed.
 - A code, or the number of an invoice, a rebate or an agreement, can't have any kind of space at
   either end, or a control character. Nor can it be `.` or `..`, or have one as a part beside `/`,
   `\` or `;`.
 - A code with an invisible character that isn't stored gets `odd_code`, and not `unknown`, where a file,
   an account or a report refers to it. One that's stored can't be loaded again as a row's own code.
-- An unknown query parameter is refused even with no value. That comes before a 403 for the caller's
-  role or region, and before any other fault in the query or the body.
-- A report with a figure of over 90 trillion gets 422 `too_large`.
 - A region, a category or a product that's in use can't be deleted.
-- A manager has one region. To change it, or a role, delete the account and add another. A new
-  token ends the account's last one.
+
+### Accounts
+- A manager has one region. To change it, or a role, delete the account and add another.
+- A new token ends the account's last one. A deleted account or a replaced token gets 401, even for a
+  request whose body was still arriving. One that has arrived and is being worked on may finish.
 - The first admin's account can't be deleted or given a token (409). Only ADMIN_TOKEN signs in to it.
-- A deleted account or a replaced token gets 401, even for a request whose body was still arriving.
-  One that has arrived and is being worked on may finish.
