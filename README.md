@@ -58,6 +58,7 @@ As the admin again, give 686.00 back on the quarter's hot drinks, and see where 
                {"region": "north", "product": "coffee", "date": "2026-02-10", "cents": 6600}]}
 
 With tea's part, January's rebates rise by 300.00 and February's by 386.00, in every report.
+
 When you're done, `kill $!` stops the service.
 
 ## Reports
