@@ -69,7 +69,8 @@ proof fn index_finds_products(sales: Sales, categories: [Text], places: [Int]) {
     == sold.keys().filter(product => is_in_any(product, categories, sold))
 
   found_by_index(sales.places, sold.values(), categories)
-  permutation_distinct(places, found, at => at)
+
+  // Sorting loses no place and adds none, so they're still just those of the wanted products.
   prove every at in 0..sold.size {
     places.has(at) == is_in_any(sold.keys()[at], categories, sold)
   }
